@@ -1,0 +1,15 @@
+# Notes
+
+## Open questions about the spec
+- **Can everyone on the network be trusted?** The spec names no attacker, so packets have a checksum and no signature. A pupil who forges packets could spoil a copy, or confirm in another laptop's name.
+- **Who sets the pace of a catch-up round?** "No longer sets the pace" is taken to mean the pace of the laptops that it was holding up. Once those are done, the laptops in the catch-up round set its pace, since nobody else is left to.
+- **When does the lesson end if a laptop never comes back?** The library never gives up on one. The C program decides when to stop, and can list who hasn't finished.
+
+## Rules that must always hold
+1. A laptop counts as finished only after it confirms every block, and it confirms only blocks that it has saved.
+2. However many laptops ask for a block in a round, it's resent once: not twice, and not never.
+3. A laptop that was moved to catch-up doesn't slow the others, either by its requests or by its losses.
+4. A laptop that was moved to catch-up is never forgotten. It's served as soon as the others are done.
+5. A laptop keeps quiet about a gap only if a neighbor has just asked for it, or it isn't its turn yet.
+6. A damaged packet, or one from another lesson, never gets into the file and never crashes a machine.
+7. The teacher's machine never sends faster than the limit that it was given.
