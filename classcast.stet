@@ -1,2 +1,16 @@
 // Sends one lesson file to a whole classroom at once. The C programs on the teacher's machine and
 // the laptops keep the sockets, the files and the clock, and the library makes the decisions.
+
+// A panic would end the C program, and any packet at all can arrive.
+must only panic explicitly
+
+import ./lesson { Lesson }
+import ./wire
+
+// Returns the lesson that a packet from the teacher announces, or none for any other packet. A
+// laptop calls this until it gets one, and then makes its Receiver.
+export fn read_announcement(packet: [u8]) -> Lesson? {
+  message = try wire.decode(packet)
+  :poll(poll) = message.body else return none
+  Lesson { id: message.lesson_id, size: poll.file_size }
+}

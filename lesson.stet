@@ -1,0 +1,37 @@
+// A lesson file, and how it's cut into blocks.
+
+// A block and its header fit in one Wi-Fi frame, so losing a frame loses just one block.
+export const block_size = 1400
+
+// A block's number takes four bytes in a packet.
+export const max_file_size = 0xffff_ffff * block_size
+
+pub type FileSize = Int where 0 <= it <= max_file_size
+
+// The id tells this lesson's packets from those of any other, so choose a random one for each file.
+pub data Lesson { id: u64, size: FileSize }
+
+// Where a block lies in the file, in bytes.
+pub data Extent { block: u32, offset: Size, size: Size }
+
+export fn Lesson.block_count(self) -> u32 {
+  claim (result - 1) * block_size < @size <= result * block_size
+
+  u32(@size.ceil_div(block_size))
+}
+
+// Returns none if the lesson has no such block.
+pub fn Lesson.extent(self, block: u32) -> Extent? {
+  claim (result is not none) == (block < @block_count())
+
+  // The blocks cover the file, with no overlap, and none reaches past its end.
+  claim if result is some(extent) {
+    extent.block == block
+      and extent.offset == block * block_size
+      and extent.offset + extent.size == min((block + 1) * block_size, @size)
+  }
+
+  offset = Int(block) * block_size
+  if offset >= @size { return none }
+  Extent { block, offset, size: min(block_size, @size - offset) }
+}

@@ -1,0 +1,143 @@
+// The packets, all of which are broadcast. Numbers are big-endian, and sizes here are in bytes.
+//
+//     every packet  "CC1", kind 1, lesson id 8, round 8, then the body, then CRC-32C of all that 4
+//     B, a block    number 4, its bytes
+//     P, a poll     file size 8, reply time in ms 2, ask limit 2, a call of 1 for each laptop
+//     R, a report   laptop 2, missing 4, tally's round 8 and blocks 4, first wanted block 4,
+//                   then a bit for that block and each later one, lowest bit first
+
+import crc
+import cursor { Cursor }
+import ./lesson { FileSize }
+
+const magic = "CC1"
+
+// No packet is larger than this, so none is split up on its way.
+export const max_packet_size = 1446
+
+// A poll has a byte for each laptop, and has to fit in a packet.
+export const max_class_size = 1400
+
+// A report has a bit for each block from the first that it wants to the last, and has to fit too.
+pub const max_span = 8 * 1400
+
+// Laptops are numbered from 0.
+pub type Laptop = Int where 0 <= it < max_class_size
+
+// What a poll tells one laptop.
+pub type Call = join | wait | ask_if_needed | answer | finished
+
+pub data Poll { file_size: FileSize, reply_ms: u16, ask_limit: u16, calls: List<Call> }
+
+// How many blocks a laptop heard, needed or not, in the last round in which it heard any.
+pub data Tally { round: u64 = 0, blocks: u32 = 0 }
+
+// A laptop's answer to a poll. `missing` counts all the blocks that it lacks, so 0 confirms every
+// block. `wanted` has those that it asks for now.
+pub data Report { laptop: Laptop, missing: u32, tally: Tally, wanted: List<u32> }
+  where every block in wanted { wanted[0] <= block and block - wanted[0] < max_span }
+
+pub data Block { number: u32, bytes: [u8] }
+pub type Body = block(Block) | poll(Poll) | report(Report)
+pub data Message { lesson_id: u64, round: u64, body: Body }
+
+pub fn encode(message: Message) -> List<u8> {
+  var out = copy magic.bytes
+  out.push(match message.body {
+    :block(_) => 'B'
+    :poll(_) => 'P'
+    :report(_) => 'R'
+  })
+
+  out.put_be64(message.lesson_id)
+  out.put_be64(message.round)
+
+  match message.body {
+    :block(block) => {
+      out.put_be32(block.number)
+      out.extend(block.bytes)
+    }
+    :poll(poll) => put_poll(edit out, poll)
+    :report(report) => put_report(edit out, report)
+  }
+
+  out.put_be32(crc.crc32c(0, out))
+  out
+}
+
+fn put_poll(edit out: List<u8>, poll: Poll) {
+  out.put_be64(u64(poll.file_size))
+  out.put_be16(poll.reply_ms)
+  out.put_be16(poll.ask_limit)
+  for call in poll.calls { out.push(u8(Int(call))) }
+}
+
+fn put_report(edit out: List<u8>, report: Report) {
+  out.put_be16(u16(report.laptop))
+  out.put_be32(report.missing)
+  out.put_be64(report.tally.round)
+  out.put_be32(report.tally.blocks)
+
+  first = report.wanted.first() else 0
+  var bits = List<u8>()
+  for block in report.wanted {
+    at = Int(block - first)
+    bits.grow_to(at / 8 + 1, 0)
+    bits[at / 8] |= 1 << (at % 8)
+  }
+
+  out.put_be32(first)
+  out.extend(bits)
+}
+
+// Returns none for a packet that's damaged, or isn't one of ours.
+pub fn decode(packet: [u8]) -> Message? {
+  if not 4 <= packet.size <= max_packet_size { return none }
+  checked = packet[..packet.size - 4]
+  if packet.be32(checked.size) != crc.crc32c(0, checked) { return none }
+
+  var input = cursor.new(try checked.strip_prefix(magic))
+  read_message(edit input) catch cursor.Error(_) { none }
+}
+
+fn read_message(edit input: Cursor) -> Message? {
+  kind = input.u8()
+  lesson_id = input.be64()
+  round = input.be64()
+  body: Body = match kind {
+    'B' => :block(Block { number: input.be32(), bytes: input.rest })
+    'P' => :poll(try read_poll(edit input))
+    'R' => :report(try read_report(edit input))
+    else => return none
+  }
+
+  Message { lesson_id, round, body }
+}
+
+fn read_poll(edit input: Cursor) -> Poll? {
+  file_size = try FileSize.of(input.be64())
+  reply_ms = input.be16()
+  ask_limit = input.be16()
+
+  var calls = List<Call>()
+  for code in input.rest { calls.push(try Call.all.get(code)) }
+  Poll { file_size, reply_ms, ask_limit, calls }
+}
+
+fn read_report(edit input: Cursor) -> Report? {
+  laptop = try Laptop.of(input.be16())
+  missing = input.be32()
+  tally = Tally { round: input.be64(), blocks: input.be32() }
+  first = Int(input.be32())
+  bits = input.rest
+  if bits.size * 8 > max_span { return none }
+
+  var wanted = List<u32>()
+  for at in 0..bits.size * 8 {
+    invariant every block in wanted { first <= wanted[0] <= block < first + at }
+
+    if ((bits[at / 8] >> (at % 8)) & 1) == 1 { wanted.push(try u32.of(first + at)) }
+  }
+
+  Report { laptop, missing, tally, wanted }
+}
