@@ -5,6 +5,7 @@
 must only panic explicitly
 
 import ./lesson { Lesson }
+import ./receiver
 import ./wire
 
 // Returns the lesson that a packet from the teacher announces, or none for any other packet. A

@@ -1,0 +1,183 @@
+// A laptop's side. It picks out the blocks that the laptop lacks, and decides when to speak.
+
+import bitset { BitSet }
+import random
+import ./gaps { Gaps }
+import ./lesson { Lesson }
+import ./wire { Block, Call, Laptop, Message, Poll, Report, Tally }
+
+// Bytes to write at an offset in the file. They point into the packet that brought them.
+pub data Piece { block: u32, offset: Size, bytes: [u8] }
+
+pub type ReceiverStep =
+  | send(List<u8>)  // Broadcast this packet.
+  | wait(Duration)  // Ask again after this long, or when a packet arrives.
+  | listen          // There's nothing to do until a packet arrives.
+  | finished        // Every block is saved, and the teacher knows it.
+  | not_in_class    // The teacher's class has no laptop with this number.
+
+// This laptop's chance to reply to a poll.
+type Turn { round: u64, call: Call, ask_limit: u16, due: Duration }
+
+type State = listening | replying(Turn) | finished | not_in_class
+
+pub type Receiver {
+  lesson: Lesson,
+  laptop: Laptop,
+  gaps: Gaps,
+  rng: random.Rng,
+  state: State = :listening,
+  tally: Tally = Tally {},
+  overheard: BitSet = BitSet.new(),  // What the neighbors have asked for since the last poll.
+}
+  // **Confirmed.** Only the C program can say that a block is saved.
+  claim every method except [mark_saved] { @gaps.is_saved == old @gaps.is_saved }
+  claim @gaps.is_saved.size == @lesson.block_count()
+
+// Starts with no blocks. It takes about a byte of memory for each one in the lesson.
+export fn Receiver.new(lesson: Lesson, laptop: Laptop) -> Receiver {
+  claim result.lesson == lesson and result.laptop == laptop
+  claim not result.gaps.is_saved.has(true)
+
+  rng = random.stream(lesson.id, laptop)
+  Receiver { lesson, laptop, gaps: Gaps.new(lesson.block_count()), rng }
+}
+
+// Takes any packet that arrives. If that brings a block that the laptop lacks, write the piece to
+// the file, and then call `mark_saved`. `now` is the time on a clock that never goes back.
+export fn Receiver.hear(edit self, packet: [u8], now: Duration) -> Piece? {
+  // **Intact.** A piece is a whole, missing block of this lesson, and goes where that belongs.
+  claim if result is some(piece) {
+    wire.decode(packet) is some(message)
+      and message.lesson_id == @lesson.id
+      and message.body is :block(block)
+      and piece.block == block.number
+      and piece.bytes == block.bytes
+      and @gaps.has(piece.block)
+      and @lesson.extent(piece.block) is some(extent)
+      and piece.offset == extent.offset
+      and piece.bytes.size == extent.size
+  }
+
+  message = try wire.decode(packet)
+  if message.lesson_id != @lesson.id { return none }
+
+  match message.body {
+    :block(block) => return @hear_block(message.round, block)
+    :poll(poll) => @hear_poll(message.round, poll, now)
+    :report(report) => @overhear(message.round, report)
+  }
+
+  none
+}
+
+fn Receiver.hear_block(edit self, round: u64, block: Block) -> Piece? {
+  extent = try @lesson.extent(block.number)
+  if block.bytes.size != extent.size { return none }
+
+  if @tally.round != round { @tally = Tally { round } }
+
+  // A round can't have more blocks than the lesson, so any more are copies.
+  if @tally.blocks < @lesson.block_count() { @tally.blocks += 1 }
+
+  if not @gaps.has(block.number) { return none }
+  Piece { block: block.number, offset: extent.offset, bytes: block.bytes }
+}
+
+// The last poll to arrive wins, whatever its round, since a teacher who restarts counts from 1
+// again.
+fn Receiver.hear_poll(edit self, round: u64, poll: Poll, now: Duration) {
+  if poll.file_size != @lesson.size { return }
+
+  @overheard.clear()
+  @state = match poll.calls.get(@laptop) {
+    none => :not_in_class
+    some(:finished) if @gaps.count == 0 => :finished
+    some(call) => {
+      due = now + reply_delay(call, poll.reply_ms, edit @rng)
+      :replying(Turn { round, call, ask_limit: poll.ask_limit, due })
+    }
+  }
+}
+
+// Those who are called on go first. The rest spread out at random, so that each can hear the ones
+// before it, and leave the last quarter of the time for their packets to arrive.
+fn reply_delay(call: Call, reply_ms: u16, edit rng: random.Rng) -> Duration {
+  if call is :answer { return 0s }
+  eighth = Int(reply_ms) * 125
+  rng.between(eighth, 6 * eighth) * 1us
+}
+
+fn Receiver.overhear(edit self, round: u64, report: Report) {
+  :replying(turn) = @state else return
+  if round != turn.round or turn.call is not :ask_if_needed { return }
+
+  for block in report.wanted {
+    if @gaps.has(block) { @overheard.add(block) }
+  }
+}
+
+// Records that a block is safely in the file. Until then, the laptop goes on asking for it. A
+// program that resumes a download can call this for each block that it already has. Returns false,
+// and does nothing, if the block isn't a missing one.
+export fn Receiver.mark_saved(edit self, block: u32) -> ignorable Bool {
+  claim result == (old @gaps).has(block)
+  claim every other: Int {
+    @gaps.has(other) == ((old @gaps).has(other) and other != block)
+  }
+
+  is_new = @gaps.has(block)
+  @gaps.fill(block)
+  is_new
+}
+
+// Returns how many blocks are yet to be saved.
+export fn Receiver.missing(self) -> u32 { @gaps.count }
+
+// Says what to do now. Call it after each packet, and when a wait is over.
+export fn Receiver.next(edit self, now: Duration) -> ReceiverStep {
+  match @state {
+    :listening => :listen
+    :finished => :finished
+    :not_in_class => :not_in_class
+    :replying(turn) if now < turn.due => :wait(turn.due - now)
+    :replying(turn) => {
+      @state = :listening
+      report = @reply(turn) else return :listen
+      :send(wire.encode(Message {
+        lesson_id: @lesson.id,
+        round: turn.round,
+        body: :report(report),
+      }))
+    }
+  }
+}
+
+// Returns none if the laptop should stay quiet.
+fn Receiver.reply(self, turn: Turn) -> Report? {
+  // **Confirmed.** A report confirms every block exactly when they're all saved.
+  claim if result is some(report) {
+    report.laptop == @laptop and (report.missing == 0) == not @gaps.is_saved.has(false)
+  }
+
+  // **Quiet.** It's silent only while it waits for catch-up, or if it has nothing new to ask for.
+  claim (result is none)
+    == (@gaps.count > 0
+      and (turn.call is :wait
+        or (turn.call is :ask_if_needed
+          and @gaps.to_ask_for(turn.ask_limit, @overheard).is_empty())))
+
+  wanted: List<u32> = match turn.call {
+    :ask_if_needed | :answer => @gaps.to_ask_for(turn.ask_limit, @overheard)
+    :join | :wait | :finished => []
+  }
+
+  // A laptop that's wrongly listed as finished has lost its file, and has to say so.
+  has_news = match turn.call {
+    :join | :answer | :finished => true
+    :wait | :ask_if_needed => @gaps.count == 0 or not wanted.is_empty()
+  }
+
+  if not has_news { return none }
+  Report { laptop: @laptop, missing: @gaps.count, tally: @tally, wanted }
+}

@@ -1,0 +1,122 @@
+const four_blocks = Lesson { id: 7, size: 3 * 1400 + 5 }
+
+fn packet_of(round: u64, body: wire.Body) -> List<u8> {
+  wire.encode(Message { lesson_id: 7, round, body })
+}
+
+fn block_packet(number: u32, size: Size = 1400) -> List<u8> {
+  bytes = List.filled(size, u8(9))
+  packet_of(1, :block(Block { number, bytes }))
+}
+
+// Laptop 0, with some blocks saved.
+fn holding(blocks: [u32]) -> Receiver {
+  var receiver = Receiver.new(four_blocks, 0)
+  for block in blocks { receiver.mark_saved(block) }
+  receiver
+}
+
+fn Receiver.polled(edit self, call: Call, round: u64 = 2) {
+  poll = Poll { file_size: four_blocks.size, reply_ms: 80, ask_limit: 3, calls: [call] }
+  expect @hear(packet_of(round, :poll(poll)), 0s) is none
+}
+
+fn Receiver.neighbor_asks(edit self, wanted: [u32], round: u64 = 2) {
+  report = Report { laptop: 1, missing: 4, tally: Tally {}, wanted }
+  expect @hear(packet_of(round, :report(report)), 0s) is none
+}
+
+fn Receiver.spoken(edit self) -> Report? {
+  :send(packet) = @next(60ms) else return none
+  :report(report) = (try wire.decode(packet)).body else panic("a laptop only sends reports")
+  report
+}
+
+fn Receiver.asked(edit self) -> List<u32>? { (try @spoken()).wanted }
+
+test "a block is offered until it's saved" {
+  var receiver = holding([])
+  packet = block_packet(3, 5)
+  for _ in 0..2 {
+    expect receiver.hear(packet, 0s) == Piece { block: 3, offset: 4200, bytes: [9; 5] }
+    expect receiver.missing() == 4
+  }
+
+  expect receiver.mark_saved(3) and receiver.hear(packet, 0s) is none
+  expect not receiver.mark_saved(3) and not receiver.mark_saved(4) and receiver.missing() == 3
+}
+
+test "a block that doesn't fit this lesson is ignored" {
+  var receiver = holding([])
+  for packet in [block_packet(4), block_packet(3), block_packet(0, 5)] {
+    expect receiver.hear(packet, 0s) is none
+  }
+
+  var other = Receiver.new(Lesson { ..four_blocks, id: 8 }, 0)
+  expect other.hear(block_packet(0), 0s) is none
+}
+
+test "a laptop waits its turn, and then asks once for its earliest gaps" {
+  var receiver = holding([])
+  expect receiver.next(0s) is :listen
+  receiver.polled(:ask_if_needed)
+  expect receiver.next(0s) is :wait(delay) and 10ms <= delay <= 60ms
+  expect receiver.asked() == [0, 1, 2]
+  expect receiver.next(1s) is :listen
+}
+
+test "a laptop leaves out what its neighbors asked for, and is quiet if that's everything" {
+  var receiver = holding([1])
+  receiver.polled(:ask_if_needed)
+  receiver.neighbor_asks([0, 1])
+  expect receiver.asked() == [2, 3]
+
+  receiver.polled(:ask_if_needed, round: 3)
+  receiver.neighbor_asks([0, 2], round: 3)
+  receiver.neighbor_asks([3], round: 3)
+  expect receiver.spoken() is none
+
+  // The resends were lost, and a request from an earlier round is no reason to keep quiet.
+  receiver.polled(:ask_if_needed, round: 4)
+  receiver.neighbor_asks([0, 2, 3], round: 3)
+  expect receiver.asked() == [0, 2, 3]
+}
+
+test "a laptop that's called on answers at once and in full, with what it heard" {
+  var receiver = holding([1])
+  for number in [u32(1), 2] { _ = receiver.hear(block_packet(number), 0s) }
+  receiver.polled(:answer)
+  receiver.neighbor_asks([0, 2, 3])
+  expect (copy receiver).next(0s) is :send(_)
+  expect receiver.spoken()
+    == Report { laptop: 0, missing: 3, tally: Tally { round: 1, blocks: 2 }, wanted: [0, 2, 3] }
+}
+
+test "a laptop that waits for catch-up speaks only to confirm" {
+  var receiver = holding([0, 1, 2])
+  receiver.polled(:wait)
+  expect receiver.spoken() is none
+  receiver.mark_saved(3)
+  receiver.polled(:wait)
+  expect receiver.spoken()?.missing == 0
+}
+
+test "a laptop confirms until the teacher lists it as finished" {
+  var receiver = holding([0, 1, 2, 3])
+  receiver.polled(each(Call.join, :wait, :ask_if_needed, :answer))
+  expect receiver.spoken()?.missing == 0 and receiver.next(1s) is :listen
+  receiver.polled(:finished)
+  expect receiver.next(0s) is :finished
+}
+
+test "a laptop that's unknown, or wrongly listed as finished, says what it lacks" {
+  var receiver = holding([0])
+  receiver.polled(each(Call.join, :finished))
+  expect receiver.spoken() == Report { laptop: 0, missing: 3, tally: Tally {}, wanted: [] }
+}
+
+test "a laptop learns that its number isn't in the class" {
+  var receiver = Receiver.new(four_blocks, 1)
+  receiver.polled(:join)
+  expect receiver.next(0s) is :not_in_class
+}
