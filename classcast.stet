@@ -6,6 +6,7 @@ must only panic explicitly
 
 import ./lesson { Lesson }
 import ./receiver
+import ./sender
 import ./wire
 
 // Returns the lesson that a packet from the teacher announces, or none for any other packet. A

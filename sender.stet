@@ -1,0 +1,158 @@
+// The teacher's side. A round is a poll, a time for replies, and then each block that was asked
+// for, once and in order. Even a block's first broadcast answers a request, so one loop does the
+// lesson, its repairs and the catch-up rounds.
+
+import bitset { BitSet }
+import ./lesson { Extent, Lesson }
+import ./pace { Pace, Pacing }
+import ./roster { ClassSize, Roster, Standing }
+import ./wire { Block, Call, Message, Poll, Report }
+
+pub type SenderStep =
+  | send_block(Extent)   // Read these bytes, pass them to `pack_block`, and broadcast the result.
+  | send_poll(List<u8>)  // Broadcast this packet.
+  | wait(Duration)       // Pass on any packets that arrive, and ask again after this long.
+
+pub data Progress { standing: Standing, missing: u32 }
+
+pub type BadBlock = no_such_block | wrong_size
+
+// A caller that wakes late may make up this much lost time, since timers are coarser than blocks.
+pub const max_burst = 4ms
+
+// The last round that had any blocks, and how many it has sent.
+data Batch { round: u64 = 0, blocks: Size = 0 }
+
+pub type Sender {
+  lesson: Lesson,
+  roster: Roster,
+  pace: Pace,
+  due: Duration,  // Nothing is sent before this time.
+  pub readonly round: u64 = 0,
+  wanted: BitSet = BitSet.new(),      // The blocks that were asked for in this round.
+  pub readonly next_block: Size = 0,  // Those below this have been sent.
+  batch: Batch = Batch {},
+}
+  claim every block: Int {
+    if @wanted.has(block) { block < @lesson.block_count() }
+  }
+
+  // **One resend.** Nothing but a new round goes back to earlier blocks, or drops a request.
+  claim every method except [next] {
+    @round == old @round and @next_block == old @next_block and every block: Int {
+      if (old @wanted).has(block) { @wanted.has(block) }
+    }
+  }
+
+// Begins by calling for laptops to join. `now`, here and in `next`, is the time on a clock that
+// never goes back.
+export fn Sender.new(
+  lesson: Lesson,
+  class_size: ClassSize,
+  pacing: Pacing,
+  now: Duration,
+) -> Sender {
+  claim result.roster.members.size == class_size
+  claim every member in result.roster.members { member.standing is :absent }
+
+  Sender {
+    lesson,
+    roster: Roster.new(class_size, lesson.block_count()),
+    pace: Pace.new(pacing),
+    due: now,
+  }
+}
+
+// Starts sending the lesson to the laptops that have joined. Any others will be latecomers.
+export fn Sender.start(edit self) { @roster.start() }
+
+// Takes any packet that arrives. Returns true if it was a laptop's report, and was taken.
+export fn Sender.hear(edit self, packet: [u8]) -> ignorable Bool {
+  message = wire.decode(packet) else return false
+  :report(report) = message.body else return false
+  if message.lesson_id != @lesson.id or not @is_current(message.round) { return false }
+  if not fits(report, @lesson) { return false }
+  if not @roster.record(report.laptop, message.round, report.missing) { return false }
+
+  if @roster.has_started and @roster.members[report.laptop].standing.is_served() {
+    for block in report.wanted { @wanted.add(block) }
+  }
+
+  true
+}
+
+// A late report still counts if no block has gone out since its poll. After that, it may ask for
+// what was just sent, so it's dropped, and the laptop asks again for whatever it still lacks.
+fn Sender.is_current(self, round: u64) -> Bool { @batch.round < round <= @round }
+
+fn fits(report: Report, lesson: Lesson) -> Bool {
+  report.missing <= lesson.block_count()
+    and report.wanted.all(block => block < lesson.block_count())
+}
+
+// Says what to do now. It goes on polling even when everyone has finished, which tells them so.
+export fn Sender.next(edit self, now: Duration) -> SenderStep {
+  // **One resend.** A round sends the lowest block that's wanted and that it hasn't passed.
+  claim if result is :send_block(extent) {
+    @round == old @round
+      and identical(@wanted, old @wanted)
+      and @lesson.extent(extent.block) == extent
+      and @wanted.has(extent.block)
+      and old @next_block <= extent.block
+      and @next_block == extent.block + 1
+      and every block in old @next_block..extent.block { not @wanted.has(block) }
+  }
+
+  // It ends only when it has sent them all, and leaves no request over for the next.
+  claim if result is :send_poll(_) {
+    @round == old @round + 1 and @next_block == 0 and every block: Int {
+      not @wanted.has(block) and if (old @wanted).has(block) { block < old @next_block }
+    }
+  }
+
+  claim (result is :wait(_)) == (now < old @due)
+  claim if result is :wait(_) { identical(self, old self) }
+
+  if now < @due { return :wait(@due - now) }
+
+  block = @wanted.first_from(@next_block) else {
+    @round += 1
+    @wanted.clear()
+    @next_block = 0
+    @due = now + Duration.from_ms(@pace.limits.reply_ms)
+    calls = @roster.begin_round(@round)
+    return :send_poll(@poll(calls))
+  }
+
+  extent = @lesson.extent(u32(block)) else panic("only the lesson's blocks are wanted")
+  if @batch.round != @round { @batch = Batch { round: @round } }
+  @batch.blocks += 1
+  @next_block = block + 1
+  @due = max(@due, now - max_burst) + @pace.interval()
+  :send_block(extent)
+}
+
+// Returns the packet for a block that `next` asked for, given its bytes.
+export fn Sender.pack_block(self, block: u32, bytes: [u8]) -> List<u8> fails BadBlock {
+  extent = @lesson.extent(block) else fail :no_such_block
+  if bytes.size != extent.size { fail :wrong_size }
+  @packet(:block(Block { number: block, bytes }))
+}
+
+fn Sender.poll(self, take calls: List<Call>) -> List<u8> {
+  reply_ms = @pace.limits.reply_ms
+  @packet(:poll(Poll { file_size: @lesson.size, reply_ms, ask_limit: @pace.ask_limit(), calls }))
+}
+
+fn Sender.packet(self, body: wire.Body) -> List<u8> {
+  wire.encode(Message { lesson_id: @lesson.id, round: @round, body })
+}
+
+// Returns how a laptop stood at its last report, or none if the class has no such laptop.
+export fn Sender.progress(self, laptop: Int) -> Progress? {
+  member = try @roster.members.get(laptop)
+  Progress { standing: member.standing, missing: member.missing }
+}
+
+// Returns how many laptops have this standing.
+export fn Sender.count(self, standing: Standing) -> Size { @roster.count(standing) }

@@ -1,0 +1,94 @@
+import ./wire { Laptop, Tally }
+
+const big_lesson = Lesson { id: 7, size: 1000 * 1400 - 1 }
+const block_a_ms = Pacing { rate: 1_400_000, reply_ms: 100 }
+
+fn report_packet(round: u64, report: Report, lesson_id: u64 = 7) -> List<u8> {
+  wire.encode(Message { lesson_id, round, body: :report(report) })
+}
+
+fn Sender.told(edit self, laptop: Laptop, missing: u32, wanted: [u32] = []) -> Bool {
+  @hear(report_packet(@round, Report { laptop, missing, tally: Tally {}, wanted }))
+}
+
+// Runs to the next poll, and returns the blocks that were sent on the way.
+fn Sender.run_round(edit self) -> List<u32> {
+  var sent = List<u32>()
+  while @next(@due) is :send_block(extent) { sent.push(extent.block) }
+  sent
+}
+
+// A class of four that has started with three, and is listening for their first requests.
+fn started() -> Sender {
+  var sender = Sender.new(big_lesson, 4, block_a_ms, 0s)
+  expect sender.run_round() == []
+  for laptop in 0..3 { expect sender.told(laptop, 1000) }
+  sender.start()
+  expect sender.run_round() == []
+  sender
+}
+
+test "several requests for a block cause one resend, and the next round can ask again" {
+  var sender = started()
+  expect sender.told(0, 2, [4, 9]) and sender.told(1, 2, [2, 4]) and sender.told(2, 2, [4, 9])
+  expect sender.run_round() == [2, 4, 9]
+  expect sender.told(1, 1, [4])
+  expect sender.run_round() == [4]
+  expect sender.run_round() == []
+}
+
+test "a request that crosses the resend doesn't cause another" {
+  var sender = started()
+  round = sender.round
+  late = report_packet(round, Report { laptop: 1, missing: 1, tally: Tally {}, wanted: [4] })
+  expect sender.told(0, 2, [4, 9])
+  expect sender.next(sender.due) is :send_block(Extent { block: 4, .. })
+  expect not sender.hear(late) and sender.run_round() == [9]
+  expect not sender.hear(late) and sender.run_round() == []
+}
+
+test "a late request counts if nothing was sent meanwhile" {
+  var sender = started()
+  late = report_packet(sender.round, Report { laptop: 1, missing: 1, tally: Tally {}, wanted: [4] })
+  expect sender.run_round() == []
+  expect sender.hear(late) and sender.run_round() == [4]
+}
+
+test "a latecomer's requests wait until the others have confirmed" {
+  var sender = started()
+  expect sender.told(3, 1000, [0, 1]) and sender.run_round() == []
+  expect sender.progress(3) == Progress { standing: :waiting, missing: 1000 }
+
+  for laptop in 0..3 { expect sender.told(laptop, 0) }
+  expect sender.run_round() == [] and sender.count(:finished) == 3
+  expect sender.told(3, 1000, [0, 1]) and sender.run_round() == [0, 1]
+}
+
+test "a report that doesn't fit this lesson changes nothing" {
+  var sender = started()
+  done = Report { laptop: 0, missing: 0, tally: Tally {}, wanted: [] }
+  expect not sender.hear(report_packet(sender.round, done, lesson_id: 8))
+  expect not sender.hear(report_packet(sender.round + 1, done))
+  expect not sender.told(4, 0) and not sender.told(0, 1001) and not sender.told(0, 2, [5, 1000])
+  expect sender.roster.members == started().roster.members and sender.run_round() == []
+  expect sender.progress(4) is none
+}
+
+test "blocks go out at the pace, and a caller that wakes late gets only a short burst" {
+  var sender = started()
+  expect sender.told(0, 1000, List.filled_by(99, at => u32(at)))
+  expect sender.next(150ms) == :wait(50ms)
+  expect sender.next(200ms) is :send_block(_) and sender.next(200ms) == :wait(1ms)
+
+  for _ in 0..5 { expect sender.next(9s) is :send_block(_) }
+  expect sender.next(9s) == :wait(1ms)
+}
+
+test "a block is packed only from bytes of the right size" {
+  sender = started()
+  bytes = List.filled(1399, u8(9))
+  packet = sender.pack_block(999, bytes)
+  expect wire.decode(packet)?.body == some(:block(Block { number: 999, bytes }))
+  expect sender.pack_block(0, bytes) fails :wrong_size
+  expect sender.pack_block(1000, bytes) fails :no_such_block
+}
