@@ -1,0 +1,74 @@
+// Whole lessons, in the simulated classroom.
+
+import ./room { Air, Desk, Room }
+
+const megabyte = 1_000_000
+
+fn desks(count: Size, loss: F64) -> List<Desk> { List.filled(count, Desk { loss }) }
+
+fn expect_all_finish(edit room: Room, count: Int) {
+  room.run_until_finished(count)
+  for laptop in 0..count { expect room.has_whole_file(laptop) }
+}
+
+test "with no losses, forty laptops cost one copy of the file and few reports" {
+  var room = Room.new(1000 * 1400, desks(40, 0.0))
+  expect_all_finish(edit room, 40)
+  expect room.blocks_sent == 1000
+
+  // Each joins and confirms, and only those called on speak in the two rounds between.
+  expect room.reports_sent == 2 * 40 + 2 * 3
+}
+
+test "forty laptops that each lose 5% cost little more than two copies" {
+  var room = Room.new(2 * megabyte, desks(40, 0.05))
+  expect_all_finish(edit room, 40)
+  expect room.blocks_sent * 1400 < 2 * megabyte * 22 / 10
+}
+
+test "an empty file and a tiny one arrive" {
+  var room = Room.new(each(0, 1, 1400, 1401), desks(3, 0.3))
+  expect_all_finish(edit room, 3)
+}
+
+test "a latecomer gets the file after the others, who finish no later" {
+  var alone = Room.new(2 * megabyte, desks(5, 0.0))
+  alone.run_until_finished(5)
+
+  var room = Room.new(2 * megabyte, desks(5, 0.0) + [Desk { opens_at: 2s }])
+  room.run_until_finished(5)
+  expect room.standing(5) == :waiting and room.blocks_sent == alone.blocks_sent
+  expect_all_finish(edit room, 6)
+}
+
+test "a laptop that restarts with nothing gets the file again" {
+  var room = Room.new(2 * megabyte, desks(2, 0.02) + [Desk { wiped_at: each(2500ms, 20s) }])
+  room.run_until(21s)
+  expect_all_finish(edit room, 3)
+}
+
+test "replies that take longer than the reply time still get the lesson through" {
+  var room = Room.new(megabyte, desks(5, 0.05), Air { delay: each(60ms, 400ms) })
+  expect_all_finish(edit room, 5)
+}
+
+type Percent = Int where 0 <= it <= 70
+type Tenths = Int where 0 <= it <= 60
+data Habits { loss: Percent, opens: Tenths, sleeps: Tenths, sleeps_for: Tenths, wiped: Tenths? }
+
+test "whatever the laptops and the air do, everyone ends up with the file" (
+  first: Habits,
+  others: List<Habits>,
+  seed: u64,
+) {
+  class = ([first] + others).first_items(6).map(habits => Desk {
+    loss: F64(habits.loss) / 100.0,
+    opens_at: habits.opens * 100ms,
+    closed: (habits.sleeps * 100ms, (habits.sleeps + habits.sleeps_for) * 100ms),
+    wiped_at: habits.wiped.map(tenths => tenths * 100ms),
+  })
+
+  var room = Room.new(200_000, class, Air { bytes_per_second: 200_000, mishap: 0.05 }, seed: seed)
+  room.run_until(12s)
+  expect_all_finish(edit room, class.size)
+}

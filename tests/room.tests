@@ -1,0 +1,171 @@
+// A simulated classroom, which drives the real sender and receivers with real packets. It checks
+// the rules in NOTES.md from outside, by what's on the air and on the laptops' disks.
+
+import random
+import ../lesson { Lesson }
+import ../pace { Pacing }
+import ../receiver { Receiver }
+import ../roster { Standing }
+import ../sender { Sender }
+import ../wire
+
+// How one laptop behaves.
+pub data Desk {
+  loss: F64 = 0.0,  // The chance that it misses a packet.
+  opens_at: Duration = 0s,
+  closed: (Duration, Duration) = (0s, 0s),  // It's asleep from the first time to the second.
+  wiped_at: Duration? = none,               // It restarts, with an empty file.
+  can_save: Bool = true,
+}
+
+// The access point sends one packet at a time, and drops those that don't fit in its queue.
+pub data Air {
+  bytes_per_second: Int = 1_000_000,
+  queue_size: Size = 64,
+  delay: Duration = 2ms,
+  mishap: F64 = 0.0,  // The chance of each of these: a packet is lost, damaged or repeated later.
+}
+
+type Machine { desk: Desk, receiver: Receiver, file: List<u8>, finished_at: Duration? = none }
+
+pub type Room {
+  pub readonly teacher: Sender,
+  pub readonly now: Duration = 0s,
+  pub readonly blocks_sent: Int = 0,
+  pub readonly reports_sent: Int = 0,
+  lesson: Lesson,
+  file: List<u8>,
+  air: Air,
+  machines: List<Machine>,
+  rng: random.Rng,
+  in_flight: Deque<(Duration, List<u8>)> = Deque(),
+  air_is_free_at: Duration = 0s,
+  echoes: List<List<u8>> = [],
+  sent_this_round: Set<u32> = Set(),
+}
+
+const tick = 1ms
+const starts_at = 1s
+
+pub fn Room.new(
+  file_size: Int,
+  desks: [Desk],
+  air: Air = Air {},
+  pacing: Pacing = Pacing { rate: 900_000, reply_ms: 100 },
+  seed: u64 = 1,
+) -> Room {
+  var rng = random.new(seed)
+  lesson = Lesson { id: seed, size: file_size }
+  file = rng.bytes(file_size)
+  machines = List.filled_by(desks.size, laptop => fresh_machine(desks[laptop], lesson, laptop))
+  Room { teacher: Sender.new(lesson, desks.size, pacing, 0s), lesson, file, air, machines, rng }
+}
+
+fn fresh_machine(desk: Desk, lesson: Lesson, laptop: Int) -> Machine {
+  Machine { desk, receiver: Receiver.new(lesson, laptop), file: List.filled(lesson.size, u8(0)) }
+}
+
+fn Desk.is_awake(self, now: Duration) -> Bool {
+  now >= @opens_at and not @closed.0 <= now < @closed.1
+}
+
+// Runs until the teacher lists this many laptops as finished.
+pub fn Room.run_until_finished(edit self, count: Int, limit: Duration = 5m) {
+  while @teacher.count(:finished) < count {
+    expect @now < limit
+    @step()
+  }
+}
+
+pub fn Room.run_until(edit self, time: Duration) {
+  while @now < time { @step() }
+}
+
+pub fn Room.standing(self, laptop: Int) -> Standing? { @teacher.progress(laptop)?.standing }
+
+pub fn Room.has_whole_file(self, laptop: Int) -> Bool { @machines[laptop].file == @file }
+
+fn Room.step(edit self) {
+  @now += tick
+  if @now == starts_at { @teacher.start() }
+  while @in_flight.first() is some((arrival, _)) and arrival <= @now {
+    (_, packet) = @in_flight.pop_front() else panic("there's a first packet")
+    @deliver(packet)
+  }
+
+  @run_teacher()
+  for laptop in 0..@machines.size { @run_laptop(laptop) }
+}
+
+fn Room.run_teacher(edit self) {
+  loop {
+    match @teacher.next(@now) {
+      :wait(_) => return
+      :send_poll(packet) => {
+        @sent_this_round.clear()
+        @broadcast(packet)
+      }
+      :send_block(extent) => {
+        expect @sent_this_round.add(extent.block)
+        @blocks_sent += 1
+        bytes = @file[extent.offset..extent.offset + extent.size]
+        packet = @teacher.pack_block(extent.block, bytes) catch _ { panic("it asked for this") }
+        @broadcast(packet)
+      }
+    }
+  }
+}
+
+fn Room.run_laptop(edit self, laptop: Int) {
+  edit machine = @machines[laptop]
+  if machine.desk.wiped_at == @now {
+    machine = Machine {
+      ..fresh_machine(machine.desk, @lesson, laptop),
+      finished_at: machine.finished_at,
+    }
+  }
+
+  if machine.desk.is_awake(@now) and machine.receiver.next(@now) is :send(packet) {
+    @reports_sent += 1
+    @broadcast(packet)
+  }
+}
+
+fn Room.broadcast(edit self, take packet: List<u8>) {
+  expect packet.size <= wire.max_packet_size
+  block_time = 1s * wire.max_packet_size / @air.bytes_per_second
+  if @air_is_free_at - @now > block_time * @air.queue_size { return }
+
+  // Even an empty frame takes some of the air.
+  @air_is_free_at = max(@air_is_free_at, @now) + 1s * (packet.size + 60) / @air.bytes_per_second
+  if @rng.chance(@air.mishap) { return }
+  if @rng.chance(@air.mishap) { packet[@rng.below(packet.size)] ^= 0x10 }
+  if @rng.chance(@air.mishap) { @echoes.push(packet) }
+  @in_flight.push_back((@air_is_free_at + @air.delay, packet))
+  if not @echoes.is_empty() and @rng.chance(@air.mishap) {
+    echo = @echoes.swap_remove(@rng.below(@echoes.size))
+    @in_flight.push_back((@air_is_free_at + @air.delay, echo))
+  }
+}
+
+fn Room.deliver(edit self, packet: [u8]) {
+  if @teacher.hear(packet) { @check_finished() }
+
+  for edit machine in @machines {
+    if not machine.desk.is_awake(@now) or @rng.chance(machine.desk.loss) { continue }
+    piece = machine.receiver.hear(packet, @now) else continue
+    if not machine.desk.can_save { continue }
+    machine.file[piece.offset..piece.offset + piece.bytes.size].copy_from(piece.bytes)
+    expect machine.receiver.mark_saved(piece.block)
+  }
+}
+
+// A laptop has the whole file when it's first listed as finished, unless it has just been wiped.
+fn Room.check_finished(edit self) {
+  for laptop in 0..@machines.size {
+    if @standing(laptop) != :finished or @machines[laptop].finished_at is not none { continue }
+    @machines[laptop].finished_at = @now
+    was_wiped = @machines[laptop].desk.wiped_at is some(time) and time <= @now
+    expect was_wiped or @has_whole_file(laptop)
+  }
+}
