@@ -16,8 +16,12 @@ export fn default_pacing() -> Pacing { Pacing { rate: 250_000, reply_ms: 200 } }
 // A round sends for about this many reply times, so that little of the period is spent listening.
 const replies_per_round = 8
 
-// A round isn't planned any smaller than this, however slow the pace.
+// A round of fewer blocks says too little about losses, so none is planned that small.
 pub const min_batch = 128
+
+// How much of a round a laptop heard, in thousandths.
+pub const whole_share = 1000
+pub type Share = Int where 0 <= it <= whole_share
 
 pub type Pace { pub readonly limits: Pacing, pub readonly rate: Rate }
 

@@ -1,5 +1,6 @@
 // The teacher's list of the class: who is being served, who waits for catch-up and who is done.
 
+import ./pace { Share, whole_share }
 import ./wire { Call, Laptop, max_class_size }
 
 pub type ClassSize = Int where 1 <= it <= max_class_size
@@ -21,11 +22,20 @@ const spot_checks = 3
 // Those who wait are let in this often, so that a slow catch-up round can't keep them out.
 pub const catch_up_polls = 32
 
+// A laptop is moved to catch-up after this many setbacks with no good report between them.
+const max_setbacks = 3
+
+// What a laptop that's being served said in this round. `heard` is none after a small round.
+pub data Answer { heard: Share?, is_stuck: Bool }
+
 pub data Member {
   standing: Standing = :absent,
-  missing: u32,         // As of its last report.
-  last_round: u64 = 0,  // The round of that report.
+  missing: u32,             // As of its last report.
+  last_round: u64 = 0,      // The round of that report.
+  has_asked: Bool = false,  // It was being served then, so it should lack fewer blocks by the next.
   is_called: Bool = false,
+  answer: Answer? = none,
+  setbacks: u8 = 0,
 }
 
 pub type Roster {
@@ -43,6 +53,9 @@ pub type Roster {
     (member.standing is :finished) == (member.standing is not :absent and member.missing == 0)
   }
 
+  // **No pace.** Nothing that a laptop said is kept once it's moved to catch-up.
+  claim every member in @members { member.answer is none or member.standing.is_served() }
+
 pub fn Roster.new(class_size: ClassSize, block_count: u32) -> Roster {
   claim result.members.size == class_size
   claim every member in result.members { member.standing is :absent }
@@ -58,7 +71,13 @@ pub fn Roster.count(self, standing: Standing) -> Size {
 }
 
 // Takes a laptop's report. Returns false for one that's a copy, or was overtaken by a later one.
-pub fn Roster.record(edit self, laptop: Laptop, round: u64, missing: u32) -> Bool {
+pub fn Roster.record(
+  edit self,
+  laptop: Laptop,
+  round: u64,
+  missing: u32,
+  heard: Share? = none,
+) -> Bool {
   claim result == (laptop < @members.size and round > (old @members)[laptop].last_round)
   claim if result { (@members[laptop].standing is :finished) == (missing == 0) }
   claim every at, member in @members { (result and at == laptop) or member == (old @members)[at] }
@@ -66,9 +85,14 @@ pub fn Roster.record(edit self, laptop: Laptop, round: u64, missing: u32) -> Boo
   edit member = @members.get(laptop) else return false
   if round <= member.last_round { return false }
 
-  member.standing = standing_after(member, missing, @has_started)
-  member.missing = missing
-  member.last_round = round
+  standing = standing_after(member, missing, @has_started)
+  member = if @has_started and standing.is_served() {
+    answer = Answer { heard, is_stuck: member.has_asked and missing == member.missing }
+    Member { ..member, standing, missing, last_round: round, has_asked: true, answer }
+  } else {
+    Member { standing, missing, last_round: round }
+  }
+
   true
 }
 
@@ -83,6 +107,54 @@ fn standing_after(member: Member, missing: u32, has_started: Bool) -> Standing {
   }
 }
 
+// Ends the time for replies, and moves any persistent straggler to catch-up.
+pub fn Roster.review(edit self) {
+  yardstick = if @is_one_holding_up_others() { whole_share } else { @typical_share() }
+  for edit member in @members { member = reviewed(member, yardstick) }
+}
+
+// Returns the middle share of those who were called on, or the better of two. The others who spoke
+// wouldn't be a fair sample, since it's losses that make them speak.
+pub fn Roster.typical_share(self) -> Share? {
+  // **No pace.** It's never the share of a laptop that waits for catch-up.
+  claim if result is some(share) {
+    any member in @members {
+      member.standing.is_served() and member.answer?.heard == share
+    }
+  }
+
+  shares = @members.filter_map(member => if member.is_called { member.answer?.heard } else { none })
+  shares.sorted().get(shares.size / 2)
+}
+
+// A laptop that's served alone is always typical, however weak, so it needs another yardstick.
+fn Roster.is_one_holding_up_others(self) -> Bool {
+  @count(:receiving) == 1 and @count(:waiting) > 0
+}
+
+fn reviewed(member: Member, yardstick: Share?) -> Member {
+  if not member.standing.is_served() { return member }
+  if member.answer is none and not member.is_called { return member }
+
+  if not has_setback(member.answer, yardstick) {
+    return Member { ..member, answer: none, setbacks: 0 }
+  }
+
+  if member.setbacks < max_setbacks - 1 {
+    return Member { ..member, answer: none, setbacks: member.setbacks + 1 }
+  }
+
+  Member { standing: :waiting, missing: member.missing, last_round: member.last_round }
+}
+
+// A setback is not answering, gaining nothing, or hearing under three quarters of what's typical.
+// Losses that the whole class shares are the access point's fault, and not any one laptop's.
+fn has_setback(reply: Answer?, yardstick: Share?) -> Bool {
+  answer = reply else return true
+  answer.is_stuck
+    or (answer.heard is some(heard) and yardstick is some(typical) and heard * 4 < typical * 3)
+}
+
 // Lets in those who wait, if it's their time, and returns what the poll tells each laptop.
 pub fn Roster.begin_round(edit self, round: u64) -> List<Call> {
   claim result.size == @members.size
@@ -93,7 +165,7 @@ pub fn Roster.begin_round(edit self, round: u64) -> List<Call> {
 }
 
 fn Roster.admit(edit self, round: u64) {
-  if @members.any(member => member.standing is :receiving) { return }
+  if not @has_started or @members.any(member => member.standing is :receiving) { return }
   is_under_way = @members.any(member => member.standing is :catching_up)
   if is_under_way and round % catch_up_polls != 0 { return }
 

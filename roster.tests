@@ -57,3 +57,60 @@ test "a laptop that loses its blocks is moved to catch-up, even if it had finish
   expect roster.record(0, 2, each(u32(0), 40)) and roster.record(0, 3, 100)
   expect roster.standings() == [:waiting]
 }
+
+// Runs a round in which each laptop reports this share, with one block gained, or is silent.
+fn Roster.run_round(edit self, round: Int, shares: [Share?]) {
+  _ = @begin_round(u64(round))
+  for laptop, heard in shares {
+    if heard is not none { expect @record(laptop, u64(round), u32(100 - round), heard) }
+  }
+
+  @review()
+}
+
+test "three setbacks in a row move a laptop to catch-up, and a good report clears them" {
+  var roster = started(3, 3)
+  bad = each(some(Share(749)), none)
+  for round, heard in [bad, bad, some(750), bad, bad] {
+    roster.run_round(round + 2, [1000, heard, 1000])
+    expect roster.count(:receiving) == 3
+  }
+
+  roster.run_round(7, [1000, bad, 1000])
+  expect roster.standings() == [:receiving, :waiting, :receiving]
+}
+
+test "losses that everyone shares make nobody a straggler" {
+  var roster = started(3, 3)
+  for round in 2..9 { roster.run_round(round, [300, 280, 1000]) }
+  expect roster.count(:receiving) == 3
+}
+
+test "keeping quiet is no setback unless a laptop was called on" {
+  var roster = started(12, 12)
+  for round in 2..10 { roster.run_round(round, []) }
+  expect roster.count(:receiving) == 12
+  roster.run_round(10, [])
+  expect roster.count(:receiving) == 9
+}
+
+test "a laptop that answers but never gains a block is moved to catch-up" {
+  var roster = started(1, 1)
+  for round in 2..6 {
+    expect roster.begin_round(u64(round)) == [:answer] and roster.count(:receiving) == 1
+    expect roster.record(0, u64(round), 100, 1000)
+    roster.review()
+  }
+
+  expect roster.standings() == [:waiting]
+}
+
+test "a weak laptop that's served alone gives way to a latecomer" {
+  var roster = started(2, 1)
+  for round in 2..9 { roster.run_round(round, [400]) }
+  expect roster.standings() == [:receiving, :absent]
+
+  for round in 9..12 { roster.run_round(round, [400, 1000]) }
+  _ = roster.begin_round(12)
+  expect roster.standings() == [:catching_up, :catching_up]
+}

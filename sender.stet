@@ -4,9 +4,9 @@
 
 import bitset { BitSet }
 import ./lesson { Extent, Lesson }
-import ./pace { Pace, Pacing }
+import ./pace { Pace, Pacing, Share, min_batch, whole_share }
 import ./roster { ClassSize, Roster, Standing }
-import ./wire { Block, Call, Message, Poll, Report }
+import ./wire { Block, Call, Message, Poll, Report, Tally }
 
 pub type SenderStep =
   | send_block(Extent)   // Read these bytes, pass them to `pack_block`, and broadcast the result.
@@ -22,6 +22,14 @@ pub const max_burst = 4ms
 
 // The last round that had any blocks, and how many it has sent.
 data Batch { round: u64 = 0, blocks: Size = 0 }
+
+fn Batch.share_heard(self, tally: Tally) -> Share? {
+  if @blocks < min_batch { return none }
+  if tally.round != @round { return 0 }
+
+  // A laptop also counts any copies that the network makes.
+  min(Int(tally.blocks), @blocks) * whole_share / @blocks
+}
 
 pub type Sender {
   lesson: Lesson,
@@ -72,7 +80,9 @@ export fn Sender.hear(edit self, packet: [u8]) -> ignorable Bool {
   :report(report) = message.body else return false
   if message.lesson_id != @lesson.id or not @is_current(message.round) { return false }
   if not fits(report, @lesson) { return false }
-  if not @roster.record(report.laptop, message.round, report.missing) { return false }
+
+  heard = @batch.share_heard(report.tally)
+  if not @roster.record(report.laptop, message.round, report.missing, heard) { return false }
 
   if @roster.has_started and @roster.members[report.laptop].standing.is_served() {
     for block in report.wanted { @wanted.add(block) }
@@ -114,6 +124,7 @@ export fn Sender.next(edit self, now: Duration) -> SenderStep {
   claim if result is :wait(_) { identical(self, old self) }
 
   if now < @due { return :wait(@due - now) }
+  if @next_block == 0 { @roster.review() }
 
   block = @wanted.first_from(@next_block) else {
     @round += 1

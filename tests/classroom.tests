@@ -72,3 +72,31 @@ test "whatever the laptops and the air do, everyone ends up with the file" (
   room.run_until(12s)
   expect_all_finish(edit room, class.size)
 }
+
+test "one weak laptop hardly delays the rest, and gets the file afterward" {
+  set_time_limit(120s)
+  var alone = Room.new(20 * megabyte, desks(9, 0.01))
+  alone.run_until_finished(9)
+
+  var room = Room.new(20 * megabyte, desks(9, 0.01) + [Desk { loss: each(0.4, 0.8) }])
+  room.run_until_finished(9)
+  expect room.now < alone.now * 115 / 100 and not room.has_whole_file(9)
+  expect_all_finish(edit room, 10)
+}
+
+test "a laptop that's shut for an hour is still served when it opens" {
+  set_time_limit(120s)
+  var room = Room.new(2 * megabyte, desks(4, 0.02) + [Desk { closed: (2s, 1h) }])
+  room.run_until_finished(4, limit: 6s)
+  room.run_until(1h)
+  expect room.standing(4) is some(:waiting | :catching_up)
+  room.run_until_finished(5, limit: 1h + 3s)
+  expect room.has_whole_file(4)
+}
+
+test "a laptop that can't save never finishes, and doesn't keep a latecomer out" {
+  var room = Room.new(megabyte, [Desk {}, Desk { can_save: false }, Desk { opens_at: 10s }])
+  room.run_until(30s)
+  expect room.standing(0) == :finished and room.standing(2) == :finished
+  expect room.standing(1) is some(:waiting | :catching_up)
+}
