@@ -21,3 +21,5 @@
 - A laptop that reports more missing blocks than before has restarted, and is moved to catch-up at once, even if it had finished.
 - Catch-up begins when nobody is left receiving. Whoever is moved during it is let in again when it ends, or within 32 rounds.
 - A report is dropped if any block has gone out since the poll that it answers. The laptop asks again at a later poll.
+- The pace follows the typical laptop. After each round it goes up by a quarter, or down by a fifth if over 5% was lost and losses were worse at the faster of the last two rates. Steady radio loss doesn't slow it.
+- The rate counts the file's bytes, not headers or polls. A caller that wakes late may make up 4 ms in a burst.

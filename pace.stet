@@ -6,12 +6,16 @@ import ./wire { max_span }
 // Bytes of the file for each second.
 pub type Rate = u32 where it >= 1
 
-// `reply_ms` is how long the laptops get to answer a poll. A quarter of it has to be enough for a
+// The pace starts at `first`, and then follows the class, between `slowest` and `fastest`.
+// `reply_ms` is how long the laptops get to answer a poll. A quarter of it should be enough for a
 // packet to cross the room and another to come back.
-pub data Pacing { rate: Rate, reply_ms: u16 } where reply_ms >= 1
+pub data Pacing { slowest: Rate, first: Rate, fastest: Rate, reply_ms: u16 }
+  where slowest <= first <= fastest and reply_ms >= 1
 
 // Suits one weak access point.
-export fn default_pacing() -> Pacing { Pacing { rate: 250_000, reply_ms: 200 } }
+export fn default_pacing() -> Pacing {
+  Pacing { slowest: 30_000, first: 250_000, fastest: 3_000_000, reply_ms: 200 }
+}
 
 // A round sends for about this many reply times, so that little of the period is spent listening.
 const replies_per_round = 8
@@ -23,9 +27,50 @@ pub const min_batch = 128
 pub const whole_share = 1000
 pub type Share = Int where 0 <= it <= whole_share
 
-pub type Pace { pub readonly limits: Pacing, pub readonly rate: Rate }
+// A round that's heard this well wasn't too fast.
+const clean_share = 950
 
-pub fn Pace.new(limits: Pacing) -> Pace { Pace { limits, rate: limits.rate } }
+// A round's rate, and how much of it the typical laptop heard.
+data Trial { rate: Rate, heard: Share }
+
+pub type Pace { pub readonly limits: Pacing, pub readonly rate: Rate, previous: Trial? = none }
+  // **Limit.**
+  claim @limits.slowest <= @rate <= @limits.fastest
+  claim every method { @limits == old @limits }
+
+pub fn Pace.new(limits: Pacing) -> Pace {
+  claim result.limits == limits
+
+  Pace { limits, rate: limits.first }
+}
+
+// Steps up or down, given how much of the last round the typical laptop heard.
+pub fn Pace.adjust(edit self, heard: Share) {
+  claim if heard >= clean_share { @rate > old @rate or @rate == @limits.fastest }
+
+  trial = Trial { rate: @rate, heard }
+  rate = Int(@rate)
+  @rate = if @was_too_fast(trial) {
+    u32(max(rate * 4 / 5, @limits.slowest))
+  } else {
+    u32(min((rate * 5).ceil_div(4), @limits.fastest))
+  }
+
+  @previous = trial
+}
+
+// A weak radio loses packets at any speed, and slowing down for that would only waste the period.
+// So losses count only if they were worse at the faster of the last two rates.
+fn Pace.was_too_fast(self, trial: Trial) -> Bool {
+  if trial.heard >= clean_share { return false }
+
+  // With nothing to compare, try another rate.
+  previous = @previous else return trial.rate > @limits.slowest
+  if previous.rate == trial.rate { return trial.rate > @limits.slowest }
+
+  (slower, faster) = if previous.rate < trial.rate { (previous, trial) } else { (trial, previous) }
+  faster.heard * 10 <= slower.heard * 9
+}
 
 // Returns the time from one block to the next.
 pub fn Pace.interval(self) -> Duration {

@@ -1,4 +1,6 @@
-fn at(rate: Rate) -> Pace { Pace.new(Pacing { rate, reply_ms: 200 }) }
+fn at(rate: Rate) -> Pace {
+  Pace.new(Pacing { slowest: 1, first: rate, fastest: u32.max_value(), reply_ms: 200 })
+}
 
 test "the interval is rounded to the slow side" {
   expect at(1_400_000).interval() == 1ms and at(1_399_999).interval() == 1001us
@@ -9,4 +11,28 @@ test "a faster pace has larger rounds" {
   expect at(1).ask_limit() == 128
   expect at(1_400_000).ask_limit() == 1600
   expect at(u32.max_value()).ask_limit() == 11_200
+}
+
+// Returns the rates of rounds 20 to 39, on air that carries `capacity` and then loses a share.
+fn settled_rates(first: Rate, capacity: Int, lost: Share) -> List<Rate> {
+  var pace = Pace.new(Pacing { ..default_pacing(), first }), rates = List<Rate>()
+  for _ in 0..40 {
+    rates.push(pace.rate)
+    pace.adjust((whole_share - lost) * min(capacity, pace.rate) / pace.rate)
+  }
+
+  copy rates[20..]
+}
+
+test "the pace settles near what the air can carry, whatever it loses besides" {
+  capacity = each(100_000, 730_000, 2_000_000)
+  rates = settled_rates(each(Rate(30_000), 3_000_000), capacity, each(Share(0), 100, 600))
+  expect rates.all(rate => capacity * 55 / 100 < rate < capacity * 140 / 100)
+  expect rates.sum(rate => min(capacity, rate)) / rates.size > capacity * 85 / 100
+}
+
+test "the pace stays at a limit, or within a step of it" {
+  expect settled_rates(250_000, 9_000_000, 0).all(rate => rate == 3_000_000)
+  expect settled_rates(250_000, 9_000_000, 300).all(rate => 2_400_000 <= rate <= 3_000_000)
+  expect settled_rates(250_000, 9_000_000, 1000).all(rate => 30_000 <= rate <= 37_500)
 }

@@ -4,7 +4,7 @@
 
 import bitset { BitSet }
 import ./lesson { Extent, Lesson }
-import ./pace { Pace, Pacing, Share, min_batch, whole_share }
+import ./pace { Pace, Pacing, Rate, Share, min_batch, whole_share }
 import ./roster { ClassSize, Roster, Standing }
 import ./wire { Block, Call, Message, Poll, Report, Tally }
 
@@ -124,7 +124,11 @@ export fn Sender.next(edit self, now: Duration) -> SenderStep {
   claim if result is :wait(_) { identical(self, old self) }
 
   if now < @due { return :wait(@due - now) }
-  if @next_block == 0 { @roster.review() }
+
+  if @next_block == 0 {
+    if @roster.typical_share() is some(heard) { @pace.adjust(heard) }
+    @roster.review()
+  }
 
   block = @wanted.first_from(@next_block) else {
     @round += 1
@@ -158,6 +162,9 @@ fn Sender.poll(self, take calls: List<Call>) -> List<u8> {
 fn Sender.packet(self, body: wire.Body) -> List<u8> {
   wire.encode(Message { lesson_id: @lesson.id, round: @round, body })
 }
+
+// Returns the present pace, in bytes of the file for each second.
+export fn Sender.rate(self) -> Rate { @pace.rate }
 
 // Returns how a laptop stood at its last report, or none if the class has no such laptop.
 export fn Sender.progress(self, laptop: Int) -> Progress? {

@@ -1,7 +1,7 @@
 import ./wire { Laptop, Tally }
 
 const big_lesson = Lesson { id: 7, size: 1000 * 1400 - 1 }
-const block_a_ms = Pacing { rate: 1_400_000, reply_ms: 100 }
+const block_a_ms = Pacing { slowest: 1000, first: 1_400_000, fastest: 9_000_000, reply_ms: 100 }
 
 fn report_packet(round: u64, report: Report, lesson_id: u64 = 7) -> List<u8> {
   wire.encode(Message { lesson_id, round, body: :report(report) })
@@ -91,4 +91,22 @@ test "a block is packed only from bytes of the right size" {
   expect wire.decode(packet)?.body == some(:block(Block { number: 999, bytes }))
   expect sender.pack_block(0, bytes) fails :wrong_size
   expect sender.pack_block(1000, bytes) fails :no_such_block
+}
+
+test "a laptop's losses set the pace only while it's being served" {
+  var sender = started()
+  expect sender.told(0, 1000, List.filled_by(200, at => u32(at)))
+  tally = Tally { round: sender.round, blocks: 50 }
+  expect sender.run_round().size == 200
+
+  // Laptop 3 is a latecomer.
+  (laptop, rate) = each((0, 1_120_000), (3, 1_400_000))
+  expect sender.hear(report_packet(sender.round, Report {
+    laptop,
+    missing: 950,
+    tally,
+    wanted: [],
+  }))
+
+  expect sender.run_round() == [] and sender.rate() == rate
 }

@@ -1,5 +1,6 @@
 // Whole lessons, in the simulated classroom.
 
+import ../pace { Pacing, default_pacing }
 import ./room { Air, Desk, Room }
 
 const megabyte = 1_000_000
@@ -12,7 +13,8 @@ fn expect_all_finish(edit room: Room, count: Int) {
 }
 
 test "with no losses, forty laptops cost one copy of the file and few reports" {
-  var room = Room.new(1000 * 1400, desks(40, 0.0))
+  // The air is faster than the fastest pace, so the access point drops nothing either.
+  var room = Room.new(1000 * 1400, desks(40, 0.0), Air { bytes_per_second: 4_000_000 })
   expect_all_finish(edit room, 40)
   expect room.blocks_sent == 1000
 
@@ -99,4 +101,26 @@ test "a laptop that can't save never finishes, and doesn't keep a latecomer out"
   room.run_until(30s)
   expect room.standing(0) == :finished and room.standing(2) == :finished
   expect room.standing(1) is some(:waiting | :catching_up)
+}
+
+test "the pace finds the access point's speed, from above or below" {
+  set_time_limit(120s)
+  pacing = Pacing { ..default_pacing(), first: each(u32(100_000), 3_000_000) }
+  var room = Room.new(30 * megabyte, desks(4, 0.0), Air { bytes_per_second: 500_000 }, pacing)
+  room.run_until_finished(4)
+
+  // The air needs 64 s for the blocks and their headers.
+  expect room.now < 85s
+}
+
+test "a laptop that's too slow for the class gets its own pace afterward" {
+  set_time_limit(120s)
+  var alone = Room.new(10 * megabyte, desks(5, 0.01))
+  alone.run_until_finished(5)
+
+  var room = Room.new(10 * megabyte, desks(5, 0.01) + [Desk { gap: 10ms }])
+  room.run_until_finished(5)
+  expect room.now < alone.now * 120 / 100 and room.teacher.rate() > 700_000
+  expect_all_finish(edit room, 6)
+  expect room.teacher.rate() < 200_000
 }

@@ -11,7 +11,8 @@ import ../wire
 
 // How one laptop behaves.
 pub data Desk {
-  loss: F64 = 0.0,  // The chance that it misses a packet.
+  loss: F64 = 0.0,     // The chance that it misses a packet.
+  gap: Duration = 0s,  // It's too slow to take a block this soon after another, on average.
   opens_at: Duration = 0s,
   closed: (Duration, Duration) = (0s, 0s),  // It's asleep from the first time to the second.
   wiped_at: Duration? = none,               // It restarts, with an empty file.
@@ -26,7 +27,13 @@ pub data Air {
   mishap: F64 = 0.0,  // The chance of each of these: a packet is lost, damaged or repeated later.
 }
 
-type Machine { desk: Desk, receiver: Receiver, file: List<u8>, finished_at: Duration? = none }
+type Machine {
+  desk: Desk,
+  receiver: Receiver,
+  file: List<u8>,
+  busy_until: Duration = 0s,
+  finished_at: Duration? = none,
+}
 
 pub type Room {
   pub readonly teacher: Sender,
@@ -51,7 +58,7 @@ pub fn Room.new(
   file_size: Int,
   desks: [Desk],
   air: Air = Air {},
-  pacing: Pacing = Pacing { rate: 900_000, reply_ms: 100 },
+  pacing: Pacing = Pacing { slowest: 30_000, first: 900_000, fastest: 3_000_000, reply_ms: 100 },
   seed: u64 = 1,
 ) -> Room {
   var rng = random.new(seed)
@@ -153,6 +160,11 @@ fn Room.deliver(edit self, packet: [u8]) {
 
   for edit machine in @machines {
     if not machine.desk.is_awake(@now) or @rng.chance(machine.desk.loss) { continue }
+    if packet.size > 1400 {
+      if machine.busy_until > @now + machine.desk.gap * 4 { continue }
+      machine.busy_until = max(machine.busy_until, @now) + machine.desk.gap
+    }
+
     piece = machine.receiver.hear(packet, @now) else continue
     if not machine.desk.can_save { continue }
     machine.file[piece.offset..piece.offset + piece.bytes.size].copy_from(piece.bytes)
