@@ -8,7 +8,8 @@ export const max_file_size = 0xffff_ffff * block_size
 
 pub type FileSize = Int where 0 <= it <= max_file_size
 
-// The id tells this lesson's packets from those of any other, so choose a random one for each file.
+// The id tells this lesson's packets from those of any other, so no two files may share one. Use a
+// random number, or a hash of the file.
 pub data Lesson { id: u64, size: FileSize }
 
 // Where a block lies in the file, in bytes.

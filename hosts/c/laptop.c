@@ -1,0 +1,84 @@
+// Receives the first lesson that it hears announced. FILE appears only once it's whole.
+#include "common.h"
+
+#include <limits.h>
+
+// With the whole file, it stops after this much silence, since the teacher must have gone.
+enum { PATIENCE = 10 * SECOND };
+
+// For a rehearsal, this share of packets is thrown away, as if the Wi-Fi were weak.
+static int loss_percent;
+
+static bool hear(Channel *channel, classcast_Duration limit, classcast_Bytes *packet) {
+  return receive(channel, limit, packet) && rand() % 100 >= loss_percent;
+}
+
+static classcast_Lesson wait_for_lesson(Channel *channel) {
+  for (;;) {
+    classcast_Bytes packet;
+    if (!hear(channel, SECOND, &packet)) continue;
+    classcast_LessonOrNone lesson = classcast_read_announcement(packet);
+    if (lesson.is_some) return lesson.value;
+  }
+}
+
+static void write_piece(int file, classcast_Piece piece) {
+  for (size_t done = 0; done < piece.bytes.size;) {
+    ssize_t size = pwrite(file, piece.bytes.data + done, piece.bytes.size - done, piece.offset + done);
+    if (size < 0) err(1, "can't write the lesson");
+    done += size;
+  }
+}
+
+static void complete(int file, const char *draft, const char *path) {
+  if (fsync(file) || close(file) || rename(draft, path)) err(1, "can't save %s", path);
+}
+
+int main(int argc, char **argv) {
+  if (argc != 5 && argc != 6) errx(2, "usage: laptop ADDRESS PORT FILE NUMBER [LOSS_PERCENT]");
+  int number = number_argument(argv[4], "NUMBER", 0, classcast_max_class_size - 1);
+  if (argc == 6) loss_percent = number_argument(argv[5], "LOSS_PERCENT", 0, 100);
+  srand(number + 1);
+  Channel channel = open_channel(argv[1], argv[2]);
+
+  const char *path = argv[3];
+  char draft[PATH_MAX];
+  if (snprintf(draft, sizeof draft, "%s.part", path) >= PATH_MAX) errx(2, "FILE is too long");
+  int file = open(draft, O_WRONLY | O_CREAT | O_TRUNC, 0666);
+  if (file < 0) err(1, "can't create %s", draft);
+
+  // The size comes from the network, so see that the disk has room before using memory for it.
+  classcast_Lesson lesson = wait_for_lesson(&channel);
+  if (lesson.size == 0) complete(file, draft, path);
+  else if ((errno = posix_fallocate(file, 0, lesson.size))) err(1, "no room for the lesson");
+
+  classcast_Receiver receiver;
+  classcast_Receiver_new(&lesson, number, &receiver);
+
+  for (classcast_Duration last_heard = now();;) {
+    classcast_ReceiverStep step = classcast_Receiver_next(&receiver, now());
+    if (step.kind == classcast_ReceiverStep_finished) break;
+    if (step.kind == classcast_ReceiverStep_not_in_class) errx(1, "the class has no laptop %d", number);
+    if (step.kind == classcast_ReceiverStep_send) broadcast(&channel, step.send);
+
+    classcast_Bytes packet;
+    if (!hear(&channel, step.kind == classcast_ReceiverStep_wait ? step.wait : SECOND, &packet)) {
+      if (classcast_Receiver_missing(&receiver) > 0 || now() - last_heard < PATIENCE) continue;
+      warnx("the file is whole, but the teacher may not know it");
+      break;
+    }
+
+    last_heard = now();
+    classcast_PieceOrNone piece = classcast_Receiver_hear(&receiver, packet, last_heard);
+    if (!piece.is_some) continue;
+
+    // Marking the last block lets the laptop confirm, so the file has to be in place by then.
+    write_piece(file, piece.value);
+    if (classcast_Receiver_missing(&receiver) == 1) complete(file, draft, path);
+    classcast_Receiver_mark_saved(&receiver, piece.value.block);
+  }
+
+  classcast_drop_Receiver(&receiver);
+  printf("saved %s\n", path);
+  return 0;
+}
