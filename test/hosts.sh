@@ -6,11 +6,14 @@ work=$(mktemp -d)
 trap 'wait; rm -rf "$work"' EXIT
 
 stet build --lib c classcast.stet -o "$work"
-for program in hosts/c/teacher hosts/c/laptop; do
+for program in hosts/c/teacher hosts/c/laptop test/limits; do
   cc -O2 -Wall -Wextra -Werror -I"$work" $program.c "$work/libclasscast.a" -pthread \
     -o "$work/$(basename $program)"
 done
 cd "$work"
+
+echo "The largest class, and large files"
+timeout 300 ./limits
 
 channel="127.255.255.255 ${PORT:-47400}"
 laptops=
