@@ -12,6 +12,8 @@ import ./wire
 // Returns the lesson that a packet from the teacher announces, or none for any other packet. A
 // laptop calls this until it gets one, and then makes its Receiver.
 export fn read_announcement(packet: [u8]) -> Lesson? {
+  claim never panics
+
   message = try wire.decode(packet)
   :poll(poll) = message.body else return none
   Lesson { id: message.lesson_id, size: poll.file_size }

@@ -46,6 +46,8 @@ export fn Receiver.new(lesson: Lesson, laptop: Laptop) -> Receiver {
 // Takes any packet that arrives. If that brings a block that the laptop lacks, write the piece to
 // the file, and then call `mark_saved`. `now` is the time on a clock that never goes back.
 export fn Receiver.hear(edit self, packet: [u8], now: Duration) -> Piece? {
+  claim never panics
+
   // **Intact.** A piece is a whole, missing block of this lesson, and goes where that belongs.
   claim if result is some(piece) {
     wire.decode(packet) is some(message)
@@ -57,6 +59,23 @@ export fn Receiver.hear(edit self, packet: [u8], now: Duration) -> Piece? {
       and @lesson.extent(piece.block) is some(extent)
       and piece.offset == extent.offset
       and piece.bytes.size == extent.size
+  }
+
+  // **Quiet.** Only a request in the round that it's replying to can keep it quiet about a block.
+  claim every block: u32 {
+    if @overheard.has(block) and not (old @overheard).has(block) {
+      wire.decode(packet) is some(message)
+        and message.lesson_id == @lesson.id
+        and message.body is :report(report)
+        and report.wanted.has(block)
+        and @state is :replying(turn)
+        and turn.round == message.round
+    }
+  }
+
+  // Each poll starts afresh.
+  claim if @state != old @state {
+    every block: Int { not @overheard.has(block) }
   }
 
   message = try wire.decode(packet)
@@ -136,6 +155,17 @@ export fn Receiver.missing(self) -> u32 { @gaps.count }
 
 // Says what to do now. Call it after each packet, and when a wait is over.
 export fn Receiver.next(edit self, now: Duration) -> ReceiverStep {
+  // When its turn comes, it sends exactly its reply, if it has one, and otherwise it sends nothing.
+  claim if old @state is :replying(turn)
+      and now >= turn.due
+      and (old self).reply(turn) is some(report) {
+    result is :send(packet)
+      and packet
+        == wire.encode(Message { lesson_id: @lesson.id, round: turn.round, body: :report(report) })
+  } else {
+    result is not :send(_)
+  }
+
   match @state {
     :listening => :listen
     :finished => :finished
@@ -158,6 +188,10 @@ fn Receiver.reply(self, turn: Turn) -> Report? {
   // **Confirmed.** A report confirms every block exactly when they're all saved.
   claim if result is some(report) {
     report.laptop == @laptop and (report.missing == 0) == not @gaps.is_saved.has(false)
+  }
+
+  claim if result is some(report) and turn.call is :ask_if_needed | :answer {
+    report.wanted == @gaps.to_ask_for(turn.ask_limit, @overheard)
   }
 
   // **Quiet.** It's silent only while it waits for catch-up, or if it has nothing new to ask for.

@@ -56,6 +56,29 @@ pub type Roster {
   // **No pace.** Nothing that a laptop said is kept once it's moved to catch-up.
   claim every member in @members { member.answer is none or member.standing.is_served() }
 
+  // **Confirmed.** Only a report changes who is finished.
+  claim every method except [record] {
+    every at, member in @members {
+      (member.standing is :finished) == ((old @members)[at].standing is :finished)
+    }
+  }
+
+  // **No pace.** Catch-up never shares the air with a laptop that has kept up.
+  claim every member in @members {
+    if member.standing is :catching_up {
+      @has_started and not @members.any(other => other.standing is :receiving)
+    }
+  }
+
+  // **Never forgotten.** One that's in catch-up stays there until it finishes.
+  claim every method {
+    every at, member in @members {
+      if (old @members)[at].standing is :waiting | :catching_up {
+        member.standing is :waiting | :catching_up | :finished
+      }
+    }
+  }
+
 pub fn Roster.new(class_size: ClassSize, block_count: u32) -> Roster {
   claim result.members.size == class_size
   claim every member in result.members { member.standing is :absent }
@@ -65,6 +88,10 @@ pub fn Roster.new(class_size: ClassSize, block_count: u32) -> Roster {
 }
 
 pub fn Roster.start(edit self) { @has_started = true }
+
+pub fn Roster.has(self, standing: Standing) -> Bool {
+  @members.any(member => member.standing == standing)
+}
 
 pub fn Roster.count(self, standing: Standing) -> Size {
   @members.count(member => member.standing == standing)
@@ -128,9 +155,7 @@ pub fn Roster.typical_share(self) -> Share? {
 }
 
 // A laptop that's served alone is always typical, however weak, so it needs another yardstick.
-fn Roster.is_one_holding_up_others(self) -> Bool {
-  @count(:receiving) == 1 and @count(:waiting) > 0
-}
+fn Roster.is_one_holding_up_others(self) -> Bool { @count(:receiving) == 1 and @has(:waiting) }
 
 fn reviewed(member: Member, yardstick: Share?) -> Member {
   if not member.standing.is_served() { return member }
@@ -159,15 +184,25 @@ fn has_setback(reply: Answer?, yardstick: Share?) -> Bool {
 pub fn Roster.begin_round(edit self, round: u64) -> List<Call> {
   claim result.size == @members.size
 
+  // **Never forgotten.** Nobody waits while the air is idle, and each poll asks those who are
+  // served.
+  claim if @has_started and @has(:waiting) {
+    @has(:receiving) or (@has(:catching_up) and round % catch_up_polls != 0)
+  }
+
+  claim every at, member in @members {
+    (result[at] is :answer | :ask_if_needed) == (@has_started and member.standing.is_served())
+      and (result[at] is :finished) == (member.standing is :finished)
+  }
+
   @admit(round)
   @choose_spot_checks()
   @members.map(member => call_for(member, @has_started))
 }
 
 fn Roster.admit(edit self, round: u64) {
-  if not @has_started or @members.any(member => member.standing is :receiving) { return }
-  is_under_way = @members.any(member => member.standing is :catching_up)
-  if is_under_way and round % catch_up_polls != 0 { return }
+  if not @has_started or @has(:receiving) { return }
+  if @has(:catching_up) and round % catch_up_polls != 0 { return }
 
   for edit member in @members {
     if member.standing is :waiting { member.standing = :catching_up }
@@ -193,12 +228,7 @@ fn call_for(member: Member, has_started: Bool) -> Call {
     :absent => :join
     :finished => :finished
     :waiting => :wait
-    :receiving | :catching_up => if not has_started {
-      :wait
-    } else if member.is_called {
-      :answer
-    } else {
-      :ask_if_needed
-    }
+    :receiving | :catching_up if not has_started => :wait
+    :receiving | :catching_up => if member.is_called { :answer } else { :ask_if_needed }
   }
 }

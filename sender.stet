@@ -3,9 +3,9 @@
 // lesson, its repairs and the catch-up rounds.
 
 import bitset { BitSet }
-import ./lesson { Extent, Lesson }
+import ./lesson { Extent, Lesson, block_size }
 import ./pace { Pace, Pacing, Rate, Share, min_batch, whole_share }
-import ./roster { ClassSize, Roster, Standing }
+import ./roster { ClassSize, Roster, Standing, catch_up_polls }
 import ./wire { Block, Call, Message, Poll, Report, Tally }
 
 pub type SenderStep =
@@ -52,6 +52,28 @@ pub type Sender {
     }
   }
 
+  // **Confirmed.** Only a packet from a laptop changes who is finished.
+  claim every method except [hear] {
+    every laptop: Int { @is_finished(laptop) == (old self).is_finished(laptop) }
+  }
+
+  // **Never forgotten.** One that's in catch-up stays there until it finishes.
+  claim every method {
+    every laptop: Int {
+      if (old self).is_in_catch_up(laptop) { @is_in_catch_up(laptop) or @is_finished(laptop) }
+    }
+  }
+
+  // **Limit.**
+  claim every method { @pace.limits == old @pace.limits }
+  claim every method except [next] { @due == old @due and @pace.rate == old @pace.rate }
+
+spec fn Sender.is_finished(self, laptop: Int) -> Bool { @progress(laptop)?.standing == :finished }
+
+spec fn Sender.is_in_catch_up(self, laptop: Int) -> Bool {
+  @progress(laptop)?.standing is some(:waiting | :catching_up)
+}
+
 // Begins by calling for laptops to join. `now`, here and in `next`, is the time on a clock that
 // never goes back.
 export fn Sender.new(
@@ -60,6 +82,7 @@ export fn Sender.new(
   pacing: Pacing,
   now: Duration,
 ) -> Sender {
+  claim result.lesson == lesson and result.pace.limits == pacing
   claim result.roster.members.size == class_size
   claim every member in result.roster.members { member.standing is :absent }
 
@@ -76,6 +99,41 @@ export fn Sender.start(edit self) { @roster.start() }
 
 // Takes any packet that arrives. Returns true if it was a laptop's report, and was taken.
 export fn Sender.hear(edit self, packet: [u8]) -> ignorable Bool {
+  claim never panics
+
+  // **Confirmed.** A laptop finishes only by its own report, on this lesson, of no missing block.
+  claim every laptop: Int {
+    if @is_finished(laptop) and not (old self).is_finished(laptop) {
+      wire.decode(packet) is some(message)
+        and message.lesson_id == @lesson.id
+        and message.body is :report(report)
+        and report.laptop == laptop
+        and report.missing == 0
+    }
+  }
+
+  // A sound report is always taken if it's the laptop's first for this poll, and in time.
+  claim if wire.decode(packet) is some(message) and message.body is :report(report) {
+    result
+      == (message.lesson_id == @lesson.id
+        and @batch.round < message.round <= @round
+        and fits(report, @lesson)
+        and report.laptop < @roster.members.size
+        and message.round > (old @roster).members[report.laptop].last_round)
+  }
+
+  // **One resend. No pace.** The round gains what a laptop asks for if it's served, and no more.
+  claim every block: u32 {
+    @wanted.has(block)
+      == ((old @wanted).has(block)
+        or (result
+          and wire.decode(packet) is some(message)
+          and message.body is :report(report)
+          and @roster.has_started
+          and @progress(report.laptop)?.standing is some(:receiving | :catching_up)
+          and report.wanted.has(block)))
+  }
+
   message = wire.decode(packet) else return false
   :report(report) = message.body else return false
   if message.lesson_id != @lesson.id or not @is_current(message.round) { return false }
@@ -85,10 +143,18 @@ export fn Sender.hear(edit self, packet: [u8]) -> ignorable Bool {
   if not @roster.record(report.laptop, message.round, report.missing, heard) { return false }
 
   if @roster.has_started and @roster.members[report.laptop].standing.is_served() {
-    for block in report.wanted { @wanted.add(block) }
+    merge(edit @wanted, report.wanted)
   }
 
   true
+}
+
+fn merge(edit wanted: BitSet, blocks: [u32]) {
+  claim every block: Int {
+    wanted.has(block) == ((old wanted).has(block) or blocks.any(other => other == block))
+  }
+
+  for block in blocks { wanted.add(block) }
 }
 
 // A late report still counts if no block has gone out since its poll. After that, it may ask for
@@ -118,6 +184,24 @@ export fn Sender.next(edit self, now: Duration) -> SenderStep {
     @round == old @round + 1 and @next_block == 0 and every block: Int {
       not @wanted.has(block) and if (old @wanted).has(block) { block < old @next_block }
     }
+  }
+
+  // **Never forgotten.** Nobody waits unless others are being served, and then not for long.
+  claim if result is :send_poll(_) and @roster.has_started and @roster.has(:waiting) {
+    @roster.has(:receiving) or (@roster.has(:catching_up) and @round % catch_up_polls != 0)
+  }
+
+  // **No pace.** The pace changes only on the word of a laptop that's being served.
+  claim @pace.rate == old @pace.rate or any member in (old @roster).members {
+    member.standing is :receiving | :catching_up and member.answer is not none
+  }
+
+  // **Limit.** Each block puts off the next by at least its time at the fastest rate.
+  claim @due >= old @due
+  claim if result is :send_block(_) {
+    @due
+      >= max(old @due, now - max_burst)
+        + (block_size * 1_000_000).ceil_div(@pace.limits.fastest) * 1us
   }
 
   claim (result is :wait(_)) == (now < old @due)
