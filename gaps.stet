@@ -15,7 +15,11 @@ pub fn Gaps.new(block_count: u32) -> Gaps {
   Gaps { is_saved: List.filled(block_count, false), count: block_count, first: 0 }
 }
 
-pub fn Gaps.has(self, block: Int) -> Bool { @is_saved.get(block) == false }
+pub fn Gaps.has(self, block: Int) -> Bool {
+  claim result == (0 <= block < @is_saved.size and not @is_saved[block])
+
+  @is_saved.get(block) == false
+}
 
 pub fn Gaps.fill(edit self, block: u32) {
   claim @is_saved.size == old @is_saved.size

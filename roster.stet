@@ -54,7 +54,9 @@ pub type Roster {
   }
 
   // **No pace.** Nothing that a laptop said is kept once it's moved to catch-up.
-  claim every member in @members { member.answer is none or member.standing.is_served() }
+  claim every member in @members {
+    member.answer is none or member.standing is :receiving | :catching_up
+  }
 
   // **Confirmed.** Only a report changes who is finished.
   claim every method except [record] {
@@ -90,6 +92,8 @@ pub fn Roster.new(class_size: ClassSize, block_count: u32) -> Roster {
 pub fn Roster.start(edit self) { @has_started = true }
 
 pub fn Roster.has(self, standing: Standing) -> Bool {
+  claim result == (@count(standing) > 0)
+
   @members.any(member => member.standing == standing)
 }
 

@@ -233,6 +233,8 @@ export fn Sender.next(edit self, now: Duration) -> SenderStep {
 
 // Returns the packet for a block that `next` asked for, given its bytes.
 export fn Sender.pack_block(self, block: u32, bytes: [u8]) -> List<u8> fails BadBlock {
+  claim succeeds == (@lesson.extent(block)?.size == bytes.size)
+
   extent = @lesson.extent(block) else fail :no_such_block
   if bytes.size != extent.size { fail :wrong_size }
   @packet(:block(Block { number: block, bytes }))
