@@ -45,6 +45,8 @@ pub type Sender {
     if @wanted.has(block) { block < @lesson.block_count() }
   }
 
+  claim @next_block == 0 or @batch.round == @round
+
   // **One resend.** Nothing but a new round goes back to earlier blocks, or drops a request.
   claim every method except [next] {
     @round == old @round and @next_block == old @next_block and every block: Int {
@@ -121,6 +123,9 @@ export fn Sender.hear(edit self, packet: [u8]) -> ignorable Bool {
         and report.laptop < @roster.members.size
         and message.round > (old @roster).members[report.laptop].last_round)
   }
+
+  // **One resend.** No request is taken once the round may have passed its block.
+  claim if result { @next_block == 0 }
 
   // **One resend. No pace.** The round gains what a laptop asks for if it's served, and no more.
   claim every block: u32 {
