@@ -7,12 +7,12 @@
 
 ## Rules that must always hold
 1. A laptop counts as finished only after it confirms every block, and it confirms only blocks that it has saved.
-2. However many laptops ask for a block in a round, it's resent once: not twice, and not never.
+2. However many laptops ask for a block in time for a round, it's resent once: not twice, and not never.
 3. A laptop that was moved to catch-up doesn't slow the others, either by its requests or by its losses.
 4. A laptop that was moved to catch-up is never forgotten. It's served as soon as the others are done.
 5. A laptop keeps quiet about a gap only if a neighbor has just asked for it, or it isn't its turn yet.
 6. A damaged packet, or one from another lesson, never gets into the file and never crashes a machine.
-7. The teacher's machine never sends faster than the limit that it was given.
+7. The teacher's machine never sends blocks faster than the limit that it was given.
 
 ## Other rules
 - A laptop is moved to catch-up after three setbacks with no good report between them. A setback is not answering when called on, gaining no block since its last request, or hearing under three quarters of what the typical laptop heard.
@@ -23,3 +23,6 @@
 - A report is dropped if any block has gone out since the poll that it answers. The laptop asks again at a later poll.
 - The pace follows the typical laptop. After each round it goes up by a quarter, or down by a fifth if over 5% was lost and losses were worse at the faster of the last two rates. Steady radio loss doesn't slow it.
 - The rate counts the file's bytes, not headers or polls. A caller that wakes late may make up 4 ms in a burst.
+- In one round, a laptop may ask for as many blocks as go out in eight reply times, or for 128 if that's more. They have to lie within 11,200 blocks of its first gap.
+- The laptop program writes to FILE.part, and renames it before it confirms. It starts over if it's restarted. With the whole file, it stops once the teacher lists it as finished, or after 10 s of silence.
+- The teacher program takes the lesson's id from the file's contents, so a restart carries on with the laptops that are still running. It lists those that have already stopped as never having joined.
