@@ -18,7 +18,7 @@
 - A laptop is moved to catch-up after three setbacks with no good report between them. A setback is not answering when called on, gaining no block since its last request, or hearing under three quarters of what the typical laptop heard.
 - The typical laptop is the middle one of the three that each poll calls on, or the better of two. A laptop that's the last one receiving, while another waits, is measured against a perfect one.
 - Rounds of fewer than 128 blocks aren't used to judge losses.
-- A laptop that reports more missing blocks than before has restarted, and is moved to catch-up at once, even if it had finished.
+- A laptop that reports more missing blocks than before has restarted, and is moved to catch-up at once, even if it had finished. Until that report gets through, the teacher still lists it as finished.
 - Catch-up begins when nobody is left receiving. Whoever is moved during it is let in again when it ends, or within 32 rounds.
 - A report is dropped if any block has gone out since the poll that it answers. The laptop asks again at a later poll.
 - The pace follows the typical laptop. After each round it goes up by a quarter, or down by a fifth if over 5% was lost and losses were worse at the faster of the last two rates. Steady radio loss doesn't slow it.

@@ -54,6 +54,22 @@ test "replies that take longer than the reply time still get the lesson through"
   expect_all_finish(edit room, 5)
 }
 
+test "a laptop that confirms, is wiped and falls asleep is served when it gets a word through" {
+  class = [
+    Desk { opens_at: 4800ms },
+    Desk { opens_at: 300ms },
+    Desk { loss: 0.46, closed: (5700ms, 11600ms), wiped_at: 4600ms },
+    Desk { opens_at: 100ms, closed: (200ms, 4900ms) },
+  ]
+
+  var room = Room.new(200_000, class, Air { bytes_per_second: 200_000, mishap: 0.05 }, seed: 0)
+  room.run_until(4599ms)
+  expect room.standing(2) == :finished and room.has_whole_file(2)
+  room.run_until(12s)
+  room.run_until_news_of_wipes()
+  expect_all_finish(edit room, 4)
+}
+
 type Percent = Int where 0 <= it <= 70
 type Tenths = Int where 0 <= it <= 60
 data Habits { loss: Percent, opens: Tenths, sleeps: Tenths, sleeps_for: Tenths, wiped: Tenths? }
@@ -72,6 +88,7 @@ test "whatever the laptops and the air do, everyone ends up with the file" (
 
   var room = Room.new(200_000, class, Air { bytes_per_second: 200_000, mishap: 0.05 }, seed: seed)
   room.run_until(12s)
+  room.run_until_news_of_wipes()
   expect_all_finish(edit room, class.size)
 }
 

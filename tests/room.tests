@@ -84,6 +84,17 @@ pub fn Room.run_until_finished(edit self, count: Int, limit: Duration = 5m) {
   }
 }
 
+// A laptop that's wiped after it confirms stays listed as finished until it gets a word through.
+pub fn Room.run_until_news_of_wipes(edit self, limit: Duration = 1m) {
+  for laptop in 0..@machines.size {
+    if @machines[laptop].desk.wiped_at is none { continue }
+    while @standing(laptop) == :finished and not @has_whole_file(laptop) {
+      expect @now < limit
+      @step()
+    }
+  }
+}
+
 pub fn Room.run_until(edit self, time: Duration) {
   while @now < time { @step() }
 }
