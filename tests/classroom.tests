@@ -55,6 +55,17 @@ test "replies that take longer than the reply time still get the lesson through"
 }
 
 test "a laptop that confirms, is wiped and falls asleep is served when it gets a word through" {
+  class = [Desk {}, Desk { loss: 0.46, closed: (20s, 30s), wiped_at: 20s }]
+  var room = Room.new(200_000, class, Air { bytes_per_second: 200_000, mishap: 0.05 })
+  room.run_until(19s)
+  expect room.standing(1) == :finished and room.has_whole_file(1)
+  room.run_until(29s)
+  expect room.standing(1) == :finished and not room.has_whole_file(1)
+  room.run_until_news_of_wipes()
+  expect_all_finish(edit room, 2)
+}
+
+test "a laptop that's wiped and falls asleep among latecomers gets the file" {
   class = [
     Desk { opens_at: 4800ms },
     Desk { opens_at: 300ms },
@@ -63,8 +74,6 @@ test "a laptop that confirms, is wiped and falls asleep is served when it gets a
   ]
 
   var room = Room.new(200_000, class, Air { bytes_per_second: 200_000, mishap: 0.05 }, seed: 0)
-  room.run_until(4599ms)
-  expect room.standing(2) == :finished and room.has_whole_file(2)
   room.run_until(12s)
   room.run_until_news_of_wipes()
   expect_all_finish(edit room, 4)

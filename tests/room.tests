@@ -22,7 +22,7 @@ pub data Desk {
 // The access point sends one packet at a time, and drops those that don't fit in its queue.
 pub data Air {
   bytes_per_second: Int = 1_000_000,
-  queue_size: Size = 64,
+  queue_size: Size = 64,  // In packets, of any size and from anyone.
   delay: Duration = 2ms,
   mishap: F64 = 0.0,  // The chance of each of these: a packet is lost, damaged or repeated later.
 }
@@ -30,7 +30,7 @@ pub data Air {
 type Machine {
   desk: Desk,
   receiver: Receiver,
-  file: List<u8>,
+  written: Set<Size> = Set(),  // The offsets of the blocks on its disk.
   busy_until: Duration = 0s,
   finished_at: Duration? = none,
 }
@@ -40,13 +40,14 @@ pub type Room {
   pub readonly now: Duration = 0s,
   pub readonly blocks_sent: Int = 0,
   pub readonly reports_sent: Int = 0,
+  pub readonly moved: Set<Int> = Set(),  // The laptops that have ever been in catch-up.
   lesson: Lesson,
   file: List<u8>,
   air: Air,
   machines: List<Machine>,
   rng: random.Rng,
   in_flight: Deque<(Duration, List<u8>)> = Deque(),
-  air_is_free_at: Duration = 0s,
+  queue: Deque<Duration> = Deque(),  // When each packet in the access point will have gone out.
   echoes: List<List<u8>> = [],
   sent_this_round: Set<u32> = Set(),
 }
@@ -69,7 +70,7 @@ pub fn Room.new(
 }
 
 fn fresh_machine(desk: Desk, lesson: Lesson, laptop: Int) -> Machine {
-  Machine { desk, receiver: Receiver.new(lesson, laptop), file: List.filled(lesson.size, u8(0)) }
+  Machine { desk, receiver: Receiver.new(lesson, laptop) }
 }
 
 fn Desk.is_awake(self, now: Duration) -> Bool {
@@ -101,7 +102,9 @@ pub fn Room.run_until(edit self, time: Duration) {
 
 pub fn Room.standing(self, laptop: Int) -> Standing? { @teacher.progress(laptop)?.standing }
 
-pub fn Room.has_whole_file(self, laptop: Int) -> Bool { @machines[laptop].file == @file }
+pub fn Room.has_whole_file(self, laptop: Int) -> Bool {
+  @machines[laptop].written.size == @file.size.ceil_div(1400)
+}
 
 fn Room.step(edit self) {
   @now += tick
@@ -112,7 +115,10 @@ fn Room.step(edit self) {
   }
 
   @run_teacher()
-  for laptop in 0..@machines.size { @run_laptop(laptop) }
+  for laptop in 0..@machines.size {
+    if @standing(laptop) is some(:waiting | :catching_up) { @moved.add(laptop) }
+    @run_laptop(laptop)
+  }
 }
 
 fn Room.run_teacher(edit self) {
@@ -151,18 +157,19 @@ fn Room.run_laptop(edit self, laptop: Int) {
 
 fn Room.broadcast(edit self, take packet: List<u8>) {
   expect packet.size <= wire.max_packet_size
-  block_time = 1s * wire.max_packet_size / @air.bytes_per_second
-  if @air_is_free_at - @now > block_time * @air.queue_size { return }
+  while @queue.first() is some(time) and time <= @now { _ = @queue.pop_front() }
+  if @queue.size >= @air.queue_size { return }
 
   // Even an empty frame takes some of the air.
-  @air_is_free_at = max(@air_is_free_at, @now) + 1s * (packet.size + 60) / @air.bytes_per_second
+  sent_at = (@queue.last() else @now) + 1s * (packet.size + 60) / @air.bytes_per_second
+  @queue.push_back(sent_at)
   if @rng.chance(@air.mishap) { return }
   if @rng.chance(@air.mishap) { packet[@rng.below(packet.size)] ^= 0x10 }
   if @rng.chance(@air.mishap) { @echoes.push(packet) }
-  @in_flight.push_back((@air_is_free_at + @air.delay, packet))
+  @in_flight.push_back((sent_at + @air.delay, packet))
   if not @echoes.is_empty() and @rng.chance(@air.mishap) {
     echo = @echoes.swap_remove(@rng.below(@echoes.size))
-    @in_flight.push_back((@air_is_free_at + @air.delay, echo))
+    @in_flight.push_back((sent_at + @air.delay, echo))
   }
 }
 
@@ -178,7 +185,8 @@ fn Room.deliver(edit self, packet: [u8]) {
 
     piece = machine.receiver.hear(packet, @now) else continue
     if not machine.desk.can_save { continue }
-    machine.file[piece.offset..piece.offset + piece.bytes.size].copy_from(piece.bytes)
+    expect piece.offset % 1400 == 0 and piece.bytes == @file[piece.offset..].first_items(1400)
+    expect piece.offset < @file.size and machine.written.add(piece.offset)
     expect machine.receiver.mark_saved(piece.block)
   }
 }
