@@ -1,0 +1,77 @@
+// Forty laptops with the default settings, on access points that queue seconds' worth of packets.
+
+import ../pace { default_pacing }
+import ./room { Air, Desk, Room }
+
+const slow = Air { bytes_per_second: 125_000, queue_size: 256 }
+const deep = Air { bytes_per_second: 700_000, queue_size: 1000 }
+const usual = Desk { loss: 0.02 }
+
+// The `odd` laptops come last in the class.
+fn classroom(air: Air, megabytes: Int, odd: [Desk] = [], others: Desk = usual) -> Room {
+  Room.new(megabytes * 1_000_000, List.filled(40 - odd.size, others) + odd, air, default_pacing())
+}
+
+// Runs until the first `count` laptops have the file, and returns the time.
+fn Room.time_for(edit self, count: Int) -> Duration {
+  @run_until_finished(count, limit: 30m)
+  for laptop in 0..count {
+    expect @standing(laptop) == :finished and @has_whole_file(laptop)
+  }
+
+  @now
+}
+
+test "with no losses, nobody is moved to catch-up" {
+  set_time_limit(120s)
+  var room = classroom(slow, 10, others: Desk {})
+  expect room.time_for(40) <= 105s and room.moved.size == 0
+}
+
+test "with the same losses at each laptop, one at most is moved" {
+  set_time_limit(120s)
+  var room = classroom(Air { ..slow, queue_size: each(256, 64) }, 10)
+  expect room.time_for(40) <= 160s and room.moved.size <= 1
+}
+
+test "a slow or weak laptop is moved, and hardly delays the rest" {
+  set_time_limit(120s)
+  var without = classroom(slow, 10)
+  var room = classroom(slow, 10, [each(Desk { ..usual, gap: 30ms }, Desk { loss: 0.5 })])
+  expect room.time_for(39) <= without.time_for(40) * 115 / 100
+  expect room.moved.has(39) and room.moved.size <= 2
+  _ = room.time_for(40)
+}
+
+test "a latecomer waits for the class, and hardly delays it" {
+  set_time_limit(120s)
+  var without = classroom(slow, 10)
+  var room = classroom(slow, 10, [Desk { ..usual, opens_at: 60s }])
+  room.run_until(70s)
+  while room.teacher.count(:finished) < 39 {
+    expect room.standing(39) == :waiting and room.now < 5m
+    room.run_until(room.now + 10ms)
+  }
+
+  expect room.time_for(39) <= without.time_for(40) * 115 / 100
+  _ = room.time_for(40)
+}
+
+test "a laptop that's switched off ends in catch-up, and doesn't keep a latecomer out" {
+  set_time_limit(120s)
+  var room =
+    classroom(slow, 10, [Desk { ..usual, opens_at: 60s }, Desk { ..usual, closed: (20s, 24h) }])
+  _ = room.time_for(39)
+  room.run_until(room.now + 1m)
+  expect room.standing(39) is some(:waiting | :catching_up)
+}
+
+test "a slow laptop hardly delays the rest behind a queue of a thousand" {
+  set_time_limit(240s)
+  var without = classroom(deep, 50)
+  expect without.time_for(40) <= 150s and without.moved.size <= 1
+
+  var room = classroom(deep, 50, [Desk { ..usual, gap: 30ms }])
+  expect room.time_for(39) <= without.now * 115 / 100 and room.moved.has(39)
+  _ = room.time_for(40)
+}
