@@ -24,6 +24,7 @@ pub data Air {
   bytes_per_second: Int = 1_000_000,
   queue_size: Size = 64,  // In packets, of any size and from anyone.
   delay: Duration = 2ms,
+  stalled: (Duration, Duration) = (0s, 0s),  // It only queues from the first time to the second.
   mishap: F64 = 0.0,  // The chance of each of these: a packet is lost, damaged or repeated later.
 }
 
@@ -53,7 +54,9 @@ pub type Room {
 }
 
 const tick = 1ms
-const starts_at = 1s
+
+// This leaves time for the first poll to be answered.
+fn Air.lesson_starts_at(self) -> Duration { max(1s, @delay * 2 + 200ms) }
 
 pub fn Room.new(
   file_size: Int,
@@ -108,7 +111,7 @@ pub fn Room.has_whole_file(self, laptop: Int) -> Bool {
 
 fn Room.step(edit self) {
   @now += tick
-  if @now == starts_at { @teacher.start() }
+  if @now == @air.lesson_starts_at() { @teacher.start() }
   while @in_flight.first() is some((arrival, _)) and arrival <= @now {
     (_, packet) = @in_flight.pop_front() else panic("there's a first packet")
     @deliver(packet)
@@ -161,7 +164,9 @@ fn Room.broadcast(edit self, take packet: List<u8>) {
   if @queue.size >= @air.queue_size { return }
 
   // Even an empty frame takes some of the air.
-  sent_at = (@queue.last() else @now) + 1s * (packet.size + 60) / @air.bytes_per_second
+  turn = @queue.last() else @now
+  begins_at = if @air.stalled.0 <= turn < @air.stalled.1 { @air.stalled.1 } else { turn }
+  sent_at = begins_at + 1s * (packet.size + 60) / @air.bytes_per_second
   @queue.push_back(sent_at)
   if @rng.chance(@air.mishap) { return }
   if @rng.chance(@air.mishap) { packet[@rng.below(packet.size)] ^= 0x10 }

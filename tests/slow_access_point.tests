@@ -1,4 +1,4 @@
-// Forty laptops with the default settings, on access points that queue seconds' worth of packets.
+// Lessons with the default settings, on access points that queue seconds' worth of packets.
 
 import ../pace { default_pacing }
 import ./room { Air, Desk, Room }
@@ -74,4 +74,65 @@ test "a slow laptop hardly delays the rest behind a queue of a thousand" {
   var room = classroom(deep, 50, [Desk { ..usual, gap: 30ms }])
   expect room.time_for(39) <= without.now * 115 / 100 and room.moved.has(39)
   _ = room.time_for(40)
+}
+
+type Kilobytes = Int where 30 <= it <= 400
+type Tenths = Int where 0 <= it <= 40
+type Few = Int where 2 <= it <= 8
+
+// Its queue holds up to four seconds' worth. Packets may also take up to two seconds each way, and
+// other people's traffic may stop it for up to two more.
+data AccessPoint {
+  speed: Kilobytes,
+  queue: Tenths,
+  delay: Tenths,
+  stalls_at: Tenths,
+  stall: Tenths,
+}
+
+// The file takes the air for twenty seconds.
+fn AccessPoint.lesson(self, desks: [Desk], seed: u64) -> Room {
+  stalls_at = 5s + @stalls_at * 500ms
+  air = Air {
+    bytes_per_second: @speed * 1000,
+    queue_size: max(@speed * 100 * @queue / 1488, 16),
+    delay: @delay * 50ms,
+    stalled: (stalls_at, stalls_at + @stall * 50ms),
+  }
+
+  Room.new(@speed * 20_000, desks, air, default_pacing(), seed)
+}
+
+test "a delay that the whole class shares makes nobody a straggler" (
+  access_point: AccessPoint,
+  count: Few,
+  seed: u64,
+) {
+  set_time_limit(120s)
+  var room = access_point.lesson(List.filled(count, Desk {}), seed)
+  _ = room.time_for(count)
+  expect room.moved.is_empty()
+}
+
+type Trouble = late | switched_off | cant_save
+
+test "behind any such delay, only the laptop in trouble is moved, and it waits for the class" (
+  access_point: AccessPoint,
+  count: Few,
+  trouble: Trouble,
+  seed: u64,
+) {
+  set_time_limit(120s)
+  odd = match trouble {
+    :late => Desk { opens_at: 8s }
+    :switched_off => Desk { closed: (8s, 24h) }
+    :cant_save => Desk { can_save: false }
+  }
+
+  var room = access_point.lesson(List.filled(count, Desk {}) + [odd], seed)
+  _ = room.time_for(count)
+  expect room.standing(count) is some(:receiving | :waiting)
+  room.run_until(room.now + 30s)
+  expect room.moved.keys() == [count]
+  if trouble is :late { _ = room.time_for(count + 1) }
 }
