@@ -1,9 +1,7 @@
 # Notes
 
 ## Open questions about the spec
-- **Can everyone on the network be trusted?** The spec names no attacker, so packets have a checksum and no signature. A pupil who forges packets could spoil a copy, or confirm in another laptop's name.
-- **Who sets the pace of a catch-up round?** "No longer sets the pace" is taken to mean the pace of the laptops that it was holding up. Once those are done, the laptops in the catch-up round set its pace, since nobody else is left to.
-- **When does the lesson end if a laptop never comes back?** The library never gives up on one. The C program decides when to stop, and can list who hasn't finished.
+None.
 
 ## Rules that must always hold
 1. A laptop counts as finished only after it confirms every block, and it confirms only blocks that it has saved.
@@ -13,8 +11,15 @@
 5. A laptop keeps quiet about a gap only if a neighbor has just asked for it, or it isn't its turn yet.
 6. A damaged packet, or one from another lesson, never gets into the file and never crashes a machine.
 7. The teacher's machine never sends blocks faster than the limit that it was given.
+8. A delay that the whole class shares makes nobody a straggler, up to the limit in README.md.
+9. One weak laptop doesn't hold up the rest, on a slow access point as on a fast one.
 
 ## Other rules
+- Everyone on the network is trusted, so packets have a checksum and no signature.
+- The laptops in a catch-up round set that round's pace.
+- The library never gives up on a laptop. The C program decides when to stop, and can list who hasn't finished.
+- While any laptop is being served, a poll is repeated each reply time until someone answers it. The rest then have at least three quarters of a reply time. A repeat isn't a new round.
+- After 10 s without a report from anyone, polls are no longer repeated, and not answering is a setback as usual. So if every laptop that's being served is switched off, those who wait for catch-up wait that much longer.
 - A laptop is moved to catch-up after three setbacks with no good report between them. A setback is not answering when called on, gaining no block since its last request, or hearing under three quarters of what the typical laptop heard.
 - The typical laptop is the middle one of the three that each poll calls on, or the better of two. A laptop that's the last one receiving, while another waits, is measured against a perfect one.
 - Rounds of fewer than 128 blocks aren't used to judge losses.

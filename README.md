@@ -3,6 +3,8 @@
 
 It works in rounds. The teacher broadcasts a poll, and the laptops ask for their earliest missing blocks, each leaving out what it has heard a neighbor ask for. Each block that was asked for then goes out once. Latecomers and persistent stragglers go on listening, and get a catch-up round when the others are done.
 
+A slow access point needs no setting. A poll may wait in its queue, so the teacher repeats it until the first laptop answers, and only then times the rest. The limit is 10 s for a poll to go out and an answer to come back. If the whole class is silent for longer, its laptops are taken to be switched off, and are moved to catch-up. They still get the file.
+
 ## Try it
 hosts/c/ has a teacher's program and a laptop's, for Linux. This builds them, and sends this file to two laptops on one machine, one of which loses 40% of its packets.
 

@@ -7,8 +7,8 @@ import ./wire { max_span }
 pub type Rate = u32 where it >= 1
 
 // The pace starts at `first`, and then follows the class, between `slowest` and `fastest`.
-// `reply_ms` is how long the laptops get to answer a poll. A quarter of it should be enough for a
-// packet to cross the room and another to come back.
+// `reply_ms` is how long the laptops get to answer a poll. If the first answer takes more than a
+// quarter of it, they get that much longer.
 pub data Pacing { slowest: Rate, first: Rate, fastest: Rate, reply_ms: u16 }
   where slowest <= first <= fastest and reply_ms >= 1
 
@@ -78,6 +78,8 @@ pub fn Pace.interval(self) -> Duration {
 
   (block_size * 1_000_000).ceil_div(@rate) * 1us
 }
+
+pub fn Pace.reply_time(self) -> Duration { Duration.from_ms(@limits.reply_ms) }
 
 // Returns how many blocks a laptop may ask for in a round.
 pub fn Pace.ask_limit(self) -> u16 {

@@ -201,7 +201,15 @@ pub fn Roster.begin_round(edit self, round: u64) -> List<Call> {
 
   @admit(round)
   @choose_spot_checks()
-  @members.map(member => call_for(member, @has_started))
+  @calls()
+}
+
+pub fn Roster.calls(self) -> List<Call> { @members.map(member => call_for(member, @has_started)) }
+
+// Returns true if a laptop owes this round's poll an answer, and there's none yet from anyone.
+pub fn Roster.is_unanswered(self, round: u64) -> Bool {
+  @members.any(member => member.is_called and member.standing.is_served())
+    and @members.all(member => member.last_round < round)
 }
 
 fn Roster.admit(edit self, round: u64) {

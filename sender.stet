@@ -1,6 +1,9 @@
 // The teacher's side. A round is a poll, a time for replies, and then each block that was asked
 // for, once and in order. Even a block's first broadcast answers a request, so one loop does the
 // lesson, its repairs and the catch-up rounds.
+//
+// A poll may sit in the access point's queue for seconds, or be dropped from it. Only an answer
+// shows that it has reached the class, so the time for replies runs from the first one.
 
 import bitset { BitSet }
 import ./lesson { Extent, Lesson, block_size }
@@ -19,6 +22,10 @@ pub type BadBlock = no_such_block | wrong_size
 
 // A caller that wakes late may make up this much lost time, since timers are coarser than blocks.
 pub const max_burst = 4ms
+
+// After this long without a word from anyone, the laptops are taken to be off, and not delayed.
+// It covers a poll and its answer that each wait four seconds in a queue.
+const patience = 10s
 
 // The last round that had any blocks, and how many it has sent.
 data Batch { round: u64 = 0, blocks: Size = 0 }
@@ -40,12 +47,21 @@ pub type Sender {
   wanted: BitSet = BitSet.new(),      // The blocks that were asked for in this round.
   pub readonly next_block: Size = 0,  // Those below this have been sent.
   batch: Batch = Batch {},
+  repeat_at: Duration? = none,     // When to send the poll again, while it awaits its first answer.
+  silent_since: Duration? = none,  // When an answer was first overdue, if no report has come since.
 }
   claim every block: Int {
     if @wanted.has(block) { block < @lesson.block_count() }
   }
 
   claim @next_block == 0 or @batch.round == @round
+
+  // **Shared delay.** It waits for an answer before the round's first block, and never after.
+  claim if @next_block == 0 {
+    @repeat_at is not none or not @roster.is_unanswered(@round)
+  } else {
+    @repeat_at is none
+  }
 
   // **One resend.** Nothing but a new round goes back to earlier blocks, or drops a request.
   claim every method except [next] {
@@ -68,7 +84,9 @@ pub type Sender {
 
   // **Limit.**
   claim every method { @pace.limits == old @pace.limits }
-  claim every method except [next] { @due == old @due and @pace.rate == old @pace.rate }
+  claim every method except [next, await_answer] {
+    @due == old @due and @pace.rate == old @pace.rate
+  }
 
 spec fn Sender.is_finished(self, laptop: Int) -> Bool { @progress(laptop)?.standing == :finished }
 
@@ -124,6 +142,9 @@ export fn Sender.hear(edit self, packet: [u8]) -> ignorable Bool {
         and message.round > (old @roster).members[report.laptop].last_round)
   }
 
+  // **Shared delay.** Any report ends a silence.
+  claim @silent_since == if result { none } else { old @silent_since }
+
   // **One resend.** No request is taken once the round may have passed its block.
   claim if result { @next_block == 0 }
 
@@ -146,6 +167,7 @@ export fn Sender.hear(edit self, packet: [u8]) -> ignorable Bool {
 
   heard = @batch.share_heard(report.tally)
   if not @roster.record(report.laptop, message.round, report.missing, heard) { return false }
+  @silent_since = none
 
   if @roster.has_started and @roster.members[report.laptop].standing.is_served() {
     merge(edit @wanted, report.wanted)
@@ -185,14 +207,37 @@ export fn Sender.next(edit self, now: Duration) -> SenderStep {
   }
 
   // It ends only when it has sent them all, and leaves no request over for the next.
-  claim if result is :send_poll(_) {
-    @round == old @round + 1 and @next_block == 0 and every block: Int {
+  claim if @round != old @round {
+    result is :send_poll(_) and @round == old @round + 1 and @next_block == 0 and every block: Int {
       not @wanted.has(block) and if (old @wanted).has(block) { block < old @next_block }
     }
   }
 
+  // Until then, a wait or a repeat of the poll loses no request and judges nobody.
+  claim if @round == old @round and result is not :send_block(_) {
+    identical(self, Sender {
+      ..old self,
+      due: @due,
+      repeat_at: @repeat_at,
+      silent_since: @silent_since,
+    })
+  }
+
+  // **Shared delay.** That's all it does while nobody has answered, short of a long silence.
+  claim if old @next_block == 0
+      and (old @roster).is_unanswered(old @round)
+      and not (old @silent_since is some(since) and now - since >= 10s) {
+    @round == old @round and result is not :send_block(_)
+  }
+
+  claim @silent_since == old @silent_since or (old @silent_since is none and @silent_since == now)
+
   // **Never forgotten.** Nobody waits unless others are being served, and then not for long.
-  claim if result is :send_poll(_) and @roster.has_started and @roster.has(:waiting) {
+  claim if result is :send_poll(_) and @round == old @round {
+    @roster.is_unanswered(@round) and @silent_since is some(since) and now - since < 10s
+  }
+
+  claim if @round != old @round and @roster.has_started and @roster.has(:waiting) {
     @roster.has(:receiving) or (@roster.has(:catching_up) and @round % catch_up_polls != 0)
   }
 
@@ -209,10 +254,12 @@ export fn Sender.next(edit self, now: Duration) -> SenderStep {
         + (block_size * 1_000_000).ceil_div(@pace.limits.fastest) * 1us
   }
 
-  claim (result is :wait(_)) == (now < old @due)
-  claim if result is :wait(_) { identical(self, old self) }
+  // It waits when nothing is due, and otherwise only in the time for replies.
+  claim if now < old @due { result is :wait(_) and identical(self, old self) }
+  claim if result is :wait(_) { now < old @due or old @repeat_at is not none }
 
   if now < @due { return :wait(@due - now) }
+  if @await_answer(now) is some(step) { return step }
 
   if @next_block == 0 {
     if @roster.typical_share() is some(heard) { @pace.adjust(heard) }
@@ -223,7 +270,8 @@ export fn Sender.next(edit self, now: Duration) -> SenderStep {
     @round += 1
     @wanted.clear()
     @next_block = 0
-    @due = now + Duration.from_ms(@pace.limits.reply_ms)
+    @due = now + @pace.reply_time() / 4
+    @repeat_at = now + @pace.reply_time()
     calls = @roster.begin_round(@round)
     return :send_poll(@poll(calls))
   }
@@ -231,9 +279,31 @@ export fn Sender.next(edit self, now: Duration) -> SenderStep {
   extent = @lesson.extent(u32(block)) else panic("only the lesson's blocks are wanted")
   if @batch.round != @round { @batch = Batch { round: @round } }
   @batch.blocks += 1
+  @repeat_at = none
   @next_block = block + 1
   @due = max(@due, now - max_burst) + @pace.interval()
   :send_block(extent)
+}
+
+// Looks for the poll's first answer, each quarter of a reply time. Returns none once the time for
+// replies is over.
+fn Sender.await_answer(edit self, now: Duration) -> SenderStep? {
+  repeat_at = try @repeat_at
+  quarter = @pace.reply_time() / 4
+  if not @roster.is_unanswered(@round) {
+    @repeat_at = none
+    @due += quarter * 3
+    return if now < @due { :wait(@due - now) } else { none }
+  }
+
+  since = @silent_since else now
+  @silent_since = since
+  if now >= repeat_at and now - since >= patience { return none }
+
+  @due = now + quarter
+  if now < repeat_at { return :wait(quarter) }
+  @repeat_at = now + @pace.reply_time()
+  :send_poll(@poll(@roster.calls()))
 }
 
 // Returns the packet for a block that `next` asked for, given its bytes.

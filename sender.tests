@@ -11,10 +11,14 @@ fn Sender.told(edit self, laptop: Laptop, missing: u32, wanted: [u32] = []) -> B
   @hear(report_packet(@round, Report { laptop, missing, tally: Tally {}, wanted }))
 }
 
-// Runs to the next poll, and returns the blocks that were sent on the way.
+// Runs to the next round's poll, and returns the blocks that were sent on the way.
 fn Sender.run_round(edit self) -> List<u32> {
+  round = @round
   var sent = List<u32>()
-  while @next(@due) is :send_block(extent) { sent.push(extent.block) }
+  while @round == round {
+    if @next(@due) is :send_block(extent) { sent.push(extent.block) }
+  }
+
   sent
 }
 
@@ -42,7 +46,7 @@ test "a request that crosses the resend doesn't cause another" {
   round = sender.round
   late = report_packet(round, Report { laptop: 1, missing: 1, tally: Tally {}, wanted: [4] })
   expect sender.told(0, 2, [4, 9])
-  expect sender.next(sender.due) is :send_block(Extent { block: 4, .. })
+  expect sender.next(200ms) is :send_block(Extent { block: 4, .. })
   expect not sender.hear(late) and sender.run_round() == [9]
   expect not sender.hear(late) and sender.run_round() == []
 }
@@ -109,4 +113,41 @@ test "a laptop's losses set the pace only while it's being served" {
   }))
 
   expect sender.run_round() == [] and sender.rate() == rate
+}
+
+// Runs up to a time, on which no block may go out, and returns the polls that did.
+fn Sender.polls_until(edit self, time: Duration) -> List<List<u8>> {
+  var polls = List<List<u8>>()
+  while @due <= time {
+    step = @next(@due)
+    expect step is not :send_block(_)
+    if step is :send_poll(packet) { polls.push(packet) }
+  }
+
+  polls
+}
+
+test "a poll is repeated until it's answered, and the others then get their time to reply" {
+  var sender = started()
+  round = sender.round
+  polls = sender.polls_until(4100ms)
+  expect polls.size == 40 and polls.all(poll => poll == polls[0]) and sender.round == round
+
+  expect sender.told(0, 2, [4, 9]) and sender.polls_until(4199ms) == []
+  expect sender.told(1, 2, [2, 4]) and sender.run_round() == [2, 4, 9]
+  expect sender.count(:receiving) == 3
+}
+
+test "after ten seconds without a word, silence counts against those who were called on" {
+  var sender = started()
+  _ = sender.polls_until(10_399ms)
+  expect sender.count(:receiving) == 3
+  _ = sender.polls_until(10_400ms)
+  expect sender.count(:receiving) == 0 and sender.count(:catching_up) == 3
+
+  // One word makes it patient again.
+  expect sender.told(0, 1000, [0]) and sender.run_round() == [0]
+  round = sender.round
+  _ = sender.polls_until(20s)
+  expect sender.round == round
 }

@@ -124,14 +124,20 @@ test "behind any such delay, only the laptop in trouble is moved, and it waits f
 ) {
   set_time_limit(120s)
   odd = match trouble {
-    :late => Desk { opens_at: 8s }
+    :late => Desk { opens_at: 15s }  // It has missed some blocks, whatever the delay.
     :switched_off => Desk { closed: (8s, 24h) }
     :cant_save => Desk { can_save: false }
   }
 
   var room = access_point.lesson(List.filled(count, Desk {}) + [odd], seed)
+  for laptop in 0..count {
+    while room.standing(laptop) != :finished {
+      expect room.standing(count) != :catching_up and room.now < 5m
+      room.run_until(room.now + 1ms)
+    }
+  }
+
   _ = room.time_for(count)
-  expect room.standing(count) is some(:receiving | :waiting)
   room.run_until(room.now + 30s)
   expect room.moved.keys() == [count]
   if trouble is :late { _ = room.time_for(count + 1) }
