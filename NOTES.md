@@ -19,6 +19,7 @@ None.
 - The laptops in a catch-up round set that round's pace.
 - The library never gives up on a laptop. The C program decides when to stop, and can list who hasn't finished.
 - While any laptop is being served, a poll is repeated each reply time until someone answers it. The rest then have at least three quarters of a reply time. A repeat isn't a new round.
+- A laptop ignores a repeat that comes within half a reply time of the last poll that it acted on.
 - After 10 s without a report from anyone, polls are no longer repeated, and not answering is a setback as usual. So if every laptop that's being served is switched off, those who wait for catch-up wait that much longer.
 - A laptop is moved to catch-up after three setbacks with no good report between them. A setback is not answering when called on, gaining no block since its last request, or hearing under three quarters of what the typical laptop heard.
 - The typical laptop is the middle one of the three that each poll calls on, or the better of two. A laptop that's the last one receiving, while another waits, is measured against a perfect one.

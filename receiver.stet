@@ -19,6 +19,9 @@ pub type ReceiverStep =
 // This laptop's chance to reply to a poll.
 type Turn { round: u64, call: Call, ask_limit: u16, due: Duration }
 
+// The last poll that it acted on. Until `until`, another of that round is taken for the same one.
+data LastPoll { round: u64, until: Duration }
+
 type State = listening | replying(Turn) | finished | not_in_class
 
 pub type Receiver {
@@ -28,6 +31,7 @@ pub type Receiver {
   rng: random.Rng,
   state: State = :listening,
   tally: Tally = Tally {},
+  last_poll: LastPoll? = none,
   overheard: BitSet = BitSet.new(),  // What the neighbors have asked for since the last poll.
 }
   // **Confirmed.** Only the C program can say that a block is saved.
@@ -107,6 +111,10 @@ fn Receiver.hear_block(edit self, round: u64, block: Block) -> Piece? {
 // again.
 fn Receiver.hear_poll(edit self, round: u64, poll: Poll, now: Duration) {
   if poll.file_size != @lesson.size { return }
+
+  // A poll's repeats come out of a long queue together, and answering each would crowd the air.
+  if @last_poll is some(last) and round == last.round and now < last.until { return }
+  @last_poll = LastPoll { round, until: now + Duration.from_ms(poll.reply_ms) / 2 }
 
   @overheard.clear()
   @state = match poll.calls.get(@laptop) {

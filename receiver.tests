@@ -16,9 +16,9 @@ fn holding(blocks: [u32]) -> Receiver {
   receiver
 }
 
-fn Receiver.polled(edit self, call: Call, round: u64 = 2) {
+fn Receiver.polled(edit self, call: Call, round: u64 = 2, now: Duration = 0s) {
   poll = Poll { file_size: four_blocks.size, reply_ms: 80, ask_limit: 3, calls: [call] }
-  expect @hear(packet_of(round, :poll(poll)), 0s) is none
+  expect @hear(packet_of(round, :poll(poll)), now) is none
 }
 
 fn Receiver.neighbor_asks(edit self, wanted: [u32], round: u64 = 2) {
@@ -92,12 +92,22 @@ test "a laptop that's called on answers at once and in full, with what it heard"
     == Report { laptop: 0, missing: 3, tally: Tally { round: 1, blocks: 2 }, wanted: [0, 2, 3] }
 }
 
+test "repeats of a poll that arrive together get one answer, and a later one gets another" {
+  var receiver = holding([])
+  receiver.polled(:answer)
+  expect receiver.next(0s) is :send(_)
+  receiver.polled(:answer, now: 39ms)
+  expect receiver.next(39ms) is :listen
+  receiver.polled(:answer, now: 40ms)
+  expect receiver.next(40ms) is :send(_)
+}
+
 test "a laptop that waits for catch-up speaks only to confirm" {
   var receiver = holding([0, 1, 2])
   receiver.polled(:wait)
   expect receiver.spoken() is none
   receiver.mark_saved(3)
-  receiver.polled(:wait)
+  receiver.polled(:wait, round: 3)
   expect receiver.spoken()?.missing == 0
 }
 
@@ -105,7 +115,7 @@ test "a laptop confirms until the teacher lists it as finished" {
   var receiver = holding([0, 1, 2, 3])
   receiver.polled(each(Call.join, :wait, :ask_if_needed, :answer))
   expect receiver.spoken()?.missing == 0 and receiver.next(1s) is :listen
-  receiver.polled(:finished)
+  receiver.polled(:finished, round: 3)
   expect receiver.next(0s) is :finished
 }
 

@@ -76,6 +76,14 @@ test "a slow laptop hardly delays the rest behind a queue of a thousand" {
   _ = room.time_for(40)
 }
 
+test "a weak laptop hardly delays the rest on a very slow access point" {
+  set_time_limit(120s)
+  air = Air { bytes_per_second: 32_000, queue_size: 86 }
+  var without = classroom(air, 3)
+  var room = classroom(air, 3, [Desk { loss: 0.5 }])
+  expect room.time_for(39) <= without.time_for(40) * 115 / 100 and room.moved.keys() == [39]
+}
+
 type Kilobytes = Int where 30 <= it <= 400
 type Tenths = Int where 0 <= it <= 40
 type Few = Int where 2 <= it <= 8
