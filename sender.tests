@@ -151,3 +151,21 @@ test "after ten seconds without a word, silence counts against those who were ca
   _ = sender.polls_until(20s)
   expect sender.round == round
 }
+
+test "answers to the call to join that come after the start aren't held against a laptop" {
+  var sender = Sender.new(big_lesson, 1, block_a_ms, 0s)
+  for _ in 0..3 { expect sender.run_round() == [] }
+  for round in 1..=3 {
+    report = Report { laptop: 0, missing: 1000, tally: Tally {}, wanted: [] }
+    expect sender.hear(report_packet(u64(round), report))
+    sender.start()
+  }
+
+  // It loses the first block once, which is one setback.
+  expect sender.run_round() == []
+  for _ in 0..2 {
+    expect sender.told(0, 1000, [0]) and sender.run_round() == [0]
+  }
+
+  expect sender.count(:receiving) == 1
+}
