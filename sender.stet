@@ -145,6 +145,12 @@ export fn Sender.hear(edit self, packet: [u8]) -> ignorable Bool {
   // **Shared delay.** Any report ends a silence.
   claim @silent_since == if result { none } else { old @silent_since }
 
+  // **Shared delay.** A laptop is blamed for gaining nothing only if it had something to gain.
+  claim every laptop, member in @roster.members {
+    spec before = (old @roster).members[laptop]
+    if member != before and member.answer?.is_stuck == true { before.last_round <= @batch.round }
+  }
+
   // **One resend.** No request is taken once the round may have passed its block.
   claim if result { @next_block == 0 }
 
