@@ -21,7 +21,7 @@ None.
 - While any laptop is being served, a poll is repeated each reply time until someone answers it. The rest then have at least three quarters of a reply time. A repeat isn't a new round.
 - A laptop ignores a repeat that comes within half a reply time of the last poll that it acted on.
 - After 10 s without a report from anyone, polls are no longer repeated, and not answering is a setback as usual. So if every laptop that's being served is switched off, those who wait for catch-up wait that much longer.
-- A laptop is moved to catch-up after three setbacks with no good report between them. A setback is not answering when called on, gaining no block since its last request, or hearing under three quarters of what the typical laptop heard.
+- A laptop is moved to catch-up after three setbacks with no good report between them. A setback is not answering when called on, gaining none of the blocks that have gone out since its last request, or hearing under three quarters of what the typical laptop heard.
 - The typical laptop is the middle one of the three that each poll calls on, or the better of two. A laptop that's the last one receiving, while another waits, is measured against a perfect one.
 - Rounds of fewer than 128 blocks aren't used to judge losses.
 - A laptop that reports more missing blocks than before has restarted, and is moved to catch-up at once, even if it had finished. Until that report gets through, the teacher still lists it as finished.

@@ -32,7 +32,7 @@ pub data Member {
   standing: Standing = :absent,
   missing: u32,             // As of its last report.
   last_round: u64 = 0,      // The round of that report.
-  has_asked: Bool = false,  // It was being served then, so it should lack fewer blocks by the next.
+  has_asked: Bool = false,  // It was being served then, so the next blocks should fill a gap.
   is_called: Bool = false,
   answer: Answer? = none,
   setbacks: u8 = 0,
@@ -102,12 +102,14 @@ pub fn Roster.count(self, standing: Standing) -> Size {
 }
 
 // Takes a laptop's report. Returns false for one that's a copy, or was overtaken by a later one.
+// `last_sent` is the last round in which any block went out.
 pub fn Roster.record(
   edit self,
   laptop: Laptop,
   round: u64,
   missing: u32,
   heard: Share? = none,
+  last_sent: u64 = 0,
 ) -> Bool {
   claim result == (laptop < @members.size and round > (old @members)[laptop].last_round)
   claim if result { (@members[laptop].standing is :finished) == (missing == 0) }
@@ -118,7 +120,8 @@ pub fn Roster.record(
 
   standing = standing_after(member, missing, @has_started)
   member = if @has_started and standing.is_served() {
-    answer = Answer { heard, is_stuck: member.has_asked and missing == member.missing }
+    could_gain = member.has_asked and member.last_round <= last_sent
+    answer = Answer { heard, is_stuck: could_gain and missing == member.missing }
     Member { ..member, standing, missing, last_round: round, has_asked: true, answer }
   } else {
     Member { standing, missing, last_round: round }

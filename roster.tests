@@ -62,7 +62,9 @@ test "a laptop that loses its blocks is moved to catch-up, even if it had finish
 fn Roster.run_round(edit self, round: Int, shares: [Share?]) {
   _ = @begin_round(u64(round))
   for laptop, heard in shares {
-    if heard is not none { expect @record(laptop, u64(round), u32(100 - round), heard) }
+    if heard is not none {
+      expect @record(laptop, u64(round), u32(100 - round), heard, u64(round - 1))
+    }
   }
 
   @review()
@@ -98,7 +100,7 @@ test "a laptop that answers but never gains a block is moved to catch-up" {
   var roster = started(1, 1)
   for round in 2..6 {
     expect roster.begin_round(u64(round)) == [:answer] and roster.count(:receiving) == 1
-    expect roster.record(0, u64(round), 100, 1000)
+    expect roster.record(0, u64(round), 100, 1000, last_sent: u64(round - 1))
     roster.review()
   }
 

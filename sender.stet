@@ -172,7 +172,10 @@ export fn Sender.hear(edit self, packet: [u8]) -> ignorable Bool {
   if not fits(report, @lesson) { return false }
 
   heard = @batch.share_heard(report.tally)
-  if not @roster.record(report.laptop, message.round, report.missing, heard) { return false }
+  if not @roster.record(report.laptop, message.round, report.missing, heard, @batch.round) {
+    return false
+  }
+
   @silent_since = none
 
   if @roster.has_started and @roster.members[report.laptop].standing.is_served() {
