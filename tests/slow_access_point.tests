@@ -84,6 +84,14 @@ test "a weak laptop hardly delays the rest on a very slow access point" {
   expect room.time_for(39) <= without.time_for(40) * 115 / 100 and room.moved.keys() == [39]
 }
 
+test "the only laptop that came in time isn't blamed for what the queue drops" {
+  class = [usual, Desk { ..usual, opens_at: 2s }]
+  var room = Room.new(7_500_000, class, Air { ..slow, queue_size: 336 }, default_pacing())
+  _ = room.time_for(1)
+  expect room.moved.keys() == [1]
+  _ = room.time_for(2)
+}
+
 type Kilobytes = Int where 30 <= it <= 400
 type Tenths = Int where 0 <= it <= 40
 type Few = Int where 2 <= it <= 8
