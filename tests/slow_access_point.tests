@@ -94,7 +94,7 @@ test "the only laptop that came in time isn't blamed for what the queue drops" {
 
 type Kilobytes = Int where 30 <= it <= 400
 type Tenths = Int where 0 <= it <= 40
-type Few = Int where 2 <= it <= 8
+type Few = Int where 1 <= it <= 8
 
 // Its queue holds up to four seconds' worth. Packets may also take up to two seconds each way, and
 // other people's traffic may stop it for up to two more.
