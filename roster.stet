@@ -1,6 +1,6 @@
 // The teacher's list of the class: who is being served, who waits for catch-up and who is done.
 
-import ./pace { Share, whole_share }
+import ./pace { Share }
 import ./wire { Call, Laptop, max_class_size }
 
 pub type ClassSize = Int where 1 <= it <= max_class_size
@@ -42,6 +42,7 @@ pub type Roster {
   pub readonly members: List<Member>,
   pub readonly has_started: Bool,
   next_to_call: Size,
+  best_waiting: Share? = none,  // The most that a laptop that waits has reported in this round.
 }
   claim 1 <= @members.size <= max_class_size and @next_to_call < @members.size
 
@@ -53,7 +54,7 @@ pub type Roster {
     (member.standing is :finished) == (member.standing is not :absent and member.missing == 0)
   }
 
-  // **No pace.** Nothing that a laptop said is kept once it's moved to catch-up.
+  // **No pace.** A laptop's answer, which may steer the pace, is dropped when it's moved.
   claim every member in @members {
     member.answer is none or member.standing is :receiving | :catching_up
   }
@@ -127,6 +128,10 @@ pub fn Roster.record(
     Member { standing, missing, last_round: round }
   }
 
+  if standing is :waiting and heard is some(share) {
+    @best_waiting = max(share, @best_waiting else share)
+  }
+
   true
 }
 
@@ -143,7 +148,8 @@ fn standing_after(member: Member, missing: u32, has_started: Bool) -> Standing {
 
 // Ends the time for replies, and moves any persistent straggler to catch-up.
 pub fn Roster.review(edit self) {
-  yardstick = if @is_one_holding_up_others() { whole_share } else { @typical_share() }
+  yardstick = if @is_one_holding_up_others() { @best_waiting } else { @typical_share() }
+  @best_waiting = none
   for edit member in @members { member = reviewed(member, yardstick) }
 }
 
@@ -161,7 +167,8 @@ pub fn Roster.typical_share(self) -> Share? {
   shares.sorted().get(shares.size / 2)
 }
 
-// A laptop that's served alone is always typical, however weak, so it needs another yardstick.
+// A laptop that's served alone is always typical, however weak. Only those who wait can show
+// whether its losses are its own or the access point's, so they take turns at the spot checks.
 fn Roster.is_one_holding_up_others(self) -> Bool { @count(:receiving) == 1 and @has(:waiting) }
 
 fn reviewed(member: Member, yardstick: Share?) -> Member {
@@ -226,12 +233,15 @@ fn Roster.admit(edit self, round: u64) {
 
 fn Roster.choose_spot_checks(edit self) {
   first = @next_to_call
+  is_alone = @is_one_holding_up_others()
   var called = 0
   for step in 0..@members.size {
     at = (first + step) % @members.size
-    is_called = @has_started and called < spot_checks and @members[at].standing.is_served()
-    @members[at].is_called = is_called
-    if is_called {
+    standing = @members[at].standing
+    takes_turns = if is_alone { standing is :waiting } else { standing.is_served() }
+    has_turn = @has_started and called < spot_checks and takes_turns
+    @members[at].is_called = has_turn or (@has_started and is_alone and standing is :receiving)
+    if has_turn {
       called += 1
       @next_to_call = (at + 1) % @members.size
     }
@@ -242,7 +252,8 @@ fn call_for(member: Member, has_started: Bool) -> Call {
   match member.standing {
     :absent => :join
     :finished => :finished
-    :waiting => :wait
+    // The call to join gets a report that asks for nothing.
+    :waiting => if member.is_called { :join } else { :wait }
     :receiving | :catching_up if not has_started => :wait
     :receiving | :catching_up => if member.is_called { :answer } else { :ask_if_needed }
   }

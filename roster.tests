@@ -38,7 +38,7 @@ test "the spot checks go round the laptops that are being served" {
 test "a latecomer is served once the others are done" {
   var roster = started(2, 1)
   expect roster.record(1, 2, 100)
-  for round in 3..99 { expect roster.begin_round(u64(round)) == [:answer, :wait] }
+  for round in 3..99 { expect roster.begin_round(u64(round)) == [:answer, :join] }
 
   expect roster.record(0, 99, 0)
   expect roster.begin_round(100) == [:finished, :answer]
@@ -115,4 +115,21 @@ test "a weak laptop that's served alone gives way to a latecomer" {
   for round in 9..12 { roster.run_round(round, [400, 1000]) }
   _ = roster.begin_round(12)
   expect roster.standings() == [:catching_up, :catching_up]
+}
+
+test "a laptop that's served alone stays if nobody who waits is known to hear better" {
+  var roster = started(2, 1)
+  expect roster.record(1, 1, 100)
+  neighbor = each(some(Share(533)), none)
+  for round in 2..12 { roster.run_round(round, [400, neighbor]) }
+  expect roster.standings() == [:receiving, :waiting]
+}
+
+test "those who wait take turns to report, but only while one laptop is served alone" {
+  var roster = started(6, 2)
+  for laptop in 2..6 { expect roster.record(laptop, 1, 100) }
+  expect roster.begin_round(2) == [:answer, :answer, :wait, :wait, :wait, :wait]
+  expect roster.record(0, 2, 0)
+  expect roster.begin_round(3) == [:finished, :answer, :join, :join, :join, :wait]
+  expect roster.begin_round(4) == [:finished, :answer, :join, :join, :wait, :join]
 }
