@@ -129,6 +129,22 @@ test "a laptop that can't save never finishes, and doesn't keep a latecomer out"
   expect room.standing(1) is some(:waiting | :catching_up)
 }
 
+test "no time in README.md's table is out by over a tenth" {
+  set_time_limit(240s)
+  (loss, last_loss, most, all) = each(
+    (0.0, 0.0, 64s, 64s),
+    (0.02, 0.02, 97s, 97s),
+    (0.02, 0.6, 99s, 191s),
+    (0.3, 0.3, 260s, 260s),
+  )
+
+  var room =
+    Room.new(50 * megabyte, desks(39, loss) + desks(1, last_loss), Air {}, default_pacing())
+  room.run_until_finished(39, limit: most * 11 / 10)
+  room.run_until_finished(40, limit: all * 11 / 10)
+  expect_all_finish(edit room, 40)
+}
+
 test "the pace finds the access point's speed, from above or below" {
   set_time_limit(120s)
   pacing = Pacing { ..default_pacing(), first: each(u32(100_000), 3_000_000) }

@@ -130,6 +130,19 @@ test "a delay that the whole class shares makes nobody a straggler" (
   expect room.moved.is_empty()
 }
 
+test "behind any such delay, a weak laptop gets nobody else moved" (
+  access_point: AccessPoint,
+  count: Few,
+  weak: Tenths,
+  seed: u64,
+) {
+  set_time_limit(120s)
+  odd = Desk { loss: 0.3 + F64(weak) / 100.0 }
+  var room = access_point.lesson(List.filled(count, Desk {}) + [odd], seed)
+  _ = room.time_for(count + 1)
+  expect room.moved.all(laptop => laptop == count)
+}
+
 type Trouble = late | switched_off | cant_save
 
 test "behind any such delay, only the laptop in trouble is moved, and it waits for the class" (
