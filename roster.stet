@@ -42,7 +42,7 @@ pub type Roster {
   pub readonly members: List<Member>,
   pub readonly has_started: Bool,
   next_to_call: Size,
-  best_waiting: Share? = none,  // The most that a laptop that waits has reported in this round.
+  best_waiting: Share? = none,  // The best share that those who wait have reported in this round.
 }
   claim 1 <= @members.size <= max_class_size and @next_to_call < @members.size
 
@@ -207,6 +207,11 @@ pub fn Roster.begin_round(edit self, round: u64) -> List<Call> {
   claim every at, member in @members {
     (result[at] is :answer | :ask_if_needed) == (@has_started and member.standing.is_served())
       and (result[at] is :finished) == (member.standing is :finished)
+  }
+
+  // **Shared delay.** A new poll that calls for an answer begins unanswered.
+  claim if result.has(:answer) and @members.all(member => member.last_round < round) {
+    @is_unanswered(round)
   }
 
   @admit(round)

@@ -239,13 +239,15 @@ export fn Sender.next(edit self, now: Duration) -> SenderStep {
     @round == old @round and result is not :send_block(_)
   }
 
+  // A silence is timed from when it's first noticed.
   claim @silent_since == old @silent_since or (old @silent_since is none and @silent_since == now)
 
-  // **Never forgotten.** Nobody waits unless others are being served, and then not for long.
+  // **Never forgotten.** A silent laptop can't keep a round open for good.
   claim if result is :send_poll(_) and @round == old @round {
     @roster.is_unanswered(@round) and @silent_since is some(since) and now - since < 10s
   }
 
+  // **Never forgotten.** Nobody waits unless others are being served, and then not for long.
   claim if @round != old @round and @roster.has_started and @roster.has(:waiting) {
     @roster.has(:receiving) or (@roster.has(:catching_up) and @round % catch_up_polls != 0)
   }
