@@ -27,7 +27,7 @@ None.
 - A laptop that reports more missing blocks than before has restarted, and is moved to catch-up at once, even if it had finished. Until that report gets through, the teacher still lists it as finished.
 - Catch-up begins when nobody is left receiving. Whoever is moved during it is let in again when it ends, or within 32 rounds.
 - A report is dropped if any block has gone out since the poll that it answers. The laptop asks again at a later poll.
-- The pace follows the typical laptop. After each round it goes up by a quarter, or down by a fifth if over 5% was lost and losses were worse at the faster of the last two rates. Steady radio loss doesn't slow it.
+- The pace follows the typical laptop. After each round it goes up by a quarter, or down by a fifth if over 5% was lost and losses were worse at the faster of the last two rates. Steady radio loss doesn't slow it. Behind a deep queue, this can take it far above the access point's speed.
 - The rate counts the file's bytes, not headers or polls. A caller that wakes late may make up 4 ms in a burst.
 - In one round, a laptop may ask for as many blocks as go out in eight reply times, or for 128 if that's more. They have to lie within 11,200 blocks of its first gap.
 - The laptop program writes to FILE.part, and renames it before it confirms. It starts over if it's restarted. With the whole file, it stops once the teacher lists it as finished, or after 10 s of silence.

@@ -3,7 +3,7 @@
 
 It works in rounds. The teacher broadcasts a poll, and the laptops ask for their earliest missing blocks, each leaving out what it has heard a neighbor ask for. Each block that was asked for then goes out once. Latecomers and persistent stragglers go on listening, and get a catch-up round when the others are done.
 
-A slow access point needs no setting. A poll may wait in its queue, so the teacher repeats it until the first laptop answers, and only then times the rest. The limit is 10 s for a poll to go out and an answer to come back. If the whole class is silent for longer, its laptops are taken to be switched off, and are moved to catch-up. They still get the file.
+A slow access point needs no setting. A poll may wait in its queue, so the teacher repeats it until the first laptop answers, and only then starts timing the others' replies. The limit is 10 s for a poll to go out and an answer to come back. If the whole class is silent for longer, its laptops are taken to be switched off, and may be moved to catch-up. They still get the file.
 
 ## Try it
 hosts/c/ has a teacher's program and a laptop's, for Linux. This builds them, and sends this file to two laptops on one machine, one of which loses 40% of its packets.
@@ -48,10 +48,21 @@ These are simulated times for 50 MB and forty laptops, on an access point that c
 
 | Packets lost | 39 have it after | All 40 after |
 |-|-|-|
-| None | 64 s | 64 s |
+| None | 66 s | 66 s |
 | 2% at each laptop | 97 s | 97 s |
-| The same, but 60% at one | 99 s | 191 s |
+| The same, but 60% at one | 98 s | 192 s |
 | 30% at each laptop | 260 s | 260 s |
+
+These are for 10 MB, on one that carries 125,000 bytes a second and queues 256 packets.
+
+| Packets lost | 39 have it after | All 40 after |
+|-|-|-|
+| None | 90 s | 90 s |
+| 2% at each laptop | 141 s | 141 s |
+| The same, but 50% at one | 145 s | 204 s |
+| The same, but one takes only a block every 30 ms | 145 s | 242 s |
+
+Behind a queue that deep, the pace can climb far above the access point's speed, up to the fastest that you allow. The access point drops the excess, which costs the simulated lesson no time, but other traffic has to share its full queue.
 
 ## What's proved
 These start from what a packet decodes to. Encoding, decoding and the checksum are only tested.
@@ -59,10 +70,11 @@ These start from what a packet decodes to. Encoding, decoding and the checksum a
 - **Finished means confirmed.** The teacher lists a laptop as finished only on that laptop's report, for this lesson, that it lacks no block. A laptop's report says so only when your program has marked every block as saved.
 - **One resend.** A round sends each block exactly once that the laptops being served asked for in time, however many asked, and sends no other.
 - **Catch-up doesn't set the pace.** A laptop that waits for catch-up adds no block to a round, and the losses that steer the pace are never its own. No laptop is catching up while another is still receiving with the class.
-- **Nobody is forgotten.** A laptop stays in catch-up until it finishes. Once nobody is receiving with the class, it waits only while another catches up, and for at most 32 rounds at a time.
+- **Nobody is forgotten.** A laptop stays in catch-up until it finishes. Once nobody is receiving with the class, it waits only while another catches up, and for at most 32 rounds at a time. A poll is repeated only while it's unanswered, and not after 10 s of silence.
+- **A shared delay isn't held against anyone.** While a poll that calls on a laptop has no answer from anyone, the teacher judges nobody and keeps its pace, until 10 s pass with no report. Gaining no block counts against a laptop only if blocks have gone out since its last report.
 - **Quiet for a reason.** When a laptop's turn comes to ask for blocks, it names the earliest gaps that the round and the packet have room for, except those that it heard requested in that round.
 - **Pieces fit.** A piece is a missing block of this lesson, with the right size and offset. No incoming packet can make the library panic, short of running out of memory.
 - **The limit holds.** Each block puts off the next by at least its time at the fastest rate that you allow. A caller that wakes late may make up 4 ms.
 
 ## What's only tested
-That everyone gets the file in the end, when a laptop gets its turn, who counts as a straggler, and that the pace finds the access point's speed. tests/ has a simulated classroom for those, where packets are lost, damaged, repeated and delayed, and laptops come late, sleep and restart. test/hosts.sh runs the C programs as forty laptops over UDP on one machine, and the library with 1,400 laptops and with a 5 GB file. None of it has been tried on a real access point.
+That everyone gets the file in the end, when a laptop gets its turn, who counts as a straggler, that a healthy laptop stays with the class on a slow access point, that a weak one hardly delays the rest, and that the pace finds the speed of an access point with a short queue. tests/ has a simulated classroom for those, where packets are lost, damaged, repeated, queued and delayed, and laptops come late, sleep and restart. test/hosts.sh runs the C programs as forty laptops over UDP on one machine, and the library with 1,400 laptops and with a 5 GB file. None of it has been tried on a real access point.

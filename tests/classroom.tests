@@ -129,7 +129,7 @@ test "a laptop that can't save never finishes, and doesn't keep a latecomer out"
   expect room.standing(1) is some(:waiting | :catching_up)
 }
 
-test "no time in README.md's table is out by over a tenth" {
+test "fifty megabytes on a fast access point take at most a tenth over their target times" {
   set_time_limit(240s)
   (loss, last_loss, most, all) = each(
     (0.0, 0.0, 64s, 64s),
