@@ -34,8 +34,6 @@ pub type Receiver {
   last_poll: LastPoll? = none,
   overheard: BitSet = BitSet.new(),  // What the neighbors have asked for since the last poll.
 }
-  // **Confirmed.** Only the C program can say that a block is saved.
-  claim every method except [mark_saved] { @gaps.is_saved == old @gaps.is_saved }
   claim @gaps.is_saved.size == @lesson.block_count()
 
 // Starts with no blocks. It takes about a byte of memory for each one in the lesson.
@@ -51,6 +49,9 @@ export fn Receiver.new(lesson: Lesson, laptop: Laptop) -> Receiver {
 // the file, and then call `mark_saved`. `now` is the time on a clock that never goes back.
 export fn Receiver.hear(edit self, packet: [u8], now: Duration) -> Piece? {
   claim never panics
+
+  // **Confirmed.** Only the C program can say that a block is saved.
+  claim @gaps.is_saved == old @gaps.is_saved
 
   // **Intact.** A piece is a whole, missing block of this lesson, and goes where that belongs.
   claim if result is some(piece) {
@@ -163,6 +164,9 @@ export fn Receiver.missing(self) -> u32 { @gaps.count }
 
 // Says what to do now. Call it after each packet, and when a wait is over.
 export fn Receiver.next(edit self, now: Duration) -> ReceiverStep {
+  // **Confirmed.** Only the C program can say that a block is saved.
+  claim @gaps.is_saved == old @gaps.is_saved
+
   // When its turn comes, it sends exactly its reply, if it has one, and otherwise it sends nothing.
   claim if old @state is :replying(turn)
       and now >= turn.due

@@ -63,35 +63,16 @@ pub type Sender {
     @repeat_at is none
   }
 
-  // **One resend.** Nothing but a new round goes back to earlier blocks, or drops a request.
-  claim every method except [next] {
-    @round == old @round and @next_block == old @next_block and every block: Int {
-      if (old @wanted).has(block) { @wanted.has(block) }
-    }
-  }
-
-  // **Confirmed.** Only a packet from a laptop changes who is finished.
-  claim every method except [hear] {
-    every laptop: Int { @is_finished(laptop) == (old self).is_finished(laptop) }
-  }
-
-  // **Never forgotten.** One that's in catch-up stays there until it finishes.
-  claim every method {
-    every laptop: Int {
-      if (old self).is_in_catch_up(laptop) { @is_in_catch_up(laptop) or @is_finished(laptop) }
-    }
-  }
-
-  // **Limit.**
-  claim every method { @pace.limits == old @pace.limits }
-  claim every method except [next, await_answer] {
-    @due == old @due and @pace.rate == old @pace.rate
-  }
-
 spec fn Sender.is_finished(self, laptop: Int) -> Bool { @progress(laptop)?.standing == :finished }
 
 spec fn Sender.is_in_catch_up(self, laptop: Int) -> Bool {
   @progress(laptop)?.standing is some(:waiting | :catching_up)
+}
+
+spec fn nobody_is_forgotten(before: Sender, after: Sender) -> Bool {
+  every laptop: Int {
+    if before.is_in_catch_up(laptop) { after.is_in_catch_up(laptop) or after.is_finished(laptop) }
+  }
 }
 
 // Begins by calling for laptops to join. `now`, here and in `next`, is the time on a clock that
@@ -115,11 +96,28 @@ export fn Sender.new(
 }
 
 // Starts sending the lesson to the laptops that have joined. Any others will be latecomers.
-export fn Sender.start(edit self) { @roster.start() }
+export fn Sender.start(edit self) {
+  // It changes no laptop's standing, and leaves the round, its requests and the pace alone.
+  claim @roster.has_started and @roster.members == old @roster.members
+  claim identical(self, Sender { ..old self, roster: @roster })
+
+  @roster.start()
+}
 
 // Takes any packet that arrives. Returns true if it was a laptop's report, and was taken.
 export fn Sender.hear(edit self, packet: [u8]) -> ignorable Bool {
   claim never panics
+
+  // **One resend. Limit.** No packet changes the round, the pace or when the next block is due.
+  claim identical(self, Sender {
+    ..old self,
+    roster: @roster,
+    wanted: @wanted,
+    silent_since: @silent_since,
+  })
+
+  // **Never forgotten.** One that's in catch-up stays there until it finishes.
+  claim nobody_is_forgotten(old self, self)
 
   // **Confirmed.** A laptop finishes only by its own report, on this lesson, of no missing block.
   claim every laptop: Int {
@@ -242,6 +240,12 @@ export fn Sender.next(edit self, now: Duration) -> SenderStep {
   // A silence is timed from when it's first noticed.
   claim @silent_since == old @silent_since or (old @silent_since is none and @silent_since == now)
 
+  // **Confirmed.** Only a packet from a laptop changes who is finished.
+  claim every laptop: Int { @is_finished(laptop) == (old self).is_finished(laptop) }
+
+  // **Never forgotten.** One that's in catch-up stays there until it finishes.
+  claim nobody_is_forgotten(old self, self)
+
   // **Never forgotten.** A silent laptop can't keep a round open for good.
   claim if result is :send_poll(_) and @round == old @round {
     @roster.is_unanswered(@round) and @silent_since is some(since) and now - since < 10s
@@ -258,6 +262,7 @@ export fn Sender.next(edit self, now: Duration) -> SenderStep {
   }
 
   // **Limit.** Each block puts off the next by at least its time at the fastest rate.
+  claim @pace.limits == old @pace.limits and @lesson == old @lesson
   claim @due >= old @due
   claim if result is :send_block(_) {
     @due
