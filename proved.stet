@@ -1,7 +1,7 @@
 // Laws about several calls. Each is a function that makes those calls, and is only here for its
 // proof.
 
-import ./sender { Sender }
+import ./sender { Sender, is_clock_time }
 
 // Anything that a C program can do to a Sender.
 pub type Event = packet(List<u8>) | start | next(Duration)
@@ -25,4 +25,39 @@ pub fn is_sent_twice(edit sender: Sender, now: Duration, events: [Event]) -> Boo
   }
 
   false
+}
+
+// **Never forgotten.** No round waits for good. From any state, if no more reports come, a caller
+// that wakes when it's told to is given a block or a new round within 10 s and a reply time and a
+// quarter. Returns the time of that.
+pub fn wait_out_silence(edit sender: Sender, start: Duration) -> Duration {
+  proved require sender.due <= start and is_clock_time(start) and is_clock_time(start + 1h)
+  spec reply_time = (old sender).pace.reply_time()
+  spec deadline = start + 10s + reply_time + reply_time / 4
+
+  claim terminates
+  claim result <= deadline
+  claim sender.round == old sender.round + 1 or sender.next_block > old sender.next_block
+
+  round = sender.round
+  var now = start
+  loop {
+    invariant sender.round == round and sender.next_block == old sender.next_block
+    invariant sender.pace == old sender.pace and sender.due <= now and start <= now <= deadline
+    invariant if sender.repeat_at is some(repeat_at) {
+      repeat_at <= start + 10s + reply_time
+        and (sender.silent_since else now) <= start
+        and (now == start or sender.roster.is_unanswered(round))
+    }
+
+    decreases (deadline - now).micros()
+
+    match sender.next(now) {
+      :send_block(_) => return now
+      :send_poll(_) => if sender.round != round { return now }
+      :wait(_) => {}
+    }
+
+    now = sender.due
+  }
 }

@@ -40,15 +40,19 @@ fn Batch.share_heard(self, tally: Tally) -> Share? {
 
 pub type Sender {
   lesson: Lesson,
-  roster: Roster,
-  pace: Pace,
-  due: Duration,  // Nothing is sent before this time.
+  pub readonly roster: Roster,
+  pub readonly pace: Pace,
+  pub readonly due: Duration,  // Nothing is sent before this time.
   pub readonly round: u64 = 0,
   wanted: BitSet = BitSet.new(),      // The blocks that were asked for in this round.
   pub readonly next_block: Size = 0,  // Those below this have been sent.
   batch: Batch = Batch {},
-  repeat_at: Duration? = none,     // When to send the poll again, while it awaits its first answer.
-  silent_since: Duration? = none,  // When an answer was first overdue, if no report has come since.
+
+  // When to send the poll again, while it awaits its first answer.
+  pub readonly repeat_at: Duration? = none,
+
+  // When an answer was first overdue, if no report has come since.
+  pub readonly silent_since: Duration? = none,
 }
   claim every block: Int {
     if @wanted.has(block) { block < @lesson.block_count() }
@@ -62,6 +66,13 @@ pub type Sender {
   } else {
     @repeat_at is none
   }
+
+  // **Never forgotten.** Neither timer runs ahead, which would put off the end of a silence.
+  claim if @repeat_at is some(time) { time <= @due + @pace.reply_time() }
+  claim if @silent_since is some(time) { time <= @due }
+
+// Sums of Durations are clamped, so claims about time leave out readings beyond 10,000 years.
+pub spec fn is_clock_time(time: Duration) -> Bool { -87_660_000h <= time <= 87_660_000h }
 
 spec fn Sender.is_finished(self, laptop: Int) -> Bool { @progress(laptop)?.standing == :finished }
 
@@ -83,7 +94,7 @@ export fn Sender.new(
   pacing: Pacing,
   now: Duration,
 ) -> Sender {
-  claim result.lesson == lesson and result.pace.limits == pacing
+  claim result.lesson == lesson and result.pace.limits == pacing and result.due == now
   claim result.roster.members.size == class_size
   claim every member in result.roster.members { member.standing is :absent }
 
@@ -115,6 +126,9 @@ export fn Sender.hear(edit self, packet: [u8]) -> ignorable Bool {
     wanted: @wanted,
     silent_since: @silent_since,
   })
+
+  // **Intact.** A packet that isn't taken changes nothing, so it can't hold a round open either.
+  claim result or identical(self, old self)
 
   // **Never forgotten.** One that's in catch-up stays there until it finishes.
   claim nobody_is_forgotten(old self, self)
@@ -246,7 +260,7 @@ export fn Sender.next(edit self, now: Duration) -> SenderStep {
   // **Never forgotten.** One that's in catch-up stays there until it finishes.
   claim nobody_is_forgotten(old self, self)
 
-  // **Never forgotten.** A silent laptop can't keep a round open for good.
+  // **Never forgotten.** A poll is repeated only while it's unanswered, for 10 s of silence.
   claim if result is :send_poll(_) and @round == old @round {
     @roster.is_unanswered(@round) and @silent_since is some(since) and now - since < 10s
   }
@@ -273,6 +287,33 @@ export fn Sender.next(edit self, now: Duration) -> SenderStep {
   // It waits when nothing is due, and otherwise only in the time for replies.
   claim if now < old @due { result is :wait(_) and identical(self, old self) }
   claim if result is :wait(_) { now < old @due or old @repeat_at is not none }
+
+  // **Never forgotten.** A wait lasts until the next thing is due. That's never further off than a
+  // reply time, or a block's time at the slowest rate.
+  claim if result is :wait(delay) and is_clock_time(now) { delay > 0s and delay == @due - now }
+  claim @due == old @due
+    or @due <= now + @pace.reply_time()
+    or (result is :send_block(_)
+      and @due <= now + (block_size * 1_000_000).ceil_div(@pace.limits.slowest) * 1us)
+
+  // **Never forgotten.** A call that's due, and sends no block and begins no round, brings the end
+  // of the time for replies nearer. proved.stet adds these steps up.
+  claim if now >= old @due and @round == old @round and result is not :send_block(_) {
+    spec quarter = @pace.reply_time() / 4
+    spec since = old @silent_since else now
+    old @repeat_at is some(repeat_at)
+      and if @roster.is_unanswered(@round) {
+        @due == now + quarter
+          and @silent_since == since
+          and if now < repeat_at {
+            result is :wait(_) and @repeat_at == repeat_at
+          } else {
+            result is :send_poll(_) and @repeat_at == now + @pace.reply_time()
+          }
+      } else {
+        @repeat_at is none and @due == old @due + quarter * 3
+      }
+  }
 
   if now < @due { return :wait(@due - now) }
   if @await_answer(now) is some(step) { return step }
@@ -304,6 +345,8 @@ export fn Sender.next(edit self, now: Duration) -> SenderStep {
 // Looks for the poll's first answer, each quarter of a reply time. Returns none once the time for
 // replies is over.
 fn Sender.await_answer(edit self, now: Duration) -> SenderStep? {
+  proved require now >= @due
+
   repeat_at = try @repeat_at
   quarter = @pace.reply_time() / 4
   if not @roster.is_unanswered(@round) {

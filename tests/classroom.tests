@@ -122,6 +122,20 @@ test "a laptop that's shut for an hour is still served when it opens" {
   expect room.has_whole_file(4)
 }
 
+test "a whole class that's switched off keeps a latecomer waiting for only so long" {
+  class = List.filled(each(1, 2, 39), Desk { closed: (1500ms, 24h) }) + [Desk { opens_at: 1200ms }]
+  var room = Room.new(2 * megabyte, class)
+
+  // It takes 10 s to give up on them, and a reply time for each one's three setbacks.
+  while room.standing(class.size - 1) != :catching_up {
+    expect room.now < 13s + class.size * 100ms
+    room.run_until(room.now + 1ms)
+  }
+
+  room.run_until_finished(1)
+  expect room.has_whole_file(class.size - 1)
+}
+
 test "a laptop that can't save never finishes, and doesn't keep a latecomer out" {
   var room = Room.new(megabyte, [Desk {}, Desk { can_save: false }, Desk { opens_at: 10s }])
   room.run_until(30s)

@@ -8,6 +8,7 @@ import ../receiver { Receiver }
 import ../roster { Standing }
 import ../sender { Sender }
 import ../wire
+import ./monitor { Monitor }
 
 // How one laptop behaves.
 pub data Desk {
@@ -47,10 +48,10 @@ pub type Room {
   air: Air,
   machines: List<Machine>,
   rng: random.Rng,
+  monitor: Monitor,
   in_flight: Deque<(Duration, List<u8>)> = Deque(),
   queue: Deque<Duration> = Deque(),  // When each packet in the access point will have gone out.
   echoes: List<List<u8>> = [],
-  sent_this_round: Set<u32> = Set(),
 }
 
 const tick = 1ms
@@ -69,7 +70,8 @@ pub fn Room.new(
   lesson = Lesson { id: seed, size: file_size }
   file = rng.bytes(file_size)
   machines = List.filled_by(desks.size, laptop => fresh_machine(desks[laptop], lesson, laptop))
-  Room { teacher: Sender.new(lesson, desks.size, pacing, 0s), lesson, file, air, machines, rng }
+  teacher = Sender.new(lesson, desks.size, pacing, 0s)
+  Room { teacher, lesson, file, air, machines, rng, monitor: Monitor.new(pacing) }
 }
 
 fn fresh_machine(desk: Desk, lesson: Lesson, laptop: Int) -> Machine {
@@ -126,21 +128,21 @@ fn Room.step(edit self) {
 
 fn Room.run_teacher(edit self) {
   loop {
-    match @teacher.next(@now) {
-      :wait(_) => return
-      :send_poll(packet) => {
-        @sent_this_round.clear()
-        @broadcast(packet)
-      }
+    packet = match @teacher.next(@now) {
+      :wait(_) => break
+      :send_poll(poll) => poll
       :send_block(extent) => {
-        expect @sent_this_round.add(extent.block)
         @blocks_sent += 1
         bytes = @file[extent.offset..extent.offset + extent.size]
-        packet = @teacher.pack_block(extent.block, bytes) catch _ { panic("it asked for this") }
-        @broadcast(packet)
+        @teacher.pack_block(extent.block, bytes) catch _ { panic("it asked for this") }
       }
     }
+
+    @monitor.teacher_sent(packet, @now)
+    @broadcast(packet)
   }
+
+  @monitor.teacher_waited(@now)
 }
 
 fn Room.run_laptop(edit self, laptop: Int) {
@@ -179,7 +181,10 @@ fn Room.broadcast(edit self, take packet: List<u8>) {
 }
 
 fn Room.deliver(edit self, packet: [u8]) {
-  if @teacher.hear(packet) { @check_finished() }
+  if @teacher.hear(packet) {
+    @monitor.teacher_took_report(@now)
+    @check_finished()
+  }
 
   for edit machine in @machines {
     if not machine.desk.is_awake(@now) or @rng.chance(machine.desk.loss) { continue }

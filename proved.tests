@@ -1,0 +1,32 @@
+// The laws, run on a real Sender, which also shows that they aren't true of nothing.
+
+import ./lesson { Lesson }
+import ./pace { Pacing }
+import ./wire { Laptop, Message, Report, Tally }
+
+const hundred_blocks = Lesson { id: 7, size: 100 * 1400 }
+
+fn report(round: u64, laptop: Laptop, missing: u32, wanted: [u32] = []) -> List<u8> {
+  body: wire.Body = :report(Report { laptop, missing, tally: Tally {}, wanted })
+  wire.encode(Message { lesson_id: 7, round, body })
+}
+
+// A class of three that has started with two, and has just been sent the poll of round 2.
+fn started(reply_ms: u16 = 100) -> Sender {
+  pacing = Pacing { slowest: 1000, first: 1_400_000, fastest: 1_400_000, reply_ms }
+  var sender = Sender.new(hundred_blocks, 3, pacing, 0s)
+  expect sender.next(0s) is :send_poll(_)
+  for laptop in 0..2 { expect sender.hear(report(1, laptop, 100)) }
+  sender.start()
+  _ = wait_out_silence(edit sender, sender.due)
+  expect sender.round == 2
+  sender
+}
+
+test "a silent class is waited for ten seconds, whatever the reply time" {
+  reply_ms = each(u16(1), 7, 200, 9999, 65_535)
+  var sender = started(reply_ms)
+  start = sender.due + each(0s, 1h)
+  waited = wait_out_silence(edit sender, start) - start
+  expect 10s <= waited <= 10s + Duration.from_ms(reply_ms) * 5 / 4 and sender.round == 3
+}
