@@ -6,6 +6,17 @@ import ./sender { Sender, is_clock_time }
 // Anything that a C program can do to a Sender.
 pub type Event = packet(List<u8>) | start | next(Duration)
 
+// Returns the block that the event made the Sender send, if any.
+fn apply(edit sender: Sender, event: Event) -> ignorable u32? {
+  match event {
+    :packet(packet) => sender.hear(packet)
+    :start => sender.start()
+    :next(now) => if sender.next(now) is :send_block(extent) { return extent.block }
+  }
+
+  none
+}
+
 // **One resend.** Once a block has gone out, nothing makes it go out again in the same round.
 pub fn is_sent_twice(edit sender: Sender, now: Duration, events: [Event]) -> Bool {
   claim not result
@@ -15,13 +26,7 @@ pub fn is_sent_twice(edit sender: Sender, now: Duration, events: [Event]) -> Boo
   for event in events {
     invariant sender.round > round or (sender.round == round and sender.next_block > first.block)
 
-    match event {
-      :packet(packet) => sender.hear(packet)
-      :start => sender.start()
-      :next(time) => if sender.next(time) is :send_block(later) {
-        if sender.round == round and later.block == first.block { return true }
-      }
-    }
+    if apply(edit sender, event) == first.block and sender.round == round { return true }
   }
 
   false
@@ -60,4 +65,24 @@ pub fn wait_out_silence(edit sender: Sender, start: Duration) -> Duration {
 
     now = sender.due
   }
+}
+
+// **Never forgotten.** Once nobody is receiving with the class, a laptop waits for at most 32
+// rounds, whatever the others do. Returns how many rounds began while it waited.
+pub fn rounds_waited(edit sender: Sender, laptop: Int, events: [Event]) -> u64 {
+  proved require sender.roster.has_started and not sender.roster.has(:receiving)
+
+  claim result <= 32
+
+  first = sender.round
+  for event in events {
+    invariant sender.roster.has_started and not sender.roster.has(:receiving)
+    invariant first <= sender.round <= first + 32
+    invariant if sender.progress(laptop)?.standing == :waiting { sender.round / 32 == first / 32 }
+
+    if sender.progress(laptop)?.standing != :waiting { break }
+    apply(edit sender, event)
+  }
+
+  sender.round - first
 }

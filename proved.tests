@@ -30,3 +30,26 @@ test "a silent class is waited for ten seconds, whatever the reply time" {
   waited = wait_out_silence(edit sender, start) - start
   expect 10s <= waited <= 10s + Duration.from_ms(reply_ms) * 5 / 4 and sender.round == 3
 }
+
+test "a latecomer is let in after 32 rounds of another's catch-up" {
+  var sender = started()
+  expect sender.hear(report(2, 0, 0)) and sender.hear(report(2, 1, 99))
+  expect sender.hear(report(2, 2, 100))
+
+  // Laptop 1 restarts in round 31, so that round 32 lets both in, and then laptop 0 restarts too.
+  while sender.round < 32 {
+    _ = wait_out_silence(edit sender, sender.due)
+    missing = if sender.round < 31 { u32(99) } else { 100 }
+    expect sender.hear(report(sender.round, 1, missing))
+  }
+
+  expect sender.hear(report(32, 0, 100)) and sender.count(:catching_up) == 2
+
+  var events = List<Event>()
+  for round in 32..99 {
+    for laptop in 1..3 { events.push(:packet(report(u64(round), laptop, 100))) }
+    events.push(:next(round * 1m))
+  }
+
+  expect rounds_waited(edit sender, 0, events) == 32 and sender.count(:catching_up) == 3
+}

@@ -59,6 +59,8 @@ pub type Roster {
     member.answer is none or member.standing is :receiving | :catching_up
   }
 
+  claim every member in @members { member.setbacks < 3 }
+
   // **Confirmed.** Only a report changes who is finished.
   claim every method except [record] {
     every at, member in @members {
@@ -148,9 +150,44 @@ fn standing_after(member: Member, missing: u32, has_started: Bool) -> Standing {
 
 // Ends the time for replies, and moves any persistent straggler to catch-up.
 pub fn Roster.review(edit self) {
+  claim every at, member in @members { is_fairly_judged((old @members)[at], member) }
+  claim every member in @members { member.answer is none }
+
+  // **Shared delay.** Losses count against a laptop only if another heard a third more.
+  claim every at, member in @members {
+    spec before = (old @members)[at]
+    if before.answer is some(answer)
+        and not answer.is_stuck
+        and (member.setbacks > 0 or member.standing != before.standing) {
+      answer.heard is some(heard)
+        and ((old @best_waiting is some(best) and heard * 4 < best * 3)
+          or any other in old @members {
+            other.answer?.heard is some(more) and heard * 4 < more * 3
+          })
+    }
+  }
+
   yardstick = if @is_one_holding_up_others() { @best_waiting } else { @typical_share() }
   @best_waiting = none
   for edit member in @members { member = reviewed(member, yardstick) }
+}
+
+// How the end of a time for replies may change a laptop. `begin_round` may follow at once, and let
+// one that was just moved into catch-up.
+pub spec fn is_fairly_judged(before: Member, after: Member) -> Bool {
+  is_unchanged = after.standing == before.standing and after.setbacks == before.setbacks
+  is_cleared = after.standing == before.standing and after.setbacks == 0
+  has_lost_ground = if before.setbacks < 2 {
+    after.standing == before.standing and after.setbacks == before.setbacks + 1
+  } else {
+    after.standing is :waiting | :catching_up and after.setbacks == 0
+  }
+
+  before.standing is not :receiving | :catching_up or match before.answer {
+    none => if before.is_called { has_lost_ground } else { is_unchanged }
+    some(answer) if answer.is_stuck => has_lost_ground
+    some(answer) => is_cleared or (has_lost_ground and answer.heard is some(share) and share < 750)
+  }
 }
 
 // Returns the middle share of those who were called on, or the better of two. The others who spoke
@@ -198,6 +235,14 @@ fn has_setback(reply: Answer?, yardstick: Share?) -> Bool {
 pub fn Roster.begin_round(edit self, round: u64) -> List<Call> {
   claim result.size == @members.size
 
+  // It judges nobody.
+  claim every at, member in @members {
+    spec before = (old @members)[at]
+    member.setbacks == before.setbacks
+      and (member.standing == before.standing
+        or (before.standing is :waiting and member.standing is :catching_up))
+  }
+
   // **Never forgotten.** Nobody waits while the air is idle, and each poll asks those who are
   // served.
   claim if @has_started and @has(:waiting) {
@@ -209,6 +254,15 @@ pub fn Roster.begin_round(edit self, round: u64) -> List<Call> {
       and (result[at] is :finished) == (member.standing is :finished)
   }
 
+  // **Never forgotten.** Each laptop that's being served is called on, or moves up the line, so one
+  // that's switched off can't hold its place unnoticed.
+  claim every at, member in @members {
+    if @has_started and member.standing is :receiving | :catching_up {
+      (result[at] is :answer) == member.is_called
+        and (member.is_called or @place_in_line(at) < (old self).place_in_line(at))
+    }
+  }
+
   // **Shared delay.** A new poll that calls for an answer begins unanswered.
   claim if result.has(:answer) and @members.all(member => member.last_round < round) {
     @is_unanswered(round)
@@ -217,6 +271,15 @@ pub fn Roster.begin_round(edit self, round: u64) -> List<Call> {
   @admit(round)
   @choose_spot_checks()
   @calls()
+}
+
+// Returns how many laptops the spot checks have to pass before they reach this one.
+pub spec fn Roster.place_in_line(self, laptop: Int) -> Int {
+  steps(@next_to_call, laptop, @members.size)
+}
+
+spec fn steps(from: Int, to: Int, size: Int) -> Int {
+  if from <= to { to - from } else { to + size - from }
 }
 
 pub fn Roster.calls(self) -> List<Call> { @members.map(member => call_for(member, @has_started)) }
@@ -237,11 +300,29 @@ fn Roster.admit(edit self, round: u64) {
 }
 
 fn Roster.choose_spot_checks(edit self) {
+  claim every at, member in @members {
+    if @has_started and member.standing is :receiving | :catching_up {
+      member.is_called or @place_in_line(at) < (old self).place_in_line(at)
+    }
+  }
+
   first = @next_to_call
   is_alone = @is_one_holding_up_others()
   var called = 0
   for step in 0..@members.size {
+    invariant called == 0
+      or step == @members.size
+      or 0 < steps(first, @next_to_call, @members.size) <= step
+    invariant every other, member in @members {
+      spec place = steps(first, other, @members.size)
+      if place < step and @has_started and member.standing is :receiving | :catching_up {
+        member.is_called
+          or (called >= spot_checks and 0 < steps(first, @next_to_call, @members.size) <= place)
+      }
+    }
+
     at = (first + step) % @members.size
+    prove steps(first, at, @members.size) == step
     standing = @members[at].standing
     takes_turns = if is_alone { standing is :waiting } else { standing.is_served() }
     has_turn = @has_started and called < spot_checks and takes_turns

@@ -8,7 +8,7 @@
 import bitset { BitSet }
 import ./lesson { Extent, Lesson, block_size }
 import ./pace { Pace, Pacing, Rate, Share, min_batch, whole_share }
-import ./roster { ClassSize, Roster, Standing, catch_up_polls }
+import ./roster { ClassSize, Roster, Standing, catch_up_polls, is_fairly_judged }
 import ./wire { Block, Call, Message, Poll, Report, Tally }
 
 pub type SenderStep =
@@ -86,6 +86,16 @@ spec fn nobody_is_forgotten(before: Sender, after: Sender) -> Bool {
   }
 }
 
+spec fn nobody_rejoins(before: Sender, after: Sender) -> Bool {
+  after.roster.has_started == before.roster.has_started
+    and after.roster.members.size == before.roster.members.size
+    and every laptop, member in after.roster.members {
+      if before.roster.has_started and member.standing is :receiving {
+        before.roster.members[laptop].standing is :receiving
+      }
+    }
+}
+
 // Begins by calling for laptops to join. `now`, here and in `next`, is the time on a clock that
 // never goes back.
 export fn Sender.new(
@@ -132,6 +142,9 @@ export fn Sender.hear(edit self, packet: [u8]) -> ignorable Bool {
 
   // **Never forgotten.** One that's in catch-up stays there until it finishes.
   claim nobody_is_forgotten(old self, self)
+
+  // **No pace.** Once the lesson has started, nobody gets into the class's own round, or back in.
+  claim nobody_rejoins(old self, self)
 
   // **Confirmed.** A laptop finishes only by its own report, on this lesson, of no missing block.
   claim every laptop: Int {
@@ -265,10 +278,34 @@ export fn Sender.next(edit self, now: Duration) -> SenderStep {
     @roster.is_unanswered(@round) and @silent_since is some(since) and now - since < 10s
   }
 
+  // **Never forgotten. Shared delay.** Each laptop is judged once in a round, when the time for
+  // replies ends, and only on its own answer or silence.
+  claim every laptop, member in @roster.members {
+    spec before = (old @roster).members[laptop]
+    if old @next_block == 0 and (result is :send_block(_) or @round != old @round) {
+      is_fairly_judged(before, member)
+    } else {
+      member.setbacks == before.setbacks
+        and (member.standing is :receiving) == (before.standing is :receiving)
+    }
+  }
+
+  // **Never forgotten.** A new poll calls on each laptop that's served, or moves it up the line.
+  claim if @round != old @round and @roster.has_started {
+    every laptop, member in @roster.members {
+      if member.standing is :receiving | :catching_up {
+        member.is_called or @roster.place_in_line(laptop) < (old @roster).place_in_line(laptop)
+      }
+    }
+  }
+
   // **Never forgotten.** Nobody waits unless others are being served, and then not for long.
   claim if @round != old @round and @roster.has_started and @roster.has(:waiting) {
     @roster.has(:receiving) or (@roster.has(:catching_up) and @round % catch_up_polls != 0)
   }
+
+  // **No pace.** Once the lesson has started, nobody gets into the class's own round, or back in.
+  claim nobody_rejoins(old self, self)
 
   // **No pace.** The pace changes only on the word of a laptop that's being served.
   claim @pace.rate == old @pace.rate or any member in (old @roster).members {
