@@ -406,6 +406,16 @@ fn Sender.await_answer(edit self, now: Duration) -> SenderStep? {
 export fn Sender.pack_block(self, block: u32, bytes: [u8]) -> List<u8> fails BadBlock {
   claim succeeds == (@lesson.extent(block)?.size == bytes.size)
 
+  // **Intact.** A laptop reads from it this lesson's id, and the number and bytes that were given.
+  claim if succeeds {
+    wire.decode(result) is some(message)
+      and message.lesson_id == @lesson.id
+      and message.round == @round
+      and message.body is :block(packed)
+      and packed.number == block
+      and packed.bytes == bytes
+  }
+
   extent = @lesson.extent(block) else fail :no_such_block
   if bytes.size != extent.size { fail :wrong_size }
   @packet(:block(Block { number: block, bytes }))

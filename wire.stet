@@ -8,7 +8,7 @@
 
 import crc
 import cursor { Cursor }
-import ./lesson { FileSize }
+import ./lesson { FileSize, block_size }
 
 const magic = "CC1"
 
@@ -42,6 +42,15 @@ pub type Body = block(Block) | poll(Poll) | report(Report)
 pub data Message { lesson_id: u64, round: u64, body: Body }
 
 pub fn encode(message: Message) -> List<u8> {
+  // **Intact.** A block or a poll reads back as it was written.
+  claim if message.body is :block(block) and block.bytes.size <= block_size {
+    decode(result) == message
+  }
+
+  claim if message.body is :poll(poll) and poll.calls.size <= max_class_size {
+    decode(result) == message
+  }
+
   var out = copy magic.bytes
   out.push(match message.body {
     :block(_) => 'B'
@@ -65,7 +74,16 @@ pub fn encode(message: Message) -> List<u8> {
   out
 }
 
+spec fn poll_bytes(poll: Poll) -> List<u8> {
+  big_endian_bytes(poll.file_size, 8)
+    + big_endian_bytes(Int(poll.reply_ms), 2)
+    + big_endian_bytes(Int(poll.ask_limit), 2)
+    + poll.calls.map(call => u8(Int(call)))
+}
+
 fn put_poll(edit out: List<u8>, poll: Poll) {
+  claim out == old out + poll_bytes(poll)
+
   out.put_be64(u64(poll.file_size))
   out.put_be16(poll.reply_ms)
   out.put_be16(poll.ask_limit)
@@ -92,6 +110,12 @@ fn put_report(edit out: List<u8>, report: Report) {
 
 // Returns none for a packet that's damaged, or isn't one of ours.
 pub fn decode(packet: [u8]) -> Message? {
+  // **Intact.** Nothing is read from a packet whose checksum is wrong.
+  claim if result is not none {
+    4 <= packet.size <= max_packet_size
+      and packet.be32(packet.size - 4) == crc.crc32c(0, packet[..packet.size - 4])
+  }
+
   if not 4 <= packet.size <= max_packet_size { return none }
   checked = packet[..packet.size - 4]
   if packet.be32(checked.size) != crc.crc32c(0, checked) { return none }
@@ -115,6 +139,10 @@ fn read_message(edit input: Cursor) -> Message? {
 }
 
 fn read_poll(edit input: Cursor) -> Poll? {
+  claim every poll: Poll {
+    if old input.rest == poll_bytes(poll) { succeeds and result == poll }
+  }
+
   file_size = try FileSize.of(input.be64())
   reply_ms = input.be16()
   ask_limit = input.be16()

@@ -1,5 +1,4 @@
 import codec
-import ./lesson { block_size }
 
 fn message(body: Body) -> Message { Message { lesson_id: 7, round: 2, body } }
 
