@@ -41,6 +41,13 @@ pub data Block { number: u32, bytes: [u8] }
 pub type Body = block(Block) | poll(Poll) | report(Report)
 pub data Message { lesson_id: u64, round: u64, body: Body }
 
+pub spec fn says_the_same(a: Report, b: Report) -> Bool {
+  a.laptop == b.laptop
+    and a.missing == b.missing
+    and a.tally == b.tally
+    and every block: u32 { a.wanted.has(block) == b.wanted.has(block) }
+}
+
 pub fn encode(message: Message) -> List<u8> {
   // **Intact.** A block or a poll reads back as it was written.
   claim if message.body is :block(block) and block.bytes.size <= block_size {
@@ -49,6 +56,15 @@ pub fn encode(message: Message) -> List<u8> {
 
   claim if message.body is :poll(poll) and poll.calls.size <= max_class_size {
     decode(result) == message
+  }
+
+  // **Confirmed. One resend.** So does a report, though its requests come back in order.
+  claim if message.body is :report(report) {
+    decode(result) is some(received)
+      and received.lesson_id == message.lesson_id
+      and received.round == message.round
+      and received.body is :report(same)
+      and says_the_same(report, same)
   }
 
   var out = copy magic.bytes
@@ -90,7 +106,37 @@ fn put_poll(edit out: List<u8>, poll: Poll) {
   for call in poll.calls { out.push(u8(Int(call))) }
 }
 
+// All of a report but its bits.
+spec fn report_head(report: Report) -> List<u8> {
+  big_endian_bytes(report.laptop, 2)
+    + big_endian_bytes(Int(report.missing), 4)
+    + big_endian_bytes(Int(report.tally.round), 8)
+    + big_endian_bytes(Int(report.tally.blocks), 4)
+    + big_endian_bytes(Int(report.wanted.first() else 0), 4)
+}
+
+spec fn is_set(bits: [u8], at: Int) -> Bool {
+  0 <= at < bits.size * 8 and ((bits[at / 8] >> (at % 8)) & 1) == 1
+}
+
+// Whether the bits that are set, counting from block `first`, are just these blocks.
+spec fn marks(bits: [u8], first: Int, blocks: [u32]) -> Bool {
+  (every block in blocks { is_set(bits, block - first) }) and every at in 0..bits.size * 8 {
+    if is_set(bits, at) {
+      any block in blocks { block == first + at }
+    }
+  }
+}
+
+spec fn spells_report(bytes: [u8], report: Report) -> Bool {
+  22 <= bytes.size <= 22 + max_span / 8
+    and bytes[..22] == report_head(report)
+    and marks(bytes[22..], report.wanted.first() else 0, report.wanted)
+}
+
 fn put_report(edit out: List<u8>, report: Report) {
+  claim out.starts_with(old out) and spells_report(out[old out.size..], report)
+
   out.put_be16(u16(report.laptop))
   out.put_be32(report.missing)
   out.put_be64(report.tally.round)
@@ -98,14 +144,24 @@ fn put_report(edit out: List<u8>, report: Report) {
 
   first = report.wanted.first() else 0
   var bits = List<u8>()
-  for block in report.wanted {
-    at = Int(block - first)
-    bits.grow_to(at / 8 + 1, 0)
-    bits[at / 8] |= 1 << (at % 8)
+  for done, block in report.wanted {
+    invariant bits.size <= max_span / 8 and marks(bits, first, report.wanted[..done])
+
+    set_bit(edit bits, Int(block - first))
   }
 
   out.put_be32(first)
   out.extend(bits)
+}
+
+fn set_bit(edit bits: List<u8>, at: Size) {
+  claim bits.size == max(old bits.size, at / 8 + 1)
+  claim every other: Int {
+    is_set(bits, other) == (other == at or is_set(old bits, other))
+  }
+
+  bits.grow_to(at / 8 + 1, 0)
+  bits[at / 8] |= 1 << (at % 8)
 }
 
 // Returns none for a packet that's damaged, or isn't one of ours.
@@ -153,6 +209,12 @@ fn read_poll(edit input: Cursor) -> Poll? {
 }
 
 fn read_report(edit input: Cursor) -> Report? {
+  claim every report: Report {
+    if spells_report(old input.rest, report) {
+      succeeds and result is some(same) and says_the_same(report, same)
+    }
+  }
+
   laptop = try Laptop.of(input.be16())
   missing = input.be32()
   tally = Tally { round: input.be64(), blocks: input.be32() }
@@ -163,6 +225,10 @@ fn read_report(edit input: Cursor) -> Report? {
   var wanted = List<u32>()
   for at in 0..bits.size * 8 {
     invariant every block in wanted { first <= wanted[0] <= block < first + at }
+    invariant every block in wanted { is_set(bits, block - first) }
+    invariant every block: u32 {
+      if block - first < at and is_set(bits, block - first) { wanted.has(block) }
+    }
 
     if ((bits[at / 8] >> (at % 8)) & 1) == 1 { wanted.push(try u32.of(first + at)) }
   }
