@@ -36,10 +36,13 @@ pub type Receiver {
 }
   claim @gaps.is_saved.size == @lesson.block_count()
 
+  // **Confirmed.** It never takes itself to be finished while it lacks a block.
+  claim @state is not :finished or @gaps.count == 0
+
 // Starts with no blocks. It takes about a byte of memory for each one in the lesson.
 export fn Receiver.new(lesson: Lesson, laptop: Laptop) -> Receiver {
   claim result.lesson == lesson and result.laptop == laptop
-  claim not result.gaps.is_saved.has(true)
+  claim not result.gaps.is_saved.has(true) and result.state is :listening
 
   rng = random.stream(lesson.id, laptop)
   Receiver { lesson, laptop, gaps: Gaps.new(lesson.block_count()), rng }
@@ -52,6 +55,14 @@ export fn Receiver.hear(edit self, packet: [u8], now: Duration) -> Piece? {
 
   // **Confirmed.** Only the C program can say that a block is saved.
   claim @gaps.is_saved == old @gaps.is_saved
+
+  // **Confirmed.** It finishes only on a poll for this lesson that lists it as finished.
+  claim if @state is :finished and old @state is not :finished {
+    wire.decode(packet) is some(message)
+      and message.lesson_id == @lesson.id
+      and message.body is :poll(poll)
+      and poll.calls.get(@laptop) == :finished
+  }
 
   // **Intact.** A piece is a whole, missing block of this lesson, and goes where that belongs.
   claim if result is some(piece) {
@@ -150,6 +161,7 @@ fn Receiver.overhear(edit self, round: u64, report: Report) {
 // and does nothing, if the block isn't a missing one.
 export fn Receiver.mark_saved(edit self, block: u32) -> ignorable Bool {
   claim result == (old @gaps).has(block)
+  claim identical(self, Receiver { ..old self, gaps: @gaps })
   claim every other: Int {
     @gaps.has(other) == ((old @gaps).has(other) and other != block)
   }
@@ -160,12 +172,30 @@ export fn Receiver.mark_saved(edit self, block: u32) -> ignorable Bool {
 }
 
 // Returns how many blocks are yet to be saved.
-export fn Receiver.missing(self) -> u32 { @gaps.count }
+export fn Receiver.missing(self) -> u32 {
+  claim result == @gaps.is_saved.count(is_saved => not is_saved)
+
+  @gaps.count
+}
 
 // Says what to do now. Call it after each packet, and when a wait is over.
 export fn Receiver.next(edit self, now: Duration) -> ReceiverStep {
   // **Confirmed.** Only the C program can say that a block is saved.
   claim @gaps.is_saved == old @gaps.is_saved
+
+  // **Confirmed.** It says that the laptop is finished only when no block is missing.
+  claim (result is :finished) == (old @state is :finished)
+  claim (@state is :finished) == (old @state is :finished)
+  claim if result is :finished { not @gaps.is_saved.has(false) }
+
+  // **Confirmed.** The teacher reads from its packet how many blocks aren't saved.
+  claim if result is :send(packet) {
+    wire.decode(packet) is some(message)
+      and message.lesson_id == @lesson.id
+      and message.body is :report(report)
+      and report.laptop == @laptop
+      and report.missing == @gaps.is_saved.count(is_saved => not is_saved)
+  }
 
   // When its turn comes, it sends exactly its reply, if it has one, and otherwise it sends nothing.
   claim if old @state is :replying(turn)

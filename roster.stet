@@ -249,17 +249,13 @@ pub fn Roster.begin_round(edit self, round: u64) -> List<Call> {
     @has(:receiving) or (@has(:catching_up) and round % catch_up_polls != 0)
   }
 
-  claim every at, member in @members {
-    (result[at] is :answer | :ask_if_needed) == (@has_started and member.standing.is_served())
-      and (result[at] is :finished) == (member.standing is :finished)
-  }
+  claim @is_told_truly(result)
 
   // **Never forgotten.** Each laptop that's being served is called on, or moves up the line, so one
   // that's switched off can't hold its place unnoticed.
   claim every at, member in @members {
     if @has_started and member.standing is :receiving | :catching_up {
-      (result[at] is :answer) == member.is_called
-        and (member.is_called or @place_in_line(at) < (old self).place_in_line(at))
+      member.is_called or @place_in_line(at) < (old self).place_in_line(at)
     }
   }
 
@@ -282,7 +278,23 @@ spec fn steps(from: Int, to: Int, size: Int) -> Int {
   if from <= to { to - from } else { to + size - from }
 }
 
-pub fn Roster.calls(self) -> List<Call> { @members.map(member => call_for(member, @has_started)) }
+// Whether these calls say "finished" to just those who are, and invite requests from just those
+// who are served, and a word from all who owe one.
+pub spec fn Roster.is_told_truly(self, calls: [Call]) -> Bool {
+  calls.size == @members.size and every at, member in @members {
+    spec is_served = @has_started and member.standing is :receiving | :catching_up
+    (calls[at] is :finished) == (member.standing is :finished)
+      and (calls[at] is :answer | :ask_if_needed) == is_served
+      and (calls[at] is :answer) == (is_served and member.is_called)
+      and (member.standing is not :absent or calls[at] is :join)
+  }
+}
+
+pub fn Roster.calls(self) -> List<Call> {
+  claim @is_told_truly(result)
+
+  @members.map(member => call_for(member, @has_started))
+}
 
 // Returns true if a laptop owes this round's poll an answer, and there's none yet from anyone.
 pub fn Roster.is_unanswered(self, round: u64) -> Bool {

@@ -267,6 +267,18 @@ export fn Sender.next(edit self, now: Duration) -> SenderStep {
   // A silence is timed from when it's first noticed.
   claim @silent_since == old @silent_since or (old @silent_since is none and @silent_since == now)
 
+  // **Confirmed. Never forgotten.** Each poll, even a repeat, tells each laptop just how it stands.
+  claim if result is :send_poll(packet) {
+    wire.decode(packet) is some(message)
+      and message.lesson_id == @lesson.id
+      and message.round == @round
+      and message.body is :poll(poll)
+      and poll.file_size == @lesson.size
+      and poll.reply_ms == @pace.limits.reply_ms
+      and poll.ask_limit >= 128
+      and @roster.is_told_truly(poll.calls)
+  }
+
   // **Confirmed.** Only a packet from a laptop changes who is finished.
   claim every laptop: Int { @is_finished(laptop) == (old self).is_finished(laptop) }
 
@@ -435,9 +447,16 @@ export fn Sender.rate(self) -> Rate { @pace.rate }
 
 // Returns how a laptop stood at its last report, or none if the class has no such laptop.
 export fn Sender.progress(self, laptop: Int) -> Progress? {
+  claim result?.standing == @roster.members.get(laptop)?.standing
+  claim result?.missing == @roster.members.get(laptop)?.missing
+
   member = try @roster.members.get(laptop)
   Progress { standing: member.standing, missing: member.missing }
 }
 
 // Returns how many laptops have this standing.
-export fn Sender.count(self, standing: Standing) -> Size { @roster.count(standing) }
+export fn Sender.count(self, standing: Standing) -> Size {
+  claim result == @roster.members.count(member => member.standing == standing)
+
+  @roster.count(standing)
+}

@@ -69,6 +69,20 @@ test $status = 1
 await "laptop 1 never joined"
 await "1 of 2 laptops finished"
 
+echo "A laptop that can't put the file in place never confirms it"
+head -c 100000 /dev/urandom >lesson
+mkdir taken
+timeout 90 ./teacher $channel lesson 1 9 >log &
+teacher=$!
+status=0
+timeout 90 ./laptop $channel taken 0 2>complaint || status=$?
+sleep 1
+kill $teacher
+wait $teacher || true
+test $status = 1
+grep -q "can't save taken" complaint
+grep -qx "0 of 1 laptops finished" log
+
 echo "A teacher who restarts carries on"
 head -c 1000000 /dev/urandom >lesson
 start_laptop 0 5

@@ -154,10 +154,27 @@ fn Room.run_laptop(edit self, laptop: Int) {
     }
   }
 
-  if machine.desk.is_awake(@now) and machine.receiver.next(@now) is :send(packet) {
-    @reports_sent += 1
-    @broadcast(packet)
+  if not machine.desk.is_awake(@now) { return }
+  match machine.receiver.next(@now) {
+    :send(packet) => {
+      @check_report(laptop, packet)
+      @reports_sent += 1
+      @broadcast(packet)
+    }
+    :finished => {
+      expect @has_whole_file(laptop) and @machines[laptop].finished_at is not none
+    }
+    :not_in_class => panic("every desk is in the class")
+    :wait(_) | :listen => {}
   }
+}
+
+// A laptop reports just what its disk lacks, and asks for nothing else.
+fn Room.check_report(self, laptop: Int, packet: [u8]) {
+  some(:report(report)) = wire.decode(packet)?.body else panic("a laptop only sends reports")
+  written = @machines[laptop].written
+  expect report.laptop == laptop and report.missing == @file.size.ceil_div(1400) - written.size
+  expect not report.wanted.any(block => written.has(Int(block) * 1400))
 }
 
 fn Room.broadcast(edit self, take packet: List<u8>) {
