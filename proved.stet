@@ -86,3 +86,29 @@ pub fn rounds_waited(edit sender: Sender, laptop: Int, events: [Event]) -> u64 {
 
   sender.round - first
 }
+
+// **Limit.** Between any two times, however often the caller asks and whatever arrives, the blocks
+// come to no more than the fastest rate allows, with 4 ms and one block to spare. Returns how many
+// were sent.
+pub fn blocks_sent(edit sender: Sender, from: Duration, until: Duration, events: [Event]) -> Int {
+  proved require is_clock_time(from) and is_clock_time(until) and from <= until
+  proved require every event in events {
+    if event is :next(now) { from <= now <= until }
+  }
+
+  spec fastest = (old sender).pace.limits.fastest
+
+  claim (result - 1) * 1400 * 1_000_000 <= (until - from + 4ms).micros() * fastest
+
+  spec block_time = (1400 * 1_000_000).ceil_div(fastest)
+  var sent = 0
+  for event in events {
+    invariant sender.pace.limits.fastest == fastest
+    invariant sent == 0 or sent * block_time <= sender.due.micros() - from.micros() + 4000
+    invariant sent == 0 or (sent - 1) * block_time <= until.micros() - from.micros() + 4000
+
+    if apply(edit sender, event) is not none { sent += 1 }
+  }
+
+  sent
+}

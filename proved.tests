@@ -53,3 +53,12 @@ test "a latecomer is let in after 32 rounds of another's catch-up" {
 
   expect rounds_waited(edit sender, 0, events) == 32 and sender.count(:catching_up) == 3
 }
+
+test "a caller that asks again and again gets the limit, and no more" {
+  var sender = started()
+  expect sender.hear(report(2, 0, 100, List.filled_by(100, at => u32(at))))
+
+  // The limit is a block each millisecond, and the caller is late for the first.
+  events = List.filled_by(2001, at => Event.next(1s + at * 10us))
+  expect blocks_sent(edit sender, 1s, 1020ms, events) == 20 + 4 + 1
+}

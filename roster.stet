@@ -75,6 +75,15 @@ pub type Roster {
     }
   }
 
+  // **No pace.** Once the lesson has started, nobody gets into the class's own round, or back in.
+  claim every method {
+    every at, member in @members {
+      if old @has_started and member.standing is :receiving {
+        (old @members)[at].standing is :receiving
+      }
+    }
+  }
+
   // **Never forgotten.** One that's in catch-up stays there until it finishes.
   claim every method {
     every at, member in @members {

@@ -159,6 +159,39 @@ test "fifty megabytes on a fast access point take at most a tenth over their tar
   expect_all_finish(edit room, 40)
 }
 
+test "on air that could carry more, the lesson goes at the limit" {
+  fastest = each(u32(20_000), 333_333, 3_000_000)
+  pacing = Pacing { slowest: 1000, first: fastest, fastest, reply_ms: 100 }
+  air = Air { bytes_per_second: 9_000_000 }
+  var room = Room.new(Int(fastest) * 10, desks(2, 0.0), air, pacing)
+
+  // It starts after a second, and listens for a reply time in every nine.
+  room.run_until_finished(2, limit: 13s)
+  expect room.now > 11s
+}
+
+type Pause = Int where 1 <= it <= 300  // In milliseconds.
+type Speed = Int where 1 <= it <= 300  // In tens of kilobytes a second.
+
+// The room's monitor measures the rate over every stretch of the lesson.
+test "a teacher's program that keeps waking late stays within the limit" (
+  pauses: List<Pause>,
+  speed: Speed,
+  seed: u64,
+) {
+  fastest = u32(speed * 10_000)
+  pacing = Pacing { slowest: 1000, first: fastest, fastest, reply_ms: 100 }
+  air = Air { bytes_per_second: 9_000_000 }
+  var room = Room.new(Int(fastest), desks(2, 0.02), air, pacing, seed)
+  room.run_until(1100ms)
+  for pause in pauses.first_items(30) {
+    room.run_until(room.now + 40ms)
+    room.run_without_teacher(pause * 1ms)
+  }
+
+  expect_all_finish(edit room, 2)
+}
+
 test "the pace finds the access point's speed, from above or below" {
   set_time_limit(120s)
   pacing = Pacing { ..default_pacing(), first: each(u32(100_000), 3_000_000) }

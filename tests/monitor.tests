@@ -8,6 +8,8 @@ pub type Monitor {
   pacing: Pacing,
   round: u64 = 0,
   sent_this_round: Set<u32> = Set(),
+  credit: Int = 0,  // The bytes that may go out at once, in millionths, as of the last block.
+  last_block: Duration = -1h,
   last_news: Duration = 0s,  // When a block, a new round or a report last came.
 }
 
@@ -20,6 +22,7 @@ pub fn Monitor.teacher_sent(edit self, packet: [u8], now: Duration) {
   match message.body {
     :block(block) => {
       expect message.round == @round and @sent_this_round.add(block.number)
+      @check_rate(block.bytes.size, now)
       @last_news = now
     }
     :poll(_) => if message.round != @round {
@@ -30,6 +33,15 @@ pub fn Monitor.teacher_sent(edit self, packet: [u8], now: Duration) {
     }
     :report(_) => panic("only laptops report")
   }
+}
+
+// A bucket that fills at the fastest rate, and holds 4 ms and one block, never runs dry.
+fn Monitor.check_rate(edit self, bytes: Size, now: Duration) {
+  rate = Int(@pacing.fastest)
+  @credit = min(@credit + (now - @last_block).micros() * rate, 4000 * rate + 1400 * 1_000_000)
+  @credit -= bytes * 1_000_000
+  @last_block = now
+  expect @credit >= 0
 }
 
 pub fn Monitor.teacher_took_report(edit self, now: Duration) { @last_news = now }

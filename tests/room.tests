@@ -52,6 +52,7 @@ pub type Room {
   in_flight: Deque<(Duration, List<u8>)> = Deque(),
   queue: Deque<Duration> = Deque(),  // When each packet in the access point will have gone out.
   echoes: List<List<u8>> = [],
+  teacher_busy_until: Duration = 0s,
 }
 
 const tick = 1ms
@@ -105,6 +106,12 @@ pub fn Room.run_until(edit self, time: Duration) {
   while @now < time { @step() }
 }
 
+// Lets time pass while the teacher's program takes packets, but doesn't ask what to send.
+pub fn Room.run_without_teacher(edit self, time: Duration) {
+  @teacher_busy_until = @now + time
+  @run_until(@teacher_busy_until)
+}
+
 pub fn Room.standing(self, laptop: Int) -> Standing? { @teacher.progress(laptop)?.standing }
 
 pub fn Room.has_whole_file(self, laptop: Int) -> Bool {
@@ -119,7 +126,7 @@ fn Room.step(edit self) {
     @deliver(packet)
   }
 
-  @run_teacher()
+  if @now >= @teacher_busy_until { @run_teacher() }
   for laptop in 0..@machines.size {
     if @standing(laptop) is some(:waiting | :catching_up) { @moved.add(laptop) }
     @run_laptop(laptop)
