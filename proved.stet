@@ -32,6 +32,26 @@ pub fn is_sent_twice(edit sender: Sender, now: Duration, events: [Event]) -> Boo
   false
 }
 
+// **One resend.** Nor is a request ever dropped. Returns how often a block that's been asked for
+// goes out in the rest of the round, or none if the events stop before the round does.
+pub fn times_sent(edit sender: Sender, block: u32, events: [Event]) -> Int? {
+  proved require sender.wanted.has(block) and sender.next_block <= block
+
+  claim result == if sender.round == old sender.round { none } else { some(1) }
+
+  round = sender.round
+  var times = 0
+  for event in events {
+    invariant sender.round == round and sender.wanted.has(block)
+    invariant times == if sender.next_block <= block { 0 } else { 1 }
+
+    if apply(edit sender, event) == block { times += 1 }
+    if sender.round != round { return times }
+  }
+
+  none
+}
+
 // **Never forgotten.** No round waits for good. From any state, if no more reports come, a caller
 // that wakes when it's told to is given a block or a new round within 10 s and a reply time and a
 // quarter. Returns the time of that.

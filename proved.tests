@@ -62,3 +62,15 @@ test "a caller that asks again and again gets the limit, and no more" {
   events = List.filled_by(2001, at => Event.next(1s + at * 10us))
   expect blocks_sent(edit sender, 1s, 1020ms, events) == 20 + 4 + 1
 }
+
+test "a block that two laptops ask for goes out once" {
+  var sender = started()
+  expect sender.hear(report(2, 0, 2, [4, 9]))
+  again = Event.packet(report(2, 1, 2, [2, 4]))
+  events = [again] + List.filled_by(4, at => Event.next(1s + at * 1ms))
+  expect times_sent(edit sender, 4, events) == 1
+
+  expect sender.hear(report(3, 0, 1, [4]))
+  expect not is_sent_twice(edit sender, 2s, [:packet(report(3, 1, 1, [4])), :start, :next(3s)])
+  expect sender.round == 4
+}

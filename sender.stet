@@ -44,8 +44,8 @@ pub type Sender {
   pub readonly pace: Pace,
   pub readonly due: Duration,  // Nothing is sent before this time.
   pub readonly round: u64 = 0,
-  wanted: BitSet = BitSet.new(),      // The blocks that were asked for in this round.
-  pub readonly next_block: Size = 0,  // Those below this have been sent.
+  pub readonly wanted: BitSet = BitSet.new(),  // The blocks that were asked for in this round.
+  pub readonly next_block: Size = 0,           // Those below this have been sent.
   batch: Batch = Batch {},
 
   // When to send the poll again, while it awaits its first answer.
@@ -58,7 +58,8 @@ pub type Sender {
     if @wanted.has(block) { block < @lesson.block_count() }
   }
 
-  claim @next_block == 0 or @batch.round == @round
+  claim if @next_block == 0 { @batch.round < @round or @round == 0 } else { @batch.round == @round }
+  claim @batch.round <= @round
 
   // **Shared delay.** It waits for an answer before the round's first block, and never after.
   claim if @next_block == 0 {
@@ -162,9 +163,23 @@ export fn Sender.hear(edit self, packet: [u8]) -> ignorable Bool {
     result
       == (message.lesson_id == @lesson.id
         and @batch.round < message.round <= @round
-        and fits(report, @lesson)
+        and report.missing <= @lesson.block_count()
+        and (every block in report.wanted { block < @lesson.block_count() })
         and report.laptop < @roster.members.size
         and message.round > (old @roster).members[report.laptop].last_round)
+  }
+
+  // **Confirmed.** A report that's taken is recorded as it was sent, and speaks for no other
+  // laptop.
+  claim if result {
+    wire.decode(packet) is some(message)
+      and message.body is :report(report)
+      and @roster.members[report.laptop].last_round == message.round
+      and @roster.members[report.laptop].missing == report.missing
+      and @is_finished(report.laptop) == (report.missing == 0)
+      and every laptop, member in @roster.members {
+        laptop == report.laptop or member == (old @roster).members[laptop]
+      }
   }
 
   // **Shared delay.** Any report ends a silence.
@@ -246,6 +261,9 @@ export fn Sender.next(edit self, now: Duration) -> SenderStep {
       not @wanted.has(block) and if (old @wanted).has(block) { block < old @next_block }
     }
   }
+
+  // **One resend.** Only a block ends the time in which requests are taken.
+  claim @batch.round == if result is :send_block(_) { @round } else { old @batch.round }
 
   // Until then, a wait or a repeat of the poll loses no request and judges nobody.
   claim if @round == old @round and result is not :send_block(_) {

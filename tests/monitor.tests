@@ -1,12 +1,14 @@
-// Checks the teacher against the rules in NOTES.md, knowing only its settings, the clock and the
-// packets that it sends and takes. The simulated classroom runs one beside every lesson.
+// Checks the teacher against the rules in NOTES.md, knowing only its settings, the clock, its list
+// of the class and the packets that it sends and takes. Every simulated lesson has one.
 
 import ../pace { Pacing }
-import ../wire { Message }
+import ../roster { Standing }
+import ../wire { Message, Report }
 
 pub type Monitor {
   pacing: Pacing,
   round: u64 = 0,
+  asked_this_round: Set<u32> = Set(),
   sent_this_round: Set<u32> = Set(),
   credit: Int = 0,  // The bytes that may go out at once, in millionths, as of the last block.
   last_block: Duration = -1h,
@@ -21,13 +23,15 @@ pub fn Monitor.teacher_sent(edit self, packet: [u8], now: Duration) {
   message = opened(packet)
   match message.body {
     :block(block) => {
+      expect @asked_this_round.has(block.number)
       expect message.round == @round and @sent_this_round.add(block.number)
       @check_rate(block.bytes.size, now)
       @last_news = now
     }
     :poll(_) => if message.round != @round {
-      expect message.round == @round + 1
+      expect message.round == @round + 1 and @sent_this_round == @asked_this_round
       @round = message.round
+      @asked_this_round.clear()
       @sent_this_round.clear()
       @last_news = now
     }
@@ -44,7 +48,11 @@ fn Monitor.check_rate(edit self, bytes: Size, now: Duration) {
   expect @credit >= 0
 }
 
-pub fn Monitor.teacher_took_report(edit self, now: Duration) { @last_news = now }
+// `standing` is how the teacher now lists the laptop. Only one that's being served may add blocks.
+pub fn Monitor.teacher_took(edit self, report: Report, standing: Standing?, now: Duration) {
+  if standing is some(:receiving | :catching_up) { @asked_this_round.extend(report.wanted) }
+  @last_news = now
+}
 
 // No round waits for good.
 pub fn Monitor.teacher_waited(self, now: Duration) {

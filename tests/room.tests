@@ -176,9 +176,14 @@ fn Room.run_laptop(edit self, laptop: Int) {
   }
 }
 
+fn report_in(packet: [u8]) -> wire.Report {
+  some(:report(report)) = wire.decode(packet)?.body else panic("this is a laptop's report")
+  report
+}
+
 // A laptop reports just what its disk lacks, and asks for nothing else.
 fn Room.check_report(self, laptop: Int, packet: [u8]) {
-  some(:report(report)) = wire.decode(packet)?.body else panic("a laptop only sends reports")
+  report = report_in(packet)
   written = @machines[laptop].written
   expect report.laptop == laptop and report.missing == @file.size.ceil_div(1400) - written.size
   expect not report.wanted.any(block => written.has(Int(block) * 1400))
@@ -206,7 +211,8 @@ fn Room.broadcast(edit self, take packet: List<u8>) {
 
 fn Room.deliver(edit self, packet: [u8]) {
   if @teacher.hear(packet) {
-    @monitor.teacher_took_report(@now)
+    report = report_in(packet)
+    @monitor.teacher_took(report, @standing(report.laptop), @now)
     @check_finished()
   }
 
