@@ -59,6 +59,13 @@ pub fn Pace.adjust(edit self, heard: Share) {
   @previous = trial
 }
 
+// The same step as a value, since a claim can't call a method that edits.
+pub fn Pace.adjusted(self, heard: Share) -> Pace {
+  var pace = self
+  pace.adjust(heard)
+  pace
+}
+
 // A weak radio loses packets at any speed, and slowing down for that would only waste the period.
 // So losses count only if they were worse at the faster of the last two rates.
 fn Pace.was_too_fast(self, trial: Trial) -> Bool {

@@ -31,6 +31,13 @@ const patience = 10s
 data Batch { round: u64 = 0, blocks: Size = 0 }
 
 fn Batch.share_heard(self, tally: Tally) -> Share? {
+  // One that heard the whole round is never taken to have lost any, and one that heard none is.
+  claim (result is none) == (@blocks < 128)
+  claim if result is some(share) {
+    (share == 1000) == (tally.round == @round and tally.blocks >= @blocks)
+      and (share == 0 or (tally.round == @round and tally.blocks > 0))
+  }
+
   if @blocks < min_batch { return none }
   if tally.round != @round { return 0 }
 
@@ -55,7 +62,7 @@ pub type Sender {
   pub readonly silent_since: Duration? = none,
 }
   claim every block: Int {
-    if @wanted.has(block) { block < @lesson.block_count() }
+    if @wanted.has(block) { block < @lesson.block_count() and @round > 0 }
   }
 
   claim if @next_block == 0 { @batch.round < @round or @round == 0 } else { @batch.round == @round }
@@ -182,6 +189,14 @@ export fn Sender.hear(edit self, packet: [u8]) -> ignorable Bool {
       }
   }
 
+  // **No pace.** The losses that are noted for a laptop come from its own count.
+  claim if result
+      and wire.decode(packet) is some(message)
+      and message.body is :report(report)
+      and @roster.members[report.laptop].answer is some(answer) {
+    answer.heard == @batch.share_heard(report.tally)
+  }
+
   // **Shared delay.** Any report ends a silence.
   claim @silent_since == if result { none } else { old @silent_since }
 
@@ -265,6 +280,16 @@ export fn Sender.next(edit self, now: Duration) -> SenderStep {
   // **One resend.** Only a block ends the time in which requests are taken.
   claim @batch.round == if result is :send_block(_) { @round } else { old @batch.round }
 
+  // **No pace.** Losses are measured against the blocks that went out.
+  claim @batch.blocks
+    == if result is not :send_block(_) {
+      old @batch.blocks
+    } else if old @next_block == 0 {
+      1
+    } else {
+      old @batch.blocks + 1
+    }
+
   // Until then, a wait or a repeat of the poll loses no request and judges nobody.
   claim if @round == old @round and result is not :send_block(_) {
     identical(self, Sender {
@@ -337,9 +362,11 @@ export fn Sender.next(edit self, now: Duration) -> SenderStep {
   // **No pace.** Once the lesson has started, nobody gets into the class's own round, or back in.
   claim nobody_rejoins(old self, self)
 
-  // **No pace.** The pace changes only on the word of a laptop that's being served.
-  claim @pace.rate == old @pace.rate or any member in (old @roster).members {
-    member.standing is :receiving | :catching_up and member.answer is not none
+  // **No pace.** The pace changes only by the losses of a laptop that's being served.
+  claim @pace == old @pace or any member in (old @roster).members {
+    member.standing is :receiving | :catching_up
+      and member.answer?.heard is some(heard)
+      and @pace == (old @pace).adjusted(heard)
   }
 
   // **Limit.** Each block puts off the next by at least its time at the fastest rate.
