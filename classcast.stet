@@ -13,6 +13,12 @@ import ./wire
 // laptop calls this until it gets one, and then makes its Receiver.
 export fn read_announcement(packet: [u8]) -> Lesson? {
   claim never panics
+  claim result
+    == if wire.decode(packet) is some(message) and message.body is :poll(poll) {
+      some(Lesson { id: message.lesson_id, size: poll.file_size })
+    } else {
+      none
+    }
 
   message = try wire.decode(packet)
   :poll(poll) = message.body else return none

@@ -54,7 +54,10 @@ export fn Receiver.hear(edit self, packet: [u8], now: Duration) -> Piece? {
   claim never panics
 
   // **Confirmed.** Only the C program can say that a block is saved.
-  claim @gaps.is_saved == old @gaps.is_saved
+  claim @gaps.is_saved == old @gaps.is_saved and @lesson == old @lesson and @laptop == old @laptop
+
+  // **Intact.** A damaged packet, or one from another lesson, changes nothing.
+  claim wire.decode(packet)?.lesson_id == @lesson.id or identical(self, old self)
 
   // **Confirmed.** It finishes only on a poll for this lesson that lists it as finished.
   claim if @state is :finished and old @state is not :finished {
@@ -77,6 +80,42 @@ export fn Receiver.hear(edit self, packet: [u8], now: Duration) -> Piece? {
       and piece.bytes.size == extent.size
   }
 
+  // Every such block is offered, whatever the laptop's standing, and every sound one is counted.
+  claim if wire.decode(packet) is some(message)
+      and message.lesson_id == @lesson.id
+      and message.body is :block(block)
+      and @lesson.extent(block.number)?.size == block.bytes.size {
+    spec so_far = if old @tally.round == message.round { Int(old @tally.blocks) } else { 0 }
+    (result is not none) == @gaps.has(block.number)
+      and @tally.round == message.round
+      and (@tally.blocks == so_far + 1 or @tally.blocks == so_far >= @lesson.block_count())
+  } else {
+    @tally == old @tally
+  }
+
+  // **Quiet.** A poll always gives it a turn, within three quarters of the reply time, unless it
+  // has just acted on the same one. Nothing else takes a turn away.
+  claim if wire.decode(packet) is some(message)
+      and message.lesson_id == @lesson.id
+      and message.body is :poll(poll)
+      and poll.file_size == @lesson.size
+      and not (old @last_poll is some(last) and last.round == message.round and now < last.until) {
+    spec reply_time = Duration.from_ms(poll.reply_ms)
+    @last_poll == LastPoll { round: message.round, until: now + reply_time / 2 }
+      and (every block: Int { not @overheard.has(block) })
+      and match @state {
+        :replying(turn) => turn.round == message.round
+          and poll.calls.get(@laptop) == turn.call
+          and turn.ask_limit == poll.ask_limit
+          and turn.due <= now + reply_time * 3 / 4
+        :finished => poll.calls.get(@laptop) == :finished
+        :not_in_class => @laptop >= poll.calls.size
+        :listening => false
+      }
+  } else {
+    @state == old @state and @last_poll == old @last_poll
+  }
+
   // **Quiet.** Only a request in the round that it's replying to can keep it quiet about a block.
   claim every block: u32 {
     if @overheard.has(block) and not (old @overheard).has(block) {
@@ -87,11 +126,6 @@ export fn Receiver.hear(edit self, packet: [u8], now: Duration) -> Piece? {
         and @state is :replying(turn)
         and turn.round == message.round
     }
-  }
-
-  // Each poll starts afresh.
-  claim if @state != old @state {
-    every block: Int { not @overheard.has(block) }
   }
 
   message = try wire.decode(packet)
@@ -181,11 +215,21 @@ export fn Receiver.missing(self) -> u32 {
 // Says what to do now. Call it after each packet, and when a wait is over.
 export fn Receiver.next(edit self, now: Duration) -> ReceiverStep {
   // **Confirmed.** Only the C program can say that a block is saved.
-  claim @gaps.is_saved == old @gaps.is_saved
+  claim identical(self, Receiver { ..old self, state: @state })
+
+  // **Quiet.** Asking too early doesn't cost it its turn, and a turn is used just once.
+  claim if old @state is :replying(turn) {
+    if now < turn.due {
+      result == :wait(turn.due - now) and @state == old @state
+    } else {
+      @state is :listening
+    }
+  } else {
+    @state == old @state
+  }
 
   // **Confirmed.** It says that the laptop is finished only when no block is missing.
   claim (result is :finished) == (old @state is :finished)
-  claim (@state is :finished) == (old @state is :finished)
   claim if result is :finished { not @gaps.is_saved.has(false) }
 
   // **Confirmed.** The teacher reads from its packet how many blocks aren't saved.

@@ -56,6 +56,14 @@ test "a block that doesn't fit this lesson is ignored" {
   expect other.hear(block_packet(0), 0s) is none
 }
 
+test "a poll for another lesson, or for a file of another size, gets no answer" {
+  (lesson_id, file_size) = each((u64(8), 4205), (u64(7), 4206))
+  poll = Poll { file_size, reply_ms: 80, ask_limit: 3, calls: [each(Call.answer, :finished)] }
+  var receiver = holding([0, 1, 2, 3])
+  expect receiver.hear(wire.encode(Message { lesson_id, round: 2, body: :poll(poll) }), 0s) is none
+  expect receiver.next(1s) is :listen
+}
+
 test "a laptop waits its turn, and then asks once for its earliest gaps" {
   var receiver = holding([])
   expect receiver.next(0s) is :listen
