@@ -13,6 +13,13 @@ test "a faster pace has larger rounds" {
   expect at(u32.max_value()).ask_limit() == 11_200
 }
 
+test "the pace goes up by a quarter, or down by a fifth once over 5% is lost" {
+  var pace = at(1000)
+  (heard, rate) = each((950, 1250), (949, 800))
+  pace.adjust(heard)
+  expect pace.rate == rate
+}
+
 // Returns the rates of rounds 20 to 39, on air that carries `capacity` and then loses a share.
 fn settled_rates(first: Rate, capacity: Int, lost: Share) -> List<Rate> {
   var pace = Pace.new(Pacing { ..default_pacing(), first }), rates = List<Rate>()

@@ -90,6 +90,36 @@ test "a laptop leaves out what its neighbors asked for, and is quiet if that's e
   expect receiver.asked() == [0, 2, 3]
 }
 
+test "of forty laptops with the same gaps, only the first few to get their turn ask" {
+  lesson = Lesson { ..four_blocks, id: u64(each(0..20)) }
+  poll = Poll {
+    file_size: lesson.size,
+    reply_ms: 200,
+    ask_limit: 4,
+    calls: List.filled(40, Call.ask_if_needed),
+  }
+
+  var class = List.filled_by(40, laptop => Receiver.new(lesson, laptop))
+  var on_air: List<List<u8>> = [
+    wire.encode(Message { lesson_id: lesson.id, round: 1, body: :poll(poll) }),
+  ]
+  var reports = 0
+
+  // A packet takes a millisecond to arrive.
+  for ms in 0..=150 {
+    var sent = List<List<u8>>()
+    for edit receiver in class {
+      for packet in on_air { _ = receiver.hear(packet, ms * 1ms) }
+      if receiver.next(ms * 1ms) is :send(packet) { sent.push(packet) }
+    }
+
+    reports += sent.size
+    on_air = sent
+  }
+
+  expect 1 <= reports <= 4
+}
+
 test "a laptop that's called on answers at once and in full, with what it heard" {
   var receiver = holding([1])
   for number in [u32(1), 2] { _ = receiver.hear(block_packet(number), 0s) }

@@ -88,6 +88,22 @@ test "losses that everyone shares make nobody a straggler" {
   expect roster.count(:receiving) == 3
 }
 
+test "of two laptops, the weaker is measured against the better" {
+  var roster = started(2, 2)
+  for round in 2..5 { roster.run_round(round, [400, 1000]) }
+  expect roster.standings() == [:waiting, :receiving]
+}
+
+test "those who speak without being called on don't change what's typical" {
+  var roster = started(7, 7)
+  _ = roster.begin_round(2)
+  for laptop, heard in [Share(990), 970, 980, 100, 100, 100, 100] {
+    expect roster.record(laptop, 2, 50, heard)
+  }
+
+  expect roster.typical_share() == 980
+}
+
 test "keeping quiet is no setback unless a laptop was called on" {
   var roster = started(12, 12)
   for round in 2..10 { roster.run_round(round, []) }
@@ -115,6 +131,30 @@ test "a weak laptop that's served alone gives way to a latecomer" {
   for round in 9..12 { roster.run_round(round, [400, 1000]) }
   _ = roster.begin_round(12)
   expect roster.standings() == [:catching_up, :catching_up]
+}
+
+test "a laptop that's served alone is measured against the best of those who wait" {
+  var roster = started(4, 1)
+  for round in 2..5 { roster.run_round(round, [400, 300, 1000, 300]) }
+  expect roster.count(:waiting) == 4
+}
+
+test "a laptop that's served alone isn't measured against one that has finished" {
+  var roster = started(3, 1)
+  expect roster.record(1, 1, 100)
+  for round in 2..9 {
+    expect roster.record(2, u64(round), 0, 1000)
+    roster.run_round(round, [400, 400])
+  }
+
+  expect roster.standings() == [:receiving, :waiting, :finished]
+}
+
+test "a poll is owed no answer once the only laptop being served has finished" {
+  var roster = started(2, 1)
+  expect roster.record(1, 1, 100) and roster.begin_round(3) == [:answer, :join]
+  expect roster.is_unanswered(3)
+  expect roster.record(0, 2, 0) and not roster.is_unanswered(3)
 }
 
 test "a laptop that's served alone stays if nobody who waits is known to hear better" {

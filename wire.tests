@@ -74,6 +74,8 @@ test "a packet that's cut short or has a flipped bit is refused" {
 
 test "a good checksum doesn't let nonsense in" {
   expect decode(sealed(start("X"))) is none
+  expect decode(sealed(concat([start("B"), [0; 5]]))) is not none
+  expect decode(sealed(concat(["CC2B", [0; 16], [0; 5]]))) is none  // It's another version.
   expect decode(sealed(concat([start("P"), [0; 12], [4]]))) is not none
   expect decode(sealed(concat([start("P"), [0; 12], [5]]))) is none       // There's no such call.
   expect decode(sealed(concat([start("P"), [255; 12]]))) is none          // The file is too large.
