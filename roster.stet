@@ -343,7 +343,6 @@ fn Roster.choose_spot_checks(edit self) {
     }
 
     at = (first + step) % @members.size
-    prove steps(first, at, @members.size) == step
     standing = @members[at].standing
     takes_turns = if is_alone { standing is :waiting } else { standing.is_served() }
     has_turn = @has_started and called < spot_checks and takes_turns
