@@ -86,7 +86,11 @@ pub fn Pace.interval(self) -> Duration {
   (block_size * 1_000_000).ceil_div(@rate) * 1us
 }
 
-pub fn Pace.reply_time(self) -> Duration { Duration.from_ms(@limits.reply_ms) }
+pub fn Pace.reply_time(self) -> Duration {
+  claim result.micros() == @limits.reply_ms * 1000
+
+  Duration.from_ms(@limits.reply_ms)
+}
 
 // Returns how many blocks a laptop may ask for in a round.
 pub fn Pace.ask_limit(self) -> u16 {

@@ -205,7 +205,7 @@ pub fn Roster.typical_share(self) -> Share? {
   // **No pace.** It's never the share of a laptop that waits for catch-up.
   claim if result is some(share) {
     any member in @members {
-      member.standing.is_served() and member.answer?.heard == share
+      member.standing is :receiving | :catching_up and member.answer?.heard == share
     }
   }
 
@@ -307,6 +307,11 @@ pub fn Roster.calls(self) -> List<Call> {
 
 // Returns true if a laptop owes this round's poll an answer, and there's none yet from anyone.
 pub fn Roster.is_unanswered(self, round: u64) -> Bool {
+  claim result
+    == ((any member in @members {
+      member.is_called and member.standing is :receiving | :catching_up
+    }) and not any member in @members { member.last_round >= round })
+
   @members.any(member => member.is_called and member.standing.is_served())
     and @members.all(member => member.last_round < round)
 }

@@ -197,6 +197,21 @@ export fn Sender.hear(edit self, packet: [u8]) -> ignorable Bool {
     answer.heard == @batch.share_heard(report.tally)
   }
 
+  // **Shared delay.** A report moves a laptop only if it has lost blocks. Otherwise it counts as
+  // its answer, and leaves its setbacks for the end of the time for replies.
+  claim every laptop, member in @roster.members {
+    spec before = (old @roster).members[laptop]
+    if member != before and before.standing is :receiving | :catching_up and member.missing > 0 {
+      if member.missing > before.missing {
+        member.standing is :waiting
+      } else {
+        member.standing == before.standing
+          and (not @roster.has_started
+            or (member.answer is not none and member.setbacks == before.setbacks))
+      }
+    }
+  }
+
   // **Shared delay.** Any report ends a silence.
   claim @silent_since == if result { none } else { old @silent_since }
 
@@ -305,6 +320,18 @@ export fn Sender.next(edit self, now: Duration) -> SenderStep {
       and (old @roster).is_unanswered(old @round)
       and not (old @silent_since is some(since) and now - since >= 10s) {
     @round == old @round and result is not :send_block(_)
+  }
+
+  // **One resend.** Requests get a whole reply time, and three quarters of one from when it was due
+  // to notice the first answer.
+  claim if @round != old @round {
+    @due == now + @pace.reply_time() / 4 and @repeat_at == now + @pace.reply_time()
+  }
+
+  claim if old @repeat_at is not none
+      and not (old @roster).is_unanswered(old @round)
+      and now < old @due + @pace.reply_time() / 4 * 3 {
+    result is :wait(_)
   }
 
   // A silence is timed from when it's first noticed.
