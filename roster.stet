@@ -84,6 +84,8 @@ pub type Roster {
     }
   }
 
+  claim every method except [record, review] { @best_waiting == old @best_waiting }
+
   // **Never forgotten.** One that's in catch-up stays there until it finishes.
   claim every method {
     every at, member in @members {
@@ -127,6 +129,10 @@ pub fn Roster.record(
   claim if result { (@members[laptop].standing is :finished) == (missing == 0) }
   claim every at, member in @members { (result and at == laptop) or member == (old @members)[at] }
 
+  // **Shared delay.** The best share of those who wait is one that such a laptop has reported.
+  claim @best_waiting == old @best_waiting
+    or (result and @members[laptop].standing is :waiting and @best_waiting == heard)
+
   edit member = @members.get(laptop) else return false
   if round <= member.last_round { return false }
 
@@ -160,7 +166,7 @@ fn standing_after(member: Member, missing: u32, has_started: Bool) -> Standing {
 // Ends the time for replies, and moves any persistent straggler to catch-up.
 pub fn Roster.review(edit self) {
   claim every at, member in @members { is_fairly_judged((old @members)[at], member) }
-  claim every member in @members { member.answer is none }
+  claim @best_waiting is none and every member in @members { member.answer is none }
 
   // **Shared delay.** Losses count against a laptop only if another heard a third more.
   claim every at, member in @members {

@@ -25,6 +25,16 @@ test "a report is laid out as documented" {
       + "0302"
 }
 
+test "a block and a poll are laid out as documented" {
+  block = encode(message(:block(Block { number: 258, bytes: "hi" })))
+  expect block == sealed(concat(["CC1B", u64(7).be_bytes(), u64(2).be_bytes(), [0, 0, 1, 2], "hi"]))
+
+  calls: List<Call> = [:join, :wait, :ask_if_needed, :answer, :finished]
+  poll = encode(message(:poll(Poll { file_size: 5000, reply_ms: 200, ask_limit: 128, calls })))
+  expect poll[..4] == "CC1P".bytes
+  expect codec.hex(poll[20..poll.size - 4]) == "0000000000001388" + "00c8" + "0080" + "0001020304"
+}
+
 test "a block reads back" (number: u32, bytes: List<u8>) {
   sent = message(:block(Block { number, bytes: bytes.first_items(block_size) }))
   packet = encode(sent)
