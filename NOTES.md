@@ -18,8 +18,9 @@ None.
 - Everyone on the network is trusted, so packets have a checksum and no signature.
 - The laptops in a catch-up round set that round's pace.
 - The library never gives up on a laptop. The C program decides when to stop, and can list who hasn't finished.
-- While any laptop is being served, a poll is repeated each reply time until someone answers it. The rest then have at least three quarters of a reply time. A repeat isn't a new round.
+- While any laptop is being served, a poll is repeated each reply time until someone answers it. The rest then have at least three quarters of a reply time, less however late the teacher's program woke. A repeat isn't a new round.
 - A laptop ignores a repeat that comes within half a reply time of the last poll that it acted on.
+- After a repeated poll, a laptop that hears its own earlier request come back from the queue keeps quiet about those blocks, as it would for a neighbor's.
 - After 10 s without a report from anyone, polls are no longer repeated, and not answering is a setback as usual. So if every laptop that's being served is switched off, those who wait for catch-up may wait that much longer.
 - A laptop is moved to catch-up after three setbacks with no good report between them. A setback is not answering when called on, gaining none of the blocks that have gone out since its last request, or hearing under three quarters of what the typical laptop heard.
 - The typical laptop is the middle one of the three that each poll calls on, or the better of two. A laptop that's the last one receiving, while another waits, is measured against the best of those who wait, three of whom are called on in turn to report. If none does, its losses aren't judged.
@@ -28,7 +29,7 @@ None.
 - Catch-up begins when nobody is left receiving. Whoever is moved during it is let in again when it ends, or within 32 rounds.
 - A report is dropped if any block has gone out since the poll that it answers. The laptop asks again at a later poll.
 - The pace follows the typical laptop. After each round it goes up by a quarter, or down by a fifth if over 5% was lost and losses were worse at the faster of the last two rates. Steady radio loss doesn't slow it. Behind a deep queue, this can take it far above the access point's speed.
-- The rate counts the file's bytes, not headers or polls. A caller that wakes late may make up 4 ms in a burst.
+- The rate counts the file's bytes, not headers or polls. A caller that wakes late may make up 4 ms in a burst, so a stretch of time can hold that much and one block more than the limit.
 - In one round, a laptop may ask for as many blocks as go out in eight reply times, or for 128 if that's more. They have to lie within 11,200 blocks of its first gap.
 - The laptop program writes to FILE.part, and renames it before it confirms. It starts over if it's restarted. With the whole file, it stops once the teacher lists it as finished, or after 10 s of silence.
 - The teacher program takes the lesson's id from the file's contents, so a restart carries on with the laptops that are still running. It lists those that have already stopped as never having joined.

@@ -65,16 +65,28 @@ These are for 10 MB, on one that carries 125,000 bytes a second and queues 256 p
 Behind a queue that deep, the pace can climb far above the access point's speed, up to the fastest that you allow. The access point drops the excess, which costs the simulated lesson no time, but other traffic has to share its full queue.
 
 ## What's proved
-These start from what a packet decodes to. Encoding, decoding and the checksum are only tested.
+The proofs are about the library's Stet source. They stop at its calls, and say nothing of the C programs or the network. Those about time hold for clock readings within 10,000 years of zero. proved.stet has the ones that span many calls. The header from `stet release` lists each call's claims as proved. One from `stet build` calls them all unproved, since a build runs no proofs.
 
-- **Finished means confirmed.** The teacher lists a laptop as finished only on that laptop's report, for this lesson, that it lacks no block. A laptop's report says so only when your program has marked every block as saved.
-- **One resend.** A round sends each block exactly once that the laptops being served asked for in time, however many asked, and sends no other.
+- **Finished means confirmed.** The teacher lists a laptop as finished only on that laptop's report, for this lesson, that it lacks no block. A report gives the exact number of blocks that your program hasn't marked as saved. A poll says "finished" to just those who are listed so, and `Receiver_next` says it only after such a poll, and only with every block saved. A laptop that's wiped stays listed until its next report gets through.
+- **One resend.** A round sends each block exactly once that the laptops being served asked for in time, however many asked, and sends no other. A laptop's first report for a poll is in time until a block goes out, or its next report overtakes it.
 - **Catch-up doesn't set the pace.** A laptop that waits for catch-up adds no block to a round, and the losses that steer the pace are never its own. No laptop is catching up while another is still receiving with the class.
-- **Nobody is forgotten.** A laptop stays in catch-up until it finishes. Once nobody is receiving with the class, it waits only while another catches up, and for at most 32 rounds at a time. A poll is repeated only while it's unanswered, and not after 10 s of silence.
-- **A shared delay isn't held against anyone.** While a poll that calls on a laptop has no answer from anyone, the teacher judges nobody and keeps its pace, until 10 s pass with no report. Gaining no block counts against a laptop only if blocks have gone out since its last report.
-- **Quiet for a reason.** When a laptop's turn comes to ask for blocks, it names the earliest gaps that the round and the packet have room for, except those that it heard requested in that round.
-- **Pieces fit.** A piece is a missing block of this lesson, with the right size and offset. No incoming packet can make the library panic, short of running out of memory.
-- **The limit holds.** Each block puts off the next by at least its time at the fastest rate that you allow. A caller that wakes late may make up 4 ms.
+- **No round waits for good.** No wait is longer than a reply time, or a block's time at the slowest rate. If no more reports come, and your program wakes when it's told to, a block or a new round follows within 10 s and a reply time and a quarter, counted from the next call that's due. Only a report that's taken starts that time again, and each laptop gets one for each round.
+- **Nobody is forgotten.** A laptop stays in catch-up until it finishes. Once nobody is receiving with the class, it waits only while another catches up, and for at most 32 rounds at a time, and then each poll invites its requests. One that's switched off can't go on counting as receiving: each round calls on it or moves it up the line, and a third silence in a row moves it to catch-up. Those steps are proved, but the time that they add up to is only tested.
+- **A shared delay isn't held against anyone.** While a poll that calls on a laptop has no answer from anyone, the teacher judges nobody and keeps its pace, until 10 s pass with no report. A laptop that's being served is moved only on a third setback, or if it reports that it has lost blocks. Gaining no block is a setback only if blocks have gone out since its last report, and losses are one only if another laptop heard a third more.
+- **Quiet for a reason.** Each poll for its lesson gives a laptop in the class a turn within three quarters of a reply time, unless it has just acted on the same one or is listed as finished. When its turn comes to ask for blocks, it names the earliest gaps that the round and the packet have room for, except those that it heard requested in that round.
+- **Packets read back.** A packed block reads back with the lesson, the number and the bytes that it was given. So does every poll and report that the library sends.
+- **Pieces fit.** A piece is a missing block of this lesson, with the right size and offset, and each one that arrives is offered. A packet with a wrong checksum, or from another lesson, changes nothing. No incoming packet can make the library panic, short of running out of memory.
+- **The limit holds.** Between any two times, `Sender_next` gives out no more than the fastest rate allows, plus 4 ms' worth and one block, however your program calls it.
+
+## What's checked as it runs
+The ranges that the header gives for arguments, and that the round's number and its count of blocks don't overflow. The teacher also checks that each block that it's about to send is in the lesson.
 
 ## What's only tested
-That everyone gets the file in the end, when a laptop gets its turn, who counts as a straggler, that a healthy laptop stays with the class on a slow access point, that a weak one hardly delays the rest, and that the pace finds the speed of an access point with a short queue. tests/ has a simulated classroom for those, where packets are lost, damaged, repeated, queued and delayed, and laptops come late, sleep and restart. test/hosts.sh runs the C programs as forty laptops over UDP on one machine, and the library with 1,400 laptops and with a 5 GB file. None of it has been tried on a real access point.
+- That everyone gets the file in the end, and how long that takes.
+- Which laptop is typical, that one that's weak or gains nothing is moved and hardly delays the rest, and that a healthy one stays with the class on a slow access point.
+- That the laptops' turns are spread out, and that they do keep quiet for a neighbor.
+- That the pace finds the speed of an access point with a short queue.
+- That damage spoils the checksum, which has 32 bits and so misses about one in four billion badly damaged packets, and that packets are laid out as wire.stet says.
+- That the laptop program has the file in place before it confirms.
+
+tests/ has a simulated classroom, where packets are lost, damaged, repeated, queued and delayed, and laptops come late, sleep and restart. In every lesson it measures the rate from the packets, checks each round's blocks against its requests, and checks each report and each "finished" against the laptop's disk. test/hosts.sh runs the C programs as forty laptops over UDP on one machine, and the library with 1,400 laptops and with a 5 GB file. test/header.sh checks that a release's header has no unproved claim. None of it has been tried on a real access point.
