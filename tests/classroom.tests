@@ -112,6 +112,18 @@ test "one weak laptop hardly delays the rest, and gets the file afterward" {
   expect_all_finish(edit room, 10)
 }
 
+test "a laptop that sleeps through much of the lesson hardly delays the rest when it wakes" {
+  set_time_limit(120s)
+  var alone = Room.new(30 * megabyte, desks(39, 0.0), Air {}, default_pacing())
+  alone.run_until_finished(39)
+
+  class = desks(39, 0.0) + [Desk { closed: (2s, 22s) }]
+  var room = Room.new(30 * megabyte, class, Air {}, default_pacing())
+  room.run_until_finished(39)
+  expect room.now < alone.now * 115 / 100 and not room.has_whole_file(39)
+  expect_all_finish(edit room, 40)
+}
+
 test "a laptop that's shut for an hour is still served when it opens" {
   set_time_limit(120s)
   var room = Room.new(2 * megabyte, desks(4, 0.02) + [Desk { closed: (2s, 1h) }])
