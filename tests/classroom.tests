@@ -124,6 +124,43 @@ test "a laptop that sleeps through much of the lesson hardly delays the rest whe
   expect_all_finish(edit room, 40)
 }
 
+type Classmates = Int where 1 <= it <= 24
+type Hundredths = Int where 1 <= it <= 300
+
+// A laptop may sleep, restart with nothing when it wakes, or both.
+data Absence { begins: Hundredths, lasts: Hundredths?, is_wiped: Bool }
+
+test "however far one laptop falls behind, it costs the rest at most three rounds' worth" (
+  count: Classmates,
+  absence: Absence,
+  seed: u64,
+) {
+  set_time_limit(120s)
+  sleeps_at = 1s + absence.begins * 10ms
+  wakes_at = sleeps_at + (absence.lasts else 0) * 10ms
+  odd = Desk {
+    closed: (sleeps_at, wakes_at),
+    wiped_at: if absence.is_wiped { wakes_at } else { none },
+  }
+
+  // A laptop may ask for 256 blocks in a round, and the air loses none.
+  pacing = Pacing { slowest: 2_240_000, first: 2_240_000, fastest: 2_240_000, reply_ms: 20 }
+  air = Air { bytes_per_second: 9_000_000 }
+  var room = Room.new(16 * 256 * 1400, desks(count, 0.0) + [odd], air, pacing, seed)
+  for laptop in 0..count {
+    while not room.has_whole_file(laptop) {
+      expect room.now < 1m
+      room.run_until(room.now + 1ms)
+    }
+  }
+
+  expect room.blocks_sent <= (16 + 3) * 256
+  expect room.moved.all(laptop => laptop == count)
+  room.run_until(wakes_at)
+  room.run_until_news_of_wipes()
+  expect_all_finish(edit room, count + 1)
+}
+
 test "a laptop that's shut for an hour is still served when it opens" {
   set_time_limit(120s)
   var room = Room.new(2 * megabyte, desks(4, 0.02) + [Desk { closed: (2s, 1h) }])
