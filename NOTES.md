@@ -22,8 +22,9 @@ None.
 - A laptop ignores a repeat that comes within half a reply time of the last poll that it acted on.
 - After a repeated poll, a laptop that hears its own earlier request come back from the queue keeps quiet about those blocks, as it would for a neighbor's.
 - After 10 s without a report from anyone, polls are no longer repeated, and not answering is a setback as usual. So if every laptop that's being served is switched off, those who wait for catch-up may wait that much longer.
-- A laptop is moved to catch-up after three setbacks with no good report between them. A setback is not answering when called on, gaining none of the blocks that have gone out since its last request, or hearing under three quarters of what the typical laptop heard.
-- The typical laptop is the middle one of the three that each poll calls on, or the better of two. A laptop that's the last one receiving, while another waits, is measured against the best of those who wait, three of whom are called on in turn to report. If none does, its losses aren't judged.
+- A laptop is moved to catch-up after three setbacks with no good report between them. A setback is not answering when called on, gaining none of the blocks that have gone out since its last request, hearing under three quarters of what the typical laptop heard, or being far behind.
+- A laptop is far behind if it lacks more blocks than the typical laptop does, by over half of what it may ask for in a round and by over 128. That isn't held against one that's catching up.
+- The typical laptop is the middle one of the three that each poll calls on, or the better of two. The losses of a laptop that's the last one receiving, while another waits, are measured against the best of those who wait, three of whom are called on in turn to report. If none does, its losses aren't judged.
 - Rounds of fewer than 128 blocks aren't used to judge losses.
 - A laptop that reports more missing blocks than before has restarted, and is moved to catch-up at once, even if it had finished. Until that report gets through, the teacher still lists it as finished.
 - Catch-up begins when nobody is left receiving. Whoever is moved during it is let in again when it ends, or within 32 rounds.

@@ -23,6 +23,9 @@ const replies_per_round = 8
 // A round of fewer blocks says too little about losses, so none is planned that small.
 pub const min_batch = 128
 
+// How many blocks a laptop may trail the class by. Fewer than a small round's are only bad luck.
+pub type Lag = Int where min_batch <= it <= max_span
+
 // How much of a round a laptop heard, in thousandths.
 pub const whole_share = 1000
 pub type Share = Int where 0 <= it <= whole_share
@@ -97,3 +100,7 @@ pub fn Pace.ask_limit(self) -> u16 {
   bytes = Int(@rate) * @limits.reply_ms * replies_per_round / 1000
   u16((bytes / block_size).clamp(min_batch, max_span))
 }
+
+// Returns half of a round's blocks. A laptop that steadily loses a quarter of them, which is the
+// most that it may, trails the class by a third.
+pub fn Pace.max_lag(self) -> Lag { max(Int(@ask_limit()) / 2, min_batch) }

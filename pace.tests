@@ -13,6 +13,10 @@ test "a faster pace has larger rounds" {
   expect at(u32.max_value()).ask_limit() == 11_200
 }
 
+test "a laptop may trail the class by half a round, or by 128 blocks" {
+  expect at(1_400_000).max_lag() == 800 and at(1).max_lag() == 128
+}
+
 test "the pace goes up by a quarter, or down by a fifth once over 5% is lost" {
   var pace = at(1000)
   (heard, rate) = each((950, 1250), (949, 800))

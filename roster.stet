@@ -1,6 +1,6 @@
 // The teacher's list of the class: who is being served, who waits for catch-up and who is done.
 
-import ./pace { Share }
+import ./pace { Lag, Share }
 import ./wire { Call, Laptop, max_class_size }
 
 pub type ClassSize = Int where 1 <= it <= max_class_size
@@ -163,9 +163,10 @@ fn standing_after(member: Member, missing: u32, has_started: Bool) -> Standing {
   }
 }
 
-// Ends the time for replies, and moves any persistent straggler to catch-up.
-pub fn Roster.review(edit self) {
-  claim every at, member in @members { is_fairly_judged((old @members)[at], member) }
+// Ends the time for replies, and moves any persistent straggler to catch-up. A laptop has kept up
+// with the class if it lacks at most `max_lag` blocks more than the typical one.
+pub fn Roster.review(edit self, max_lag: Lag) {
+  claim every at, member in @members { is_fairly_judged((old @members)[at], member, old @members) }
   claim @best_waiting is none and every member in @members { member.answer is none }
 
   // **Shared delay.** Losses count against a laptop only if another heard a third more.
@@ -173,6 +174,7 @@ pub fn Roster.review(edit self) {
     spec before = (old @members)[at]
     if before.answer is some(answer)
         and not answer.is_stuck
+        and not trails_another(before, old @members)
         and (member.setbacks > 0 or member.standing != before.standing) {
       answer.heard is some(heard)
         and ((old @best_waiting is some(best) and heard * 4 < best * 3)
@@ -183,13 +185,21 @@ pub fn Roster.review(edit self) {
   }
 
   yardstick = if @is_one_holding_up_others() { @best_waiting } else { @typical_share() }
+  most_missing = @typical_missing().map(missing => Int(missing) + max_lag)
   @best_waiting = none
-  for edit member in @members { member = reviewed(member, yardstick) }
+  for edit member in @members { member = reviewed(member, yardstick, most_missing) }
+}
+
+// Whether a laptop that's receiving lacks over 128 blocks more than one that answered this poll.
+spec fn trails_another(member: Member, class: [Member]) -> Bool {
+  member.standing is :receiving and any other in class {
+    other.answer is not none and member.missing > other.missing + 128
+  }
 }
 
 // How the end of a time for replies may change a laptop. `begin_round` may follow at once, and let
 // one that was just moved into catch-up.
-pub spec fn is_fairly_judged(before: Member, after: Member) -> Bool {
+pub spec fn is_fairly_judged(before: Member, after: Member, class: [Member]) -> Bool {
   is_unchanged = after.standing == before.standing and after.setbacks == before.setbacks
   is_cleared = after.standing == before.standing and after.setbacks == 0
   has_lost_ground = if before.setbacks < 2 {
@@ -201,7 +211,9 @@ pub spec fn is_fairly_judged(before: Member, after: Member) -> Bool {
   before.standing is not :receiving | :catching_up or match before.answer {
     none => if before.is_called { has_lost_ground } else { is_unchanged }
     some(answer) if answer.is_stuck => has_lost_ground
-    some(answer) => is_cleared or (has_lost_ground and answer.heard is some(share) and share < 750)
+    some(answer) => is_cleared
+      or (has_lost_ground and answer.heard is some(share) and share < 750)
+      or (has_lost_ground and trails_another(before, class))
   }
 }
 
@@ -219,15 +231,30 @@ pub fn Roster.typical_share(self) -> Share? {
   shares.sorted().get(shares.size / 2)
 }
 
+// Returns how many blocks the middle one of those who were called on lacks, or the better of two.
+fn Roster.typical_missing(self) -> u32? {
+  claim if result is some(missing) {
+    any member in @members { member.answer is not none and member.missing == missing }
+  }
+
+  counts = @members.filter_map(member => if member.is_called and member.answer is not none {
+    some(member.missing)
+  } else {
+    none
+  })
+
+  counts.sorted().get((counts.size - 1) / 2)
+}
+
 // A laptop that's served alone is always typical, however weak. Only those who wait can show
 // whether its losses are its own or the access point's, so they take turns at the spot checks.
 fn Roster.is_one_holding_up_others(self) -> Bool { @count(:receiving) == 1 and @has(:waiting) }
 
-fn reviewed(member: Member, yardstick: Share?) -> Member {
+fn reviewed(member: Member, yardstick: Share?, most_missing: Int?) -> Member {
   if not member.standing.is_served() { return member }
   if member.answer is none and not member.is_called { return member }
 
-  if not has_setback(member.answer, yardstick) {
+  if not has_setback(member.answer, yardstick) and not is_behind(member, most_missing) {
     return Member { ..member, answer: none, setbacks: 0 }
   }
 
@@ -244,6 +271,12 @@ fn has_setback(reply: Answer?, yardstick: Share?) -> Bool {
   answer = reply else return true
   answer.is_stuck
     or (answer.heard is some(heard) and yardstick is some(typical) and heard * 4 < typical * 3)
+}
+
+// Being far behind is a setback too. A laptop that has slept may hear as well as any, but it asks
+// for blocks that nobody else needs. In catch-up, that's what the round is for.
+fn is_behind(member: Member, most_missing: Int?) -> Bool {
+  member.standing is :receiving and most_missing is some(most) and member.missing > most
 }
 
 // Lets in those who wait, if it's their time, and returns what the poll tells each laptop.

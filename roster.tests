@@ -67,7 +67,7 @@ fn Roster.run_round(edit self, round: Int, shares: [Share?]) {
     }
   }
 
-  @review()
+  @review(max_lag: 128)
 }
 
 test "three setbacks in a row move a laptop to catch-up, and a good report clears them" {
@@ -117,10 +117,46 @@ test "a laptop that answers but never gains a block is moved to catch-up" {
   for round in 2..6 {
     expect roster.begin_round(u64(round)) == [:answer] and roster.count(:receiving) == 1
     expect roster.record(0, u64(round), 100, 1000, last_sent: u64(round - 1))
-    roster.review()
+    roster.review(max_lag: 128)
   }
 
   expect roster.standings() == [:waiting]
+}
+
+// Runs a round in which each laptop hears everything, gains a block, and trails by this many.
+fn Roster.run_round_with_lags(edit self, round: Int, lags: [Int]) {
+  _ = @begin_round(u64(round))
+  for laptop, lag in lags {
+    expect @record(laptop, u64(round), u32(100 - round + lag), 1000)
+  }
+
+  @review(max_lag: 200)
+}
+
+// A class of three that's receiving 9,000 blocks, or is catching up on them.
+fn at_the_beginning(is_late: Bool = false) -> Roster {
+  var roster = Roster.new(3, 9000)
+  if is_late { roster.start() }
+  for laptop in 0..3 { expect roster.record(laptop, 1, 9000) }
+  roster.start()
+  roster
+}
+
+test "a laptop that stays far behind the typical one is moved, however well it hears" {
+  var roster = at_the_beginning()
+  (lag, standing) = each((200, Standing.receiving), (201, Standing.waiting))
+  for round in 2..5 {
+    expect roster.count(:receiving) == 3
+    roster.run_round_with_lags(round, [5000, 5000 + lag, 0])
+  }
+
+  expect roster.standings() == [:receiving, standing, :receiving]
+}
+
+test "being behind the others is no setback in catch-up" {
+  var roster = at_the_beginning(is_late: true)
+  for round in 2..9 { roster.run_round_with_lags(round, [0, 5000, 0]) }
+  expect roster.count(:catching_up) == 3
 }
 
 test "a weak laptop that's served alone gives way to a latecomer" {

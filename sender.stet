@@ -361,11 +361,11 @@ export fn Sender.next(edit self, now: Duration) -> SenderStep {
   }
 
   // **Never forgotten. Shared delay.** Each laptop is judged once in a round, when the time for
-  // replies ends, and only on its own answer or silence.
+  // replies ends, and only on this round's answers or its own silence.
   claim every laptop, member in @roster.members {
     spec before = (old @roster).members[laptop]
     if old @next_block == 0 and (result is :send_block(_) or @round != old @round) {
-      is_fairly_judged(before, member)
+      is_fairly_judged(before, member, (old @roster).members)
     } else {
       member.setbacks == before.setbacks
         and (member.standing is :receiving) == (before.standing is :receiving)
@@ -441,7 +441,7 @@ export fn Sender.next(edit self, now: Duration) -> SenderStep {
 
   if @next_block == 0 {
     if @roster.typical_share() is some(heard) { @pace.adjust(heard) }
-    @roster.review()
+    @roster.review(@pace.max_lag())
   }
 
   block = @wanted.first_from(@next_block) else {
