@@ -90,6 +90,17 @@ test "a laptop leaves out what its neighbors asked for, and is quiet if that's e
   expect receiver.asked() == [0, 2, 3]
 }
 
+test "a laptop doesn't take the echo of its own request for a neighbor's" {
+  var receiver = holding([1])
+  receiver.polled(:ask_if_needed)
+  :send(request) = receiver.next(60ms) else panic("it has gaps to ask for")
+
+  // The teacher missed the request, so it repeats the poll.
+  receiver.polled(:ask_if_needed, now: 80ms)
+  expect receiver.hear(request, 81ms) is none
+  expect receiver.next(140ms) == :send(request)
+}
+
 test "of forty laptops with the same gaps, only the first few to get their turn ask" {
   lesson = Lesson { ..four_blocks, id: u64(each(0..20)) }
   poll = Poll {
