@@ -116,12 +116,14 @@ export fn Receiver.hear(edit self, packet: [u8], now: Duration) -> Piece? {
     @state == old @state and @last_poll == old @last_poll
   }
 
-  // **Quiet.** Only a request in the round that it's replying to can keep it quiet about a block.
+  // **Quiet.** Only a neighbor's request, in the round that it's replying to, can keep it quiet
+  // about a block.
   claim every block: u32 {
     if @overheard.has(block) and not (old @overheard).has(block) {
       wire.decode(packet) is some(message)
         and message.lesson_id == @lesson.id
         and message.body is :report(report)
+        and report.laptop != @laptop
         and report.wanted.has(block)
         and @state is :replying(turn)
         and turn.round == message.round
