@@ -20,7 +20,6 @@ None.
 - The library never gives up on a laptop. The C program decides when to stop, and can list who hasn't finished.
 - While any laptop is being served, a poll is repeated each reply time until someone answers it. The rest then have at least three quarters of a reply time, less however late the teacher's program woke. A repeat isn't a new round.
 - A laptop ignores a repeat that comes within half a reply time of the last poll that it acted on.
-- After a repeated poll, a laptop that hears its own earlier request come back from the queue keeps quiet about those blocks, as it would for a neighbor's.
 - After 10 s without a report from anyone, polls are no longer repeated, and not answering is a setback as usual. So if every laptop that's being served is switched off, those who wait for catch-up may wait that much longer.
 - A laptop is moved to catch-up after three setbacks with no good report between them. A setback is not answering when called on, gaining none of the blocks that have gone out since its last request, hearing under three quarters of what the typical laptop heard, or being far behind.
 - A laptop is far behind if it lacks more blocks than the typical laptop does, by over half of what it may ask for in a round and by over 128. That isn't held against one that's catching up.

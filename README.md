@@ -73,7 +73,7 @@ The proofs are about the library's Stet source. They stop at its calls, and say 
 - **No round waits for good.** No wait is longer than a reply time, or a block's time at the slowest rate. If no more reports come, and your program wakes when it's told to, a block or a new round follows within 10 s and a reply time and a quarter, counted from the next call that's due. Only a report that's taken starts that time again, and each laptop gets one for each round.
 - **Nobody is forgotten.** A laptop stays in catch-up until it finishes. Once nobody is receiving with the class, it waits only while another catches up, and for at most 32 rounds at a time, and then each poll invites its requests. One that's switched off can't go on counting as receiving: each round calls on it or moves it up the line, and a third silence in a row moves it to catch-up. Those steps are proved, but the time that they add up to is only tested.
 - **A shared delay isn't held against anyone.** While a poll that calls on a laptop has no answer from anyone, the teacher judges nobody and keeps its pace, until 10 s pass with no report. A laptop that's being served is moved only on a third setback, or if it reports that it has lost blocks. One that answers has a setback only if it gained no block though some have gone out since its last report, or another laptop heard a third more, or another lacks over 128 blocks fewer.
-- **Quiet for a reason.** Each poll for its lesson gives a laptop in the class a turn within three quarters of a reply time, unless it has just acted on the same one or is listed as finished. When its turn comes to ask for blocks, it names the earliest gaps that the round and the packet have room for, except those that it heard requested in that round.
+- **Quiet for a reason.** Each poll for its lesson gives a laptop in the class a turn within three quarters of a reply time, unless it has just acted on the same one or is listed as finished. When its turn comes to ask for blocks, it names the earliest gaps that the round and the packet have room for, except those that it heard a neighbor ask for in that round.
 - **Packets read back.** A packed block reads back with the lesson, the number and the bytes that it was given. So does every poll and report that the library sends.
 - **Pieces fit.** A piece is a missing block of this lesson, with the right size and offset, and each one that arrives is offered. A packet with a wrong checksum, or from another lesson, changes nothing. No incoming packet can make the library panic, short of running out of memory.
 - **The limit holds.** Between any two times, `Sender_next` gives out no more than the fastest rate allows, plus 4 ms' worth and one block, however your program calls it.

@@ -187,6 +187,9 @@ fn Receiver.overhear(edit self, round: u64, report: Report) {
   :replying(turn) = @state else return
   if round != turn.round or turn.call is not :ask_if_needed { return }
 
+  // Its own request may come back after the poll's repeat, and the teacher may have missed it.
+  if report.laptop == @laptop { return }
+
   for block in report.wanted {
     if @gaps.has(block) { @overheard.add(block) }
   }
