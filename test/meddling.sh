@@ -1,0 +1,55 @@
+#!/bin/sh
+# Meddles with the files in the middle of a real lesson. Whatever is done to them, a laptop either
+# ends up with the file that the teacher began with, or has no file and isn't listed as finished.
+set -eu
+
+work=$(mktemp -d)
+trap 'wait; rm -rf "$work"' EXIT
+
+stet build --lib c classcast.stet -o "$work"
+for program in teacher laptop; do
+  cc -O2 -I"$work" hosts/c/$program.c "$work/libclasscast.a" -pthread -o "$work/$program"
+done
+cd "$work"
+
+channel="127.255.255.255 ${PORT:-47410}"
+head -c 1000000 /dev/urandom >original
+head -c 1000000 /dev/urandom >other
+
+fail() {
+  cat log complaints
+  echo "FAILED: $1"
+  kill $teacher $laptop 2>/dev/null
+  exit 1
+}
+
+# Returns once the laptop has written the first block, with some three seconds of the lesson to go.
+begin() {
+  echo "$1"
+  rm -f lesson copy copy.part complaints
+  cp original lesson
+  timeout 30 ./laptop $channel copy 0 >/dev/null 2>>complaints &
+  laptop=$!
+  timeout 30 ./teacher $channel lesson 1 9 >log 2>>complaints &
+  teacher=$!
+  for _ in $(seq 1000); do
+    if cmp -s -n 1400 original copy.part; then return; fi
+    sleep 0.02
+  done
+  fail "the lesson never began"
+}
+
+# Takes the process that should give up, what it should say, and the process that's left.
+expect_refusal() {
+  status=0
+  wait "$1" || status=$?
+  if grep -qx "laptop 0 finished" log; then fail "the laptop is listed as finished"; fi
+  if [ -e copy ]; then fail "the laptop has put a file in place"; fi
+  if [ $status != 1 ] || ! grep -q "$2" complaints; then fail "nobody said: $2"; fi
+  kill "$3"
+  wait "$3" 2>/dev/null || true
+}
+
+begin "Another file is copied over the lesson"
+cp other lesson
+expect_refusal $teacher "lesson has changed" $laptop
