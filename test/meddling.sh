@@ -50,6 +50,31 @@ expect_refusal() {
   wait "$3" 2>/dev/null || true
 }
 
-begin "Another file is copied over the lesson"
-cp other lesson
-expect_refusal $teacher "lesson has changed" $laptop
+expect_original() {
+  wait $laptop || fail "the laptop gave up"
+  cmp original copy || fail "the laptop's file is spoiled"
+  kill $teacher
+  wait $teacher || fail "the laptop isn't listed as finished"
+}
+
+# Changes a byte in the second half, which is yet to be sent, and hides the time of that.
+change_one_byte() {
+  at=$(shuf -i 500000-999999 -n 1)
+  touch -r lesson stamp
+  tail -c +$((at + 1)) original | head -c 1 | tr '\000-\377' '\001-\377\000' |
+    dd of=lesson bs=1 seek="$at" conv=notrunc status=none
+  touch -r stamp lesson
+}
+
+# The last is what a file does that's still being copied from a memory stick.
+for change in "cp other lesson" change_one_byte "truncate -s -1 lesson" "cat other >>lesson"; do
+  begin "The lesson changes: $change"
+  eval "$change"
+  expect_refusal $teacher "lesson has changed" $laptop
+done
+
+begin "The lesson is touched and then replaced, which leaves the open file's bytes alone"
+touch lesson
+cp other newer
+mv newer lesson
+expect_original
