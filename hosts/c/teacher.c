@@ -10,29 +10,56 @@ enum { FAREWELL_POLLS = 10 };
 static volatile sig_atomic_t is_interrupted;
 static void interrupt(int signal) { is_interrupted = signal; }
 
-// The id is a hash of the file (FNV-1a), so a teacher who restarts carries on the same lesson.
-static classcast_Lesson describe(int file, const char *path) {
-  struct stat status;
-  if (fstat(file, &status) || !S_ISREG(status.st_mode)) errx(1, "%s isn't an ordinary file", path);
-  if (status.st_size > classcast_max_file_size) errx(1, "%s is too large", path);
+// The lesson's file, and how it was when the program began.
+typedef struct {
+  const char *path;
+  int file;
+  classcast_Lesson lesson;
+  uint64_t *hashes;  // Of all the bytes before each block, and lastly of the whole file.
+} Source;
 
-  uint64_t hash = 0xcbf29ce484222325;
-  uint8_t chunk[1 << 16];
-  for (ssize_t size; (size = read(file, chunk, sizeof chunk)) != 0;) {
-    if (size < 0) err(1, "can't read %s", path);
-    for (ssize_t i = 0; i < size; i++) hash = (hash ^ chunk[i]) * 0x100000001b3;
-  }
-  return (classcast_Lesson){.id = hash, .size = status.st_size};
+// Adds bytes to an FNV-1a hash.
+static uint64_t hash_on(uint64_t hash, classcast_Bytes bytes) {
+  for (size_t i = 0; i < bytes.size; i++) hash = (hash ^ bytes.data[i]) * 0x100000001b3;
+  return hash;
 }
 
-static classcast_U8List read_block(const classcast_Sender *sender, int file, classcast_Extent extent) {
-  uint8_t bytes[classcast_block_size];
-  ssize_t size = pread(file, bytes, extent.size, extent.offset);
-  if (size < 0) err(1, "can't read the lesson");
+static classcast_Bytes read_block(const Source *source, uint32_t block, uint8_t *buffer) {
+  ssize_t size = pread(source->file, buffer, classcast_block_size, (off_t)block * classcast_block_size);
+  if (size < 0) err(1, "can't read %s", source->path);
+  return (classcast_Bytes){buffer, size};
+}
 
-  classcast_U8ListOrBadBlock packet =
-      classcast_Sender_pack_block(sender, extent.block, (classcast_Bytes){bytes, size});
-  if (packet.kind != classcast_U8ListOrBadBlock_ok) errx(1, "the lesson has become shorter");
+// The id is a hash of the file, so a teacher who restarts carries on the same lesson.
+static Source open_source(const char *path) {
+  Source source = {.path = path, .file = open(path, O_RDONLY)};
+  if (source.file < 0) err(1, "can't open %s", path);
+
+  struct stat status;
+  if (fstat(source.file, &status) || !S_ISREG(status.st_mode)) errx(1, "%s isn't an ordinary file", path);
+  if (status.st_size > classcast_max_file_size) errx(1, "%s is too large", path);
+  source.lesson.size = status.st_size;
+
+  size_t count = classcast_Lesson_block_count(&source.lesson);
+  if (!(source.hashes = calloc(count + 1, sizeof *source.hashes))) err(1, "%s is too large", path);
+  source.hashes[0] = 0xcbf29ce484222325;
+  uint8_t buffer[classcast_block_size];
+  for (size_t block = 0; block < count; block++)
+    source.hashes[block + 1] = hash_on(source.hashes[block], read_block(&source, block, buffer));
+
+  source.lesson.id = source.hashes[count];
+  return source;
+}
+
+// Stops the program if the file has changed, or the laptops would get parts of two versions.
+static classcast_U8List block_packet(const classcast_Sender *sender, const Source *source, uint32_t block) {
+  uint8_t buffer[classcast_block_size];
+  classcast_Bytes bytes = read_block(source, block, buffer);
+  classcast_U8ListOrBadBlock packet = classcast_Sender_pack_block(sender, block, bytes);
+  if (packet.kind != classcast_U8ListOrBadBlock_ok ||
+      lseek(source->file, 0, SEEK_END) != source->lesson.size ||
+      hash_on(source->hashes[block], bytes) != source->hashes[block + 1])
+    errx(1, "the lesson has changed, so start the teacher and the laptops again");
   return packet.ok;
 }
 
@@ -72,14 +99,12 @@ int main(int argc, char **argv) {
   int class_size = number_argument(argv[4], "CLASS_SIZE", 1, classcast_max_class_size);
   int64_t time_to_join = number_argument(argv[5], "SECONDS_TO_JOIN", 0, INT32_MAX) * (int64_t)SECOND;
   Channel channel = open_channel(argv[1], argv[2]);
-  int file = open(argv[3], O_RDONLY);
-  if (file < 0) err(1, "can't open %s", argv[3]);
+  Source source = open_source(argv[3]);
 
-  classcast_Lesson lesson = describe(file, argv[3]);
   classcast_Pacing pacing = classcast_default_pacing();
   classcast_Duration began = now();
   classcast_Sender sender;
-  classcast_Sender_new(&lesson, class_size, &pacing, began, &sender);
+  classcast_Sender_new(&source.lesson, class_size, &pacing, began, &sender);
   signal(SIGINT, interrupt);
   signal(SIGTERM, interrupt);
 
@@ -87,7 +112,7 @@ int main(int argc, char **argv) {
   for (int farewells = 0; farewells < FAREWELL_POLLS && !is_interrupted;) {
     classcast_SenderStep step = classcast_Sender_next(&sender, now());
     if (step.kind == classcast_SenderStep_send_block) {
-      broadcast(&channel, read_block(&sender, file, step.send_block));
+      broadcast(&channel, block_packet(&sender, &source, step.send_block.block));
     } else if (step.kind == classcast_SenderStep_send_poll) {
       broadcast(&channel, step.send_poll);
       show_changes(&sender, class_size, shown);
@@ -105,5 +130,6 @@ int main(int argc, char **argv) {
 
   bool is_done = show_result(&sender, class_size);
   classcast_drop_Sender(&sender);
+  free(source.hashes);
   return is_done ? 0 : 1;
 }
