@@ -78,3 +78,10 @@ touch lesson
 cp other newer
 mv newer lesson
 expect_original
+
+# Runs the laptop program again for the same file, and stops it if it's still going after a moment.
+start_again() { timeout 0.3 ./laptop $channel copy 0 >/dev/null 2>>complaints || true; }
+
+begin "The laptop program is started twice"
+start_again
+expect_original
