@@ -80,8 +80,25 @@ mv newer lesson
 expect_original
 
 # Runs the laptop program again for the same file, and stops it if it's still going after a moment.
-start_again() { timeout 0.3 ./laptop $channel copy 0 >/dev/null 2>>complaints || true; }
+start_again() { timeout 0.3 ./laptop $channel "$1" 0 >/dev/null 2>>complaints || true; }
 
-begin "The laptop program is started twice"
-start_again
+begin "The laptop program is started again, by either name for the file"
+start_again copy
+start_again "$work/copy"
+expect_original
+test "$(grep -c "already being received" complaints)" = 2
+
+# The name no longer leads to the file that the laptop has been writing.
+for change in "rm copy.part" "rm copy.part; start_again copy" "cp other newer; mv newer copy.part"; do
+  begin "The draft is taken away: $change"
+  eval "$change"
+  expect_refusal $laptop "can't save copy" $teacher
+done
+
+begin "A laptop program that was killed leaves a longer draft, and is started again"
+kill $laptop
+wait $laptop 2>/dev/null || true
+cat other >>copy.part
+timeout 30 ./laptop $channel copy 0 >/dev/null 2>>complaints &
+laptop=$!
 expect_original
