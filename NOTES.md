@@ -32,5 +32,6 @@ None.
 - The rate counts the file's bytes, not headers or polls. A caller that wakes late may make up 4 ms in a burst, so a stretch of time can hold that much and one block more than the limit.
 - In one round, a laptop may ask for as many blocks as go out in eight reply times, or for 128 if that's more. They have to lie within 11,200 blocks of its first gap.
 - The laptop program writes to FILE.part, and renames it before it confirms. It starts over if it's restarted. With the whole file, it stops once the teacher lists it as finished, or after 10 s of silence.
+- The laptop program refuses a FILE that another run is receiving, and gives up without confirming if FILE.part is removed or replaced. It doesn't read the file back, so it wouldn't notice another program writing into FILE.part.
 - The teacher program takes the lesson's id from the file's contents, so a restart carries on with the laptops that are still running. It lists those that have already stopped as never having joined.
 - The teacher program stops with an error if the file's size has changed since it began, or a block that it's about to send has. To tell, it keeps 8 bytes of memory for each block.

@@ -87,6 +87,6 @@ The ranges that the header gives for arguments, and that the round's number and 
 - That the laptops' turns are spread out, and that they do keep quiet for a neighbor.
 - That the pace finds the speed of an access point with a short queue.
 - That damage spoils the checksum, which has 32 bits and so misses about one in four billion badly damaged packets, and that packets are laid out as wire.stet says.
-- That the laptop program has the file in place before it confirms, and that the teacher's program stops if the lesson changes.
+- That the laptop program has the file that it wrote in place before it confirms, and that the teacher's program stops if the lesson changes.
 
 tests/ has a simulated classroom, where packets are lost, damaged, repeated, queued and delayed, and laptops come late, sleep and restart. In every lesson it measures the rate from the packets, checks each round's blocks against its requests, and checks each report and each "finished" against the laptop's disk. test/hosts.sh runs the C programs as forty laptops over UDP on one machine, and the library with 1,400 laptops and with a 5 GB file. test/meddling.sh changes the files in the middle of a lesson. test/header.sh checks that a release's header has no unproved claim. None of it has been tried on a real access point.

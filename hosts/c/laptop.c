@@ -2,6 +2,8 @@
 #include "common.h"
 
 #include <limits.h>
+#include <sys/file.h>
+#include <sys/stat.h>
 
 // With the whole file, it stops after this much silence, since the teacher must have gone.
 enum { PATIENCE = 10 * SECOND };
@@ -22,6 +24,26 @@ static classcast_Lesson wait_for_lesson(Channel *channel) {
   }
 }
 
+// Returns true if the path still leads to this open file.
+static bool is_at(int file, const char *path) {
+  struct stat opened, named;
+  return !fstat(file, &opened) && !stat(path, &named) &&
+         opened.st_dev == named.st_dev && opened.st_ino == named.st_ino;
+}
+
+// Empties the draft only once it holds the lock, since another run may be writing to it, or may
+// have just put it in place.
+static int open_draft(const char *draft, const char *path) {
+  int file = open(draft, O_WRONLY | O_CREAT, 0666);
+  if (file < 0) err(1, "can't create %s", draft);
+
+  bool is_locked = flock(file, LOCK_EX | LOCK_NB) == 0;
+  if (!is_locked && errno != EWOULDBLOCK) err(1, "can't lock %s", draft);
+  if (!is_locked || !is_at(file, draft)) errx(1, "%s is already being received", path);
+  if (ftruncate(file, 0)) err(1, "can't empty %s", draft);
+  return file;
+}
+
 static void write_piece(int file, classcast_Piece piece) {
   for (size_t done = 0; done < piece.bytes.size;) {
     ssize_t size = pwrite(file, piece.bytes.data + done, piece.bytes.size - done, piece.offset + done);
@@ -30,8 +52,11 @@ static void write_piece(int file, classcast_Piece piece) {
   }
 }
 
+// Closing the file gives up the lock, so that comes last.
 static void complete(int file, const char *draft, const char *path) {
-  if (fsync(file) || close(file) || rename(draft, path)) err(1, "can't save %s", path);
+  if (fsync(file)) err(1, "can't save %s", path);
+  if (!is_at(file, draft)) errx(1, "can't save %s: %s was removed or replaced", path, draft);
+  if (rename(draft, path) || close(file)) err(1, "can't save %s", path);
 }
 
 int main(int argc, char **argv) {
@@ -44,8 +69,7 @@ int main(int argc, char **argv) {
   const char *path = argv[3];
   char draft[PATH_MAX];
   if (snprintf(draft, sizeof draft, "%s.part", path) >= PATH_MAX) errx(2, "FILE is too long");
-  int file = open(draft, O_WRONLY | O_CREAT | O_TRUNC, 0666);
-  if (file < 0) err(1, "can't create %s", draft);
+  int file = open_draft(draft, path);
 
   // The size comes from the network, so see that the disk has room before using memory for it.
   classcast_Lesson lesson = wait_for_lesson(&channel);
