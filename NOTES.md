@@ -1,7 +1,12 @@
 # Notes
 
 ## Open questions about the spec
-None.
+1. **Should catch-up wait for a laptop whose replies are always late?** One that answers over a reply time after the others is heard only once no blocks are going out. So if another laptop keeps asking and never gains a block, the late one may never get the file, or even be listed. A longer `reply_ms` cures that. Holding catch-up rounds open would too, but would slow them for everyone.
+2. **How weak may a laptop be, and stay with the class?** One that loses under a quarter of the blocks stays, and so may one that drops out for a round or two at a time. On clean air, that has cost the rest up to a third more time. A stricter rule would send more laptops to catch-up.
+3. **Should a laptop follow the teacher to a new lesson?** The laptop program keeps to the first one that it hears. If the teacher stops and sends another file, it waits silently until it's restarted. Following would let any other lesson on the same port take it over.
+4. **Should a restarted teacher remember who has finished?** It doesn't, so it lists laptops that have already stopped as never having joined, and runs until Ctrl-C. Remembering would need a file of its own.
+5. **Is the network shared with other traffic?** Behind a deep queue the pace can reach 24 times the access point's speed. That costs the lesson no time, but keeps the queue full. A lower `fastest` limits it, though the teacher program has no setting for that.
+6. **Can everyone on the network be trusted?** They're taken to be. Anyone there can confirm for another laptop, or put a false block in every copy. Signing packets would need a key on each laptop.
 
 ## Rules that must always hold
 1. A laptop counts as finished only after it confirms every block, and it confirms only blocks that it has saved.
@@ -15,7 +20,6 @@ None.
 9. One weak laptop doesn't hold up the rest, on a slow access point as on a fast one.
 
 ## Other rules
-- Everyone on the network is trusted, so packets have a checksum and no signature.
 - The laptops in a catch-up round set that round's pace.
 - The library never gives up on a laptop. The C program decides when to stop, and can list who hasn't finished.
 - While any laptop is being served, a poll is repeated each reply time until someone answers it. The rest then have at least three quarters of a reply time, less however late the teacher's program woke. A repeat isn't a new round.
@@ -33,5 +37,5 @@ None.
 - In one round, a laptop may ask for as many blocks as go out in eight reply times, or for 128 if that's more. They have to lie within 11,200 blocks of its first gap.
 - The laptop program writes to FILE.part, and renames it before it confirms. It starts over if it's restarted. With the whole file, it stops once the teacher lists it as finished, or after 10 s of silence.
 - The laptop program refuses a FILE that another run is receiving, and gives up without confirming if FILE.part is removed or replaced. It doesn't read the file back, so it wouldn't notice another program writing into FILE.part.
-- The teacher program takes the lesson's id from the file's contents, so a restart carries on with the laptops that are still running. It lists those that have already stopped as never having joined.
+- The teacher program takes the lesson's id from the file's contents, so a restart carries on with the laptops that are still running.
 - The teacher program stops with an error if the file's size has changed since it began, or a block that it's about to send has. To tell, it keeps 8 bytes of memory for each block.

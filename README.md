@@ -20,7 +20,7 @@ wait
 cmp README.md out/copy1
 ```
 
-In a classroom, use the network's broadcast address, such as 192.168.1.255, and give each laptop its own number, from 0. The teacher's last two arguments are the size of the class and the seconds to wait for everyone to join. It runs until they've all finished, and Ctrl-C stops it and lists those that haven't. The access point has to pass broadcasts between its clients, so turn off client isolation.
+In a classroom, use the network's broadcast address, such as 192.168.1.255, and give each laptop its own number, from 0. The teacher's last two arguments are the size of the class and the seconds to wait for everyone to join. It runs until they've all finished, and Ctrl-C stops it and lists those that haven't. A laptop keeps to the first lesson that it hears, so to send another file, start the laptops again too. The access point has to pass broadcasts between its clients, so turn off client isolation.
 
 ## Call it
 out/classcast.h documents each call. Names there begin with `classcast_`. Broadcast every packet, pass on every one that arrives, and give times in microseconds on a clock that never goes back. The library sends whatever bytes you give it, so see that the file doesn't change during a lesson, as teacher.c does.
@@ -71,7 +71,7 @@ The proofs are about the library's Stet source. They stop at its calls, and say 
 - **One resend.** A round sends each block exactly once that the laptops being served asked for in time, however many asked, and sends no other. A laptop's first report for a poll is in time until a block goes out, or its next report overtakes it.
 - **Catch-up doesn't set the pace.** A laptop that waits for catch-up adds no block to a round, and the losses that steer the pace are never its own. No laptop is catching up while another is still receiving with the class.
 - **No round waits for good.** No wait is longer than a reply time, or a block's time at the slowest rate. If no more reports come, and your program wakes when it's told to, a block or a new round follows within 10 s and a reply time and a quarter, counted from the next call that's due. Only a report that's taken starts that time again, and each laptop gets one for each round.
-- **Nobody is forgotten.** A laptop stays in catch-up until it finishes. Once nobody is receiving with the class, it waits only while another catches up, and for at most 32 rounds at a time, and then each poll invites its requests. One that's switched off can't go on counting as receiving: each round calls on it or moves it up the line, and a third silence in a row moves it to catch-up. Those steps are proved, but the time that they add up to is only tested.
+- **Nobody is forgotten.** A laptop stays in catch-up until it finishes. Once nobody is receiving with the class, it waits only while another catches up, and for at most 32 rounds at a time, and then each poll invites its requests. One that's switched off can't go on counting as receiving: each round calls on it or moves it up the line, and a third silence in a row moves it to catch-up. Those steps are proved, but the time that they add up to is only tested. Nor is it proved that a laptop's replies come in time, and one that's always late isn't heard while another keeps asking for blocks.
 - **A shared delay isn't held against anyone.** While a poll that calls on a laptop has no answer from anyone, the teacher judges nobody and keeps its pace, until 10 s pass with no report. A laptop that's being served is moved only on a third setback, or if it reports that it has lost blocks. One that answers has a setback only if it gained no block though some have gone out since its last report, or another laptop heard a third more, or another lacks over 128 blocks fewer.
 - **Quiet for a reason.** Each poll for its lesson gives a laptop in the class a turn within three quarters of a reply time, unless it has just acted on the same one or is listed as finished. When its turn comes to ask for blocks, it names the earliest gaps that the round and the packet have room for, except those that it heard a neighbor ask for in that round.
 - **Packets read back.** A packed block reads back with the lesson, the number and the bytes that it was given. So does every poll and report that the library sends.
@@ -83,7 +83,7 @@ The ranges that the header gives for arguments, and that the round's number and 
 
 ## What's only tested
 - That everyone gets the file in the end, and how long that takes.
-- Which laptop is typical, that one that's weak, far behind or gains nothing is moved and hardly delays the rest, and that a healthy one stays with the class on a slow access point.
+- Which laptop is typical, that one that's weak, far behind or gains nothing is moved and hardly delays the rest, and that a healthy one stays with the class on a slow access point. One that loses under a quarter of the blocks, or drops out only briefly, may stay and slow the class.
 - That the laptops' turns are spread out, and that they do keep quiet for a neighbor.
 - That the pace finds the speed of an access point with a short queue.
 - That damage spoils the checksum, which has 32 bits and so misses about one in four billion badly damaged packets, and that packets are laid out as wire.stet says.
