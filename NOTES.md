@@ -2,11 +2,6 @@
 
 ## Open questions about the spec
 1. **Should catch-up wait for a laptop whose replies are always late?** One that answers over a reply time after the others is heard only once no blocks are going out. So if another laptop keeps asking and never gains a block, the late one may never get the file, or even be listed. A longer `reply_ms` cures that. Holding catch-up rounds open would too, but would slow them for everyone.
-2. **How weak may a laptop be, and stay with the class?** One that loses under a quarter of the blocks stays, and so may one that drops out for a round or two at a time. On clean air, that has cost the rest up to a third more time. A stricter rule would send more laptops to catch-up.
-3. **Should a laptop follow the teacher to a new lesson?** The laptop program keeps to the first one that it hears. If the teacher stops and sends another file, it waits silently until it's restarted. Following would let any other lesson on the same port take it over.
-4. **Should a restarted teacher remember who has finished?** It doesn't, so it lists laptops that have already stopped as never having joined, and runs until Ctrl-C. Remembering would need a file of its own.
-5. **Is the network shared with other traffic?** Behind a deep queue the pace can reach 24 times the access point's speed. That costs the lesson no time, but keeps the queue full. A lower `fastest` limits it, though the teacher program has no setting for that.
-6. **Can everyone on the network be trusted?** They're taken to be. Anyone there can confirm for another laptop, or put a false block in every copy. Signing packets would need a key on each laptop.
 
 ## Rules that must always hold
 1. A laptop counts as finished only after it confirms every block, and it confirms only blocks that it has saved.
@@ -26,6 +21,7 @@
 - A laptop ignores a repeat that comes within half a reply time of the last poll that it acted on.
 - After 10 s without a report from anyone, polls are no longer repeated, and not answering is a setback as usual. So if every laptop that's being served is switched off, those who wait for catch-up may wait that much longer.
 - A laptop is moved to catch-up after three setbacks with no good report between them. A setback is not answering when called on, gaining none of the blocks that have gone out since its last request, hearing under three quarters of what the typical laptop heard, or being far behind.
+- A laptop that loses under a quarter of the blocks, or drops out only briefly, may stay with the class.
 - A laptop is far behind if it lacks more blocks than the typical laptop does, by over half of what it may ask for in a round and by over 128. That isn't held against one that's catching up.
 - The typical laptop is the middle one of the three that each poll calls on, or the better of two. The losses of a laptop that's the last one receiving, while another waits, are measured against the best of those who wait, three of whom are called on in turn to report. If none does, its losses aren't judged.
 - Rounds of fewer than 128 blocks aren't used to judge losses.
@@ -33,9 +29,13 @@
 - Catch-up begins when nobody is left receiving. Whoever is moved during it is let in again when it ends, or within 32 rounds.
 - A report is dropped if any block has gone out since the poll that it answers. The laptop asks again at a later poll.
 - The pace follows the typical laptop. After each round it goes up by a quarter, or down by a fifth if over 5% was lost and losses were worse at the faster of the last two rates. Steady radio loss doesn't slow it. Behind a deep queue, this can take it far above the access point's speed.
+- The lesson is taken to have the access point to itself, so the pace leaves no room for other traffic.
+- Everyone on the network is trusted, so no packet is signed.
 - The rate counts the file's bytes, not headers or polls. A caller that wakes late may make up 4 ms in a burst, so a stretch of time can hold that much and one block more than the limit.
 - In one round, a laptop may ask for as many blocks as go out in eight reply times, or for 128 if that's more. They have to lie within 11,200 blocks of its first gap.
 - The laptop program writes to FILE.part, and renames it before it confirms. It starts over if it's restarted. With the whole file, it stops once the teacher lists it as finished, or after 10 s of silence.
 - The laptop program refuses a FILE that another run is receiving, and gives up without confirming if FILE.part is removed or replaced. It doesn't read the file back, so it wouldn't notice another program writing into FILE.part.
+- The laptop program keeps to its first lesson. If it lacks blocks, has heard no poll or block of that lesson for 10 s, and hears another announced, it says so on standard error, at most once in a run, and goes on waiting for its own.
+- A teacher that's restarted remembers nobody.
 - The teacher program takes the lesson's id from the file's contents, so a restart carries on with the laptops that are still running.
 - The teacher program stops with an error if the file's size has changed since it began, or a block that it's about to send has. To tell, it keeps 8 bytes of memory for each block.

@@ -22,6 +22,12 @@ cmp README.md out/copy1
 
 In a classroom, use the network's broadcast address, such as 192.168.1.255, and give each laptop its own number, from 0. The teacher's last two arguments are the size of the class and the seconds to wait for everyone to join. It runs until they've all finished, and Ctrl-C stops it and lists those that haven't. A laptop keeps to the first lesson that it hears, so to send another file, start the laptops again too. The access point has to pass broadcasts between its clients, so turn off client isolation.
 
+## Limits
+- **Anyone on the network could forge a block or a confirmation.** Packets aren't signed or encrypted, so use it only where you trust everyone who can connect.
+- **A restarted teacher remembers nobody.** Laptops that are still running carry on. Those that had finished and stopped are listed as never having joined, and the teacher's program then runs until Ctrl-C.
+- **A slightly weak laptop may slow the class.** One that loses under a quarter of the blocks, or drops out only briefly, may not be moved to catch-up. On clean air, that has cost the rest up to a third more time.
+- **The lesson takes the access point for itself.** Behind a deep queue, the pace can climb far above the access point's speed, up to the fastest that you allow. The access point drops the excess, which costs the simulated lesson no time, but other traffic has to share its full queue.
+
 ## Call it
 out/classcast.h documents each call. Names there begin with `classcast_`. Broadcast every packet, pass on every one that arrives, and give times in microseconds on a clock that never goes back. The library sends whatever bytes you give it, so see that the file doesn't change during a lesson, as teacher.c does.
 
@@ -41,7 +47,7 @@ out/classcast.h documents each call. Names there begin with `classcast_`. Broadc
 | `Receiver_mark_saved`, `Receiver_missing` | Say that a piece is written, and see how many are left |
 | `Receiver_next` | Learn whether to send a report, wait or stop |
 
-Free each packet with `drop_U8List`, and the two handles with `drop_Sender` and `drop_Receiver`. An argument outside the range that the header gives aborts the program, unless the call is inside `classcast_TRY`. The packet format, which is at the top of wire.stet, allows 1,400 laptops and a file of 6 TB. Packets aren't signed or encrypted.
+Free each packet with `drop_U8List`, and the two handles with `drop_Sender` and `drop_Receiver`. An argument outside the range that the header gives aborts the program, unless the call is inside `classcast_TRY`. The packet format, which is at the top of wire.stet, allows 1,400 laptops and a file of 6 TB.
 
 ## How long it takes
 These are simulated times for 50 MB and forty laptops, on an access point that carries 1 MB a second. Separate downloads would take over 33 minutes.
@@ -62,8 +68,6 @@ These are for 10 MB, on one that carries 125,000 bytes a second and queues 256 p
 | The same, but 50% at one | 145 s | 204 s |
 | The same, but one takes only a block every 30 ms | 145 s | 242 s |
 
-Behind a queue that deep, the pace can climb far above the access point's speed, up to the fastest that you allow. The access point drops the excess, which costs the simulated lesson no time, but other traffic has to share its full queue.
-
 ## What's proved
 The proofs are about the library's Stet source. They stop at its calls, and say nothing of the C programs or the network. Those about time hold for clock readings within 10,000 years of zero. proved.stet has the ones that span many calls. The header from `stet release` lists each call's claims as proved. One from `stet build` calls them all unproved, since a build runs no proofs.
 
@@ -83,7 +87,7 @@ The ranges that the header gives for arguments, and that the round's number and 
 
 ## What's only tested
 - That everyone gets the file in the end, and how long that takes.
-- Which laptop is typical, that one that's weak, far behind or gains nothing is moved and hardly delays the rest, and that a healthy one stays with the class on a slow access point. One that loses under a quarter of the blocks, or drops out only briefly, may stay and slow the class.
+- Which laptop is typical, that one that's weak, far behind or gains nothing is moved and hardly delays the rest, and that a healthy one stays with the class on a slow access point.
 - That the laptops' turns are spread out, and that they do keep quiet for a neighbor.
 - That the pace finds the speed of an access point with a short queue.
 - That damage spoils the checksum, which has 32 bits and so misses about one in four billion badly damaged packets, and that packets are laid out as wire.stet says.
