@@ -186,7 +186,7 @@ test "a whole class that's switched off keeps a latecomer waiting for only so lo
 }
 
 test "a laptop that can't save never finishes, and doesn't keep a latecomer out" {
-  var room = Room.new(megabyte, [Desk {}, Desk { can_save: false }, Desk { opens_at: 10s }])
+  var room = Room.new(megabyte, [Desk {}, Desk { broken: (0s, 24h) }, Desk { opens_at: 10s }])
   room.run_until(30s)
   expect room.standing(0) == :finished and room.standing(2) == :finished
   expect room.standing(1) is some(:waiting | :catching_up)

@@ -17,7 +17,9 @@ pub data Desk {
   opens_at: Duration = 0s,
   closed: (Duration, Duration) = (0s, 0s),  // It's asleep from the first time to the second.
   wiped_at: Duration? = none,               // It restarts, with an empty file.
-  can_save: Bool = true,
+  broken: (Duration, Duration) = (0s, 0s),  // It saves nothing from the first time to the second.
+  hears_blocks: Bool = true,
+  lag: Duration = 0s,  // Each of its reports takes this long to reach the access point.
 }
 
 // The access point sends one packet at a time, and drops those that don't fit in its queue.
@@ -32,7 +34,8 @@ pub data Air {
 type Machine {
   desk: Desk,
   receiver: Receiver,
-  written: Set<Size> = Set(),  // The offsets of the blocks on its disk.
+  written: Set<Size> = Set(),                     // The offsets of the blocks on its disk.
+  outbox: Deque<(Duration, List<u8>)> = Deque(),  // Its reports, and when each gets out.
   busy_until: Duration = 0s,
   finished_at: Duration? = none,
 }
@@ -166,13 +169,18 @@ fn Room.run_laptop(edit self, laptop: Int) {
     :send(packet) => {
       @check_report(laptop, packet)
       @reports_sent += 1
-      @broadcast(packet)
+      @machines[laptop].outbox.push_back((@now + @machines[laptop].desk.lag, packet))
     }
     :finished => {
       expect @has_whole_file(laptop) and @machines[laptop].finished_at is not none
     }
     :not_in_class => panic("every desk is in the class")
     :wait(_) | :listen => {}
+  }
+
+  while @machines[laptop].outbox.first() is some((time, _)) and time <= @now {
+    (_, packet) = @machines[laptop].outbox.pop_front() else panic("there's a first report")
+    @broadcast(packet)
   }
 }
 
@@ -218,13 +226,14 @@ fn Room.deliver(edit self, packet: [u8]) {
 
   for edit machine in @machines {
     if not machine.desk.is_awake(@now) or @rng.chance(machine.desk.loss) { continue }
+    if not machine.desk.hears_blocks and packet.starts_with("CC1B") { continue }
     if packet.size > 1400 {
       if machine.busy_until > @now + machine.desk.gap * 4 { continue }
       machine.busy_until = max(machine.busy_until, @now) + machine.desk.gap
     }
 
     piece = machine.receiver.hear(packet, @now) else continue
-    if not machine.desk.can_save { continue }
+    if machine.desk.broken.0 <= @now < machine.desk.broken.1 { continue }
     expect piece.offset % 1400 == 0 and piece.bytes == @file[piece.offset..].first_items(1400)
     expect piece.offset < @file.size and machine.written.add(piece.offset)
     expect machine.receiver.mark_saved(piece.block)

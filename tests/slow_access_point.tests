@@ -155,7 +155,7 @@ test "behind any such delay, only the laptop in trouble is moved, and it waits f
   odd = match trouble {
     :late => Desk { opens_at: 15s }  // It has missed some blocks, whatever the delay.
     :switched_off => Desk { closed: (8s, 24h) }
-    :cant_save => Desk { can_save: false }
+    :cant_save => Desk { broken: (0s, 24h) }
   }
 
   var room = access_point.lesson(List.filled(count, Desk {}) + [odd], seed)
