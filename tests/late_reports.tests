@@ -1,7 +1,7 @@
 // Lessons with the default settings, in which a laptop's reports are steadily late while another
 // keeps asking for blocks and gains none.
 
-import ../pace { default_pacing }
+import ../pace { Pacing, default_pacing }
 import ./room { Air, Desk, Room }
 
 const broken = Desk { broken: (0s, 24h) }
@@ -49,4 +49,75 @@ test "pupils who are merely absent don't slow a latecomer's catch-up" {
   var room = Room.new(50_000_000, class, Air {}, default_pacing())
   room.run_until_finished(30, limit: 120s + 62500ms * 11 / 10)
   expect room.has_whole_file(29)
+}
+
+type Tenths = Int where 0 <= it <= 80
+type Percent = Int where 0 <= it <= 30
+type Few = Int where 0 <= it <= 3
+type Fault = full_disk(Tenths) | deaf
+
+// When a laptop is switched on, how late its reports are, and how much it loses.
+data Habits { opens: Tenths, lag: Tenths, loss: Percent }
+
+fn Habits.desk(self) -> Desk {
+  Desk { opens_at: @opens * 200ms, lag: @lag * 100ms, loss: F64(@loss) / 100.0 }
+}
+
+fn faulty_desk(habits: Habits, fault: Fault) -> Desk {
+  match fault {
+    :full_disk(tenths) => Desk { ..habits.desk(), broken: (tenths * 25ms, 24h) }
+    :deaf => Desk { ..habits.desk(), hears_blocks: false }
+  }
+}
+
+// A sound laptop may come in time or not, and may pick up none, some or all of the file unheard.
+test "whoever gains nothing, each sound laptop that's up to 8 s late is listed as finished" (
+  first: Habits,
+  others: List<Habits>,
+  first_faulty: (Habits, Fault),
+  others_faulty: List<(Habits, Fault)>,
+  absent: Few,
+  seed: u64,
+) {
+  set_time_limit(120s)
+  sound = ([first] + others).first_items(3).map(habits => habits.desk())
+  faulty = ([first_faulty] + others_faulty).first_items(4)
+    .map(((habits, fault)) => faulty_desk(habits, fault))
+  class = sound + faulty + List.filled(absent, Desk { opens_at: 24h })
+
+  var room = Room.new(500_000, class, Air {}, default_pacing(), seed)
+  for laptop in 0..sound.size { room.run_until_listed(laptop, limit: 30m) }
+}
+
+test "a late laptop is heard whether it has all of the file, none of it, or has lost it" {
+  set_time_limit(120s)
+  lag = each(300ms, 1700ms, 8s)
+  odd = each(Desk { lag }, Desk { lag, opens_at: 20s }, Desk { lag, wiped_at: 90s })
+  class = [Desk {}, odd] + List.filled(each(1, 7), broken)
+  var room = Room.new(500_000, class, Air {}, default_pacing())
+  if odd.wiped_at is some(time) {
+    room.run_until_listed(1, limit: time)
+    room.run_until(time)
+    room.run_until_news_of_wipes(limit: 5m)
+  }
+
+  room.run_until_listed(1, limit: 5m)
+}
+
+test "the class doesn't wait for a late laptop, even in a round in which it gains nothing" (
+  habits: Habits,
+  others: Few,
+  seed: u64,
+) {
+  set_time_limit(120s)
+
+  // They save nothing for a while, which is one setback at most, and no reason to wait for anyone.
+  class = List.filled(others + 3, Desk { broken: (0s, 1500ms) })
+  pacing = Pacing { ..default_pacing(), fastest: 250_000 }
+  var alone = Room.new(2_000_000, class, Air {}, pacing, seed)
+  alone.run_until_finished(class.size)
+
+  odd = Desk { ..habits.desk(), lag: max(habits.lag * 100ms, 300ms) }
+  var room = Room.new(2_000_000, class + [odd], Air {}, pacing, seed)
+  for laptop in 0..class.size { room.run_until_listed(laptop, limit: alone.now + 200ms) }
 }

@@ -3,13 +3,14 @@
 
 import ../pace { Pacing }
 import ../roster { Standing }
-import ../wire { Message, Report }
+import ../wire { Message }
 
 pub type Monitor {
   pacing: Pacing,
   round: u64 = 0,
   asked_this_round: Set<u32> = Set(),
   sent_this_round: Set<u32> = Set(),
+  last_sent: Map<u32, u64> = Map(),  // The last round in which each block went out.
   credit: Int = 0,  // The bytes that may go out at once, in millionths, as of the last block.
   last_block: Duration = -1h,
   last_news: Duration = 0s,  // When a block, a new round or a report last came.
@@ -25,6 +26,7 @@ pub fn Monitor.teacher_sent(edit self, packet: [u8], now: Duration) {
     :block(block) => {
       expect @asked_this_round.has(block.number)
       expect message.round == @round and @sent_this_round.add(block.number)
+      @last_sent[block.number] = @round
       @check_rate(block.bytes.size, now)
       @last_news = now
     }
@@ -49,9 +51,16 @@ fn Monitor.check_rate(edit self, bytes: Size, now: Duration) {
 }
 
 // `standing` is how the teacher now lists the laptop. Only one that's being served may add blocks.
-pub fn Monitor.teacher_took(edit self, report: Report, standing: Standing?, now: Duration) {
-  if standing is some(:receiving | :catching_up) { @asked_this_round.extend(report.wanted) }
+pub fn Monitor.teacher_took(edit self, packet: [u8], standing: Standing?, now: Duration) {
+  message = opened(packet)
+  :report(report) = message.body else panic("the teacher only takes reports")
   @last_news = now
+  if standing is not some(:receiving | :catching_up) { return }
+
+  // However late a request comes, it's no reason to resend what has gone out since its poll.
+  for block in report.wanted {
+    if (@last_sent.get(block) else 0) < message.round { @asked_this_round.add(block) }
+  }
 }
 
 // No round waits for good.

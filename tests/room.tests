@@ -94,6 +94,16 @@ pub fn Room.run_until_finished(edit self, count: Int, limit: Duration = 5m) {
   }
 }
 
+// Runs until the teacher lists this laptop as finished, by when it has to have the file.
+pub fn Room.run_until_listed(edit self, laptop: Int, limit: Duration) {
+  while @standing(laptop) != :finished {
+    expect @now < limit
+    @step()
+  }
+
+  expect @has_whole_file(laptop)
+}
+
 // A laptop that's wiped after it confirms stays listed as finished until it gets a word through.
 pub fn Room.run_until_news_of_wipes(edit self, limit: Duration = 1m) {
   for laptop in 0..@machines.size {
@@ -219,8 +229,7 @@ fn Room.broadcast(edit self, take packet: List<u8>) {
 
 fn Room.deliver(edit self, packet: [u8]) {
   if @teacher.hear(packet) {
-    report = report_in(packet)
-    @monitor.teacher_took(report, @standing(report.laptop), @now)
+    @monitor.teacher_took(packet, @standing(report_in(packet).laptop), @now)
     @check_finished()
   }
 
