@@ -1,11 +1,11 @@
 # Notes
 
 ## Open questions about the spec
-1. **Should catch-up wait for a laptop whose replies are always late?** One that answers over a reply time after the others is heard only once no blocks are going out. So if another laptop keeps asking and never gains a block, the late one may never get the file, or even be listed. A longer `reply_ms` cures that. Holding catch-up rounds open would too, but would slow them for everyone.
+None.
 
 ## Rules that must always hold
 1. A laptop counts as finished only after it confirms every block, and it confirms only blocks that it has saved.
-2. However many laptops ask for a block in time for a round, it's resent once: not twice, and not never.
+2. However many laptops ask for a block in time for a round, it's resent once: not twice, and not never. A late request for it causes no second resend.
 3. A laptop that was moved to catch-up doesn't slow the others, either by its requests or by its losses.
 4. A laptop that was moved to catch-up is never forgotten. It's served as soon as the others are done.
 5. A laptop keeps quiet about a gap only if a neighbor has just asked for it, or it isn't its turn yet.
@@ -13,6 +13,8 @@
 7. The teacher's machine never sends blocks faster than the limit that it was given.
 8. A delay that the whole class shares makes nobody a straggler, up to the limit in README.md.
 9. One weak laptop doesn't hold up the rest, on a slow access point as on a fast one.
+10. A laptop that gains nothing can't keep another from finishing, even one whose reports are up to 8 s late. It stays on the list, and finishes if it recovers.
+11. Laptops that are receiving with the class never wait for a late one.
 
 ## Other rules
 - The laptops in a catch-up round set that round's pace.
@@ -28,6 +30,8 @@
 - A laptop that reports more missing blocks than before has restarted, and is moved to catch-up at once, even if it had finished. Until that report gets through, the teacher still lists it as finished.
 - Catch-up begins when nobody is left receiving. Whoever is moved during it is let in again when it ends, or within 32 rounds.
 - A report is dropped if any block has gone out since the poll that it answers. The laptop asks again at a later poll.
+- Once nobody is receiving with the class, a dropped report marks its laptop as late. The next round waits for it, or the next in which it's let in if it waits for catch-up, and repeats the poll meanwhile. So does each round after that, for as long as it answers.
+- That wait ends when each late laptop has answered, when any laptop reports that it has gained a block, or after 10 s without a report.
 - The pace follows the typical laptop. After each round it goes up by a quarter, or down by a fifth if over 5% was lost and losses were worse at the faster of the last two rates. Steady radio loss doesn't slow it. Behind a deep queue, this can take it far above the access point's speed.
 - The lesson is taken to have the access point to itself, so the pace leaves no room for other traffic.
 - Everyone on the network is trusted, so no packet is signed.

@@ -5,6 +5,8 @@ It works in rounds. The teacher broadcasts a poll, and the laptops ask for their
 
 A slow access point needs no setting. A poll may wait in its queue, so the teacher repeats it until the first laptop answers, and only then starts timing the others' replies. The limit is 10 s for a poll to go out and an answer to come back. If the whole class is silent for longer, its laptops are taken to be switched off, and may be moved to catch-up. They still get the file.
 
+A laptop whose reports are steadily later than the others' needs no setting either. The class doesn't wait for it, but catch-up does, whenever nobody else is gaining blocks. With the default settings, it may be up to 8 s late, whatever laptops that gain nothing keep asking for.
+
 ## Try it
 hosts/c/ has a teacher's program and a laptop's, for Linux. This builds them, and sends this file to two laptops on one machine, one of which loses 40% of its packets.
 
@@ -75,7 +77,7 @@ The proofs are about the library's Stet source. They stop at its calls, and say 
 - **One resend.** A round sends each block exactly once that the laptops being served asked for in time, however many asked, and sends no other. A laptop's first report for a poll is in time until a block goes out, or its next report overtakes it.
 - **Catch-up doesn't set the pace.** A laptop that waits for catch-up adds no block to a round, and the losses that steer the pace are never its own. No laptop is catching up while another is still receiving with the class.
 - **No round waits for good.** No wait is longer than a reply time, or a block's time at the slowest rate. If no more reports come, and your program wakes when it's told to, a block or a new round follows within 10 s and a reply time and a quarter, counted from the next call that's due. Only a report that's taken starts that time again, and each laptop gets one for each round.
-- **Nobody is forgotten.** A laptop stays in catch-up until it finishes. Once nobody is receiving with the class, it waits only while another catches up, and for at most 32 rounds at a time, and then each poll invites its requests. One that's switched off can't go on counting as receiving: each round calls on it or moves it up the line, and a third silence in a row moves it to catch-up. Those steps are proved, but the time that they add up to is only tested. Nor is it proved that a laptop's replies come in time, and one that's always late isn't heard while another keeps asking for blocks.
+- **Nobody is forgotten.** A laptop stays in catch-up until it finishes. Once nobody is receiving with the class, it waits only while another catches up, and for at most 32 rounds at a time, and then each poll invites its requests. One that's switched off can't go on counting as receiving: each round calls on it or moves it up the line, and a third silence in a row moves it to catch-up. Those steps are proved, but the time that they add up to is only tested.
 - **A shared delay isn't held against anyone.** While a poll that calls on a laptop has no answer from anyone, the teacher judges nobody and keeps its pace, until 10 s pass with no report. A laptop that's being served is moved only on a third setback, or if it reports that it has lost blocks. One that answers has a setback only if it gained no block though some have gone out since its last report, or another laptop heard a third more, or another lacks over 128 blocks fewer.
 - **Quiet for a reason.** Each poll for its lesson gives a laptop in the class a turn within three quarters of a reply time, unless it has just acted on the same one or is listed as finished. When its turn comes to ask for blocks, it names the earliest gaps that the round and the packet have room for, except those that it heard a neighbor ask for in that round.
 - **Packets read back.** A packed block reads back with the lesson, the number and the bytes that it was given. So does every poll and report that the library sends.

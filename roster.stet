@@ -355,8 +355,11 @@ pub fn Roster.is_unanswered(self, round: u64) -> Bool {
     and @members.all(member => member.last_round < round)
 }
 
+// Returns true once nobody is receiving with the class, which is then true for good.
+pub fn Roster.is_time_for_catch_up(self) -> Bool { @has_started and not @has(:receiving) }
+
 fn Roster.admit(edit self, round: u64) {
-  if not @has_started or @has(:receiving) { return }
+  if not @is_time_for_catch_up() { return }
   if @has(:catching_up) and round % catch_up_polls != 0 { return }
 
   for edit member in @members {

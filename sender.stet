@@ -3,9 +3,11 @@
 // lesson, its repairs and the catch-up rounds.
 //
 // A poll may sit in the access point's queue for seconds, or be dropped from it. Only an answer
-// shows that it has reached the class, so the time for replies runs from the first one.
+// shows that it has reached the class, so the time for replies runs from the first one. In
+// catch-up it may run from a late laptop's, as lateness.stet says.
 
 import bitset { BitSet }
+import ./lateness { Lateness }
 import ./lesson { Extent, Lesson, block_size }
 import ./pace { Pace, Pacing, Rate, Share, min_batch, whole_share }
 import ./roster { ClassSize, Roster, Standing, catch_up_polls, is_fairly_judged }
@@ -54,8 +56,9 @@ pub type Sender {
   pub readonly wanted: BitSet = BitSet.new(),  // The blocks that were asked for in this round.
   pub readonly next_block: Size = 0,           // Those below this have been sent.
   batch: Batch = Batch {},
+  pub readonly lateness: Lateness = Lateness.new(),
 
-  // When to send the poll again, while it awaits its first answer.
+  // When to send the poll again, while it awaits an answer.
   pub readonly repeat_at: Duration? = none,
 
   // When an answer was first overdue, if no report has come since.
@@ -238,8 +241,16 @@ export fn Sender.hear(edit self, packet: [u8]) -> ignorable Bool {
 
   message = wire.decode(packet) else return false
   :report(report) = message.body else return false
-  if message.lesson_id != @lesson.id or not @is_current(message.round) { return false }
+  before = @roster.members.get(report.laptop) else return false
+  if message.lesson_id != @lesson.id or message.round > @round { return false }
   if not fits(report, @lesson) { return false }
+
+  if @is_too_late(message.round) {
+    is_news =
+      message.round > before.last_round and (before.standing is not :finished or report.missing > 0)
+    if is_news and @roster.is_time_for_catch_up() { @lateness.note(report.laptop) }
+    return false
+  }
 
   heard = @batch.share_heard(report.tally)
   if not @roster.record(report.laptop, message.round, report.missing, heard, @batch.round) {
@@ -247,6 +258,7 @@ export fn Sender.hear(edit self, packet: [u8]) -> ignorable Bool {
   }
 
   @silent_since = none
+  @lateness.record(report.laptop, before.missing, report.missing)
 
   if @roster.has_started and @roster.members[report.laptop].standing.is_served() {
     merge(edit @wanted, report.wanted)
@@ -265,7 +277,7 @@ fn merge(edit wanted: BitSet, blocks: [u32]) {
 
 // A late report still counts if no block has gone out since its poll. After that, it may ask for
 // what was just sent, so it's dropped, and the laptop asks again for whatever it still lacks.
-fn Sender.is_current(self, round: u64) -> Bool { @batch.round < round <= @round }
+fn Sender.is_too_late(self, round: u64) -> Bool { round <= @batch.round }
 
 fn fits(report: Report, lesson: Lesson) -> Bool {
   report.missing <= lesson.block_count()
@@ -451,6 +463,7 @@ export fn Sender.next(edit self, now: Duration) -> SenderStep {
     @due = now + @pace.reply_time() / 4
     @repeat_at = now + @pace.reply_time()
     calls = @roster.begin_round(@round)
+    @lateness.begin_round(@roster.members)
     return :send_poll(@poll(calls))
   }
 
@@ -463,14 +476,19 @@ export fn Sender.next(edit self, now: Duration) -> SenderStep {
   :send_block(extent)
 }
 
-// Looks for the poll's first answer, each quarter of a reply time. Returns none once the time for
-// replies is over.
+// Returns true if the poll has had no answer yet, or the round is waiting for a late laptop's.
+pub fn Sender.needs_answer(self) -> Bool {
+  @roster.is_unanswered(@round) or not @lateness.awaited.is_empty()
+}
+
+// Looks for the answer that the poll needs, each quarter of a reply time. Returns none once the
+// time for replies is over.
 fn Sender.await_answer(edit self, now: Duration) -> SenderStep? {
   proved require now >= @due
 
   repeat_at = try @repeat_at
   quarter = @pace.reply_time() / 4
-  if not @roster.is_unanswered(@round) {
+  if not @needs_answer() {
     @repeat_at = none
     @due += quarter * 3
     return if now < @due { :wait(@due - now) } else { none }
@@ -478,7 +496,12 @@ fn Sender.await_answer(edit self, now: Duration) -> SenderStep? {
 
   since = @silent_since else now
   @silent_since = since
-  if now >= repeat_at and now - since >= patience { return none }
+  if now >= repeat_at and now - since >= patience {
+    // If only a late laptop is silent, the others are still there, and the next poll waits for
+    // them.
+    if not @roster.is_unanswered(@round) { @silent_since = none }
+    return none
+  }
 
   @due = now + quarter
   if now < repeat_at { return :wait(quarter) }

@@ -169,3 +169,51 @@ test "answers to the call to join that come after the start aren't held against 
 
   expect sender.count(:receiving) == 1
 }
+
+// The whole class came late, and is catching up. Laptop 0 has just been sent block 4, which
+// laptop 1's request crossed.
+fn with_one_late() -> Sender {
+  var sender = Sender.new(big_lesson, 3, block_a_ms, 0s)
+  sender.start()
+  expect sender.run_round() == []
+  for laptop in 0..3 { expect sender.told(laptop, 9) }
+  expect sender.run_round() == [] and sender.count(:catching_up) == 3
+
+  late = report_packet(sender.round, Report { laptop: 1, missing: 9, tally: Tally {}, wanted: [4] })
+  expect sender.told(0, 9, [4])
+  while sender.next(sender.due) is not :send_block(_) {}
+  expect not sender.hear(late) and sender.run_round() == []
+  sender
+}
+
+test "while nobody gains, catch-up waits for a late laptop, and still resends a block once" {
+  var sender = with_one_late()
+  for missing in [u32(9), 8] {
+    expect sender.told(0, 9, [4, 5])
+    expect sender.polls_until(sender.due + 8s).size == 80
+    expect sender.told(1, missing, [5, 6])
+    answered_at = sender.due
+    expect sender.run_round() == [4, 5, 6] and sender.due < answered_at + 200ms
+  }
+}
+
+test "catch-up doesn't wait for a late laptop once another has gained a block" {
+  var sender = with_one_late()
+  began_at = sender.due
+  expect sender.told(0, 9, [4]) and sender.told(2, 8, [5])
+  expect sender.run_round() == [4, 5] and sender.due < began_at + 200ms
+}
+
+test "a late laptop that's switched off is waited for just once" {
+  var sender = with_one_late()
+  expect sender.told(0, 9, [4])
+  _ = sender.polls_until(sender.due + 10s)
+  expect sender.run_round() == [4]
+
+  // That wasn't the whole class's silence, so this poll may sit in a queue like any other.
+  round = sender.round
+  _ = sender.polls_until(sender.due + 4s)
+  expect sender.round == round and sender.told(0, 9, [4])
+  answered_at = sender.due
+  expect sender.run_round() == [4] and sender.due < answered_at + 200ms
+}
