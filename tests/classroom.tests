@@ -192,6 +192,12 @@ test "a laptop that can't save never finishes, and doesn't keep a latecomer out"
   expect room.standing(1) is some(:waiting | :catching_up)
 }
 
+test "a latecomer gets the blocks that a full queue drops from a broken laptop's every round" {
+  class = [Desk { broken: (0s, 24h) }, Desk { opens_at: 90s }]
+  var room = Room.new(500_000, class, Air {}, default_pacing())
+  room.run_until_listed(1, limit: 2m)
+}
+
 test "fifty megabytes on a fast access point take at most a tenth over their target times" {
   set_time_limit(240s)
   (loss, last_loss, most, all) = each(
