@@ -171,3 +171,19 @@ test "behind any such delay, only the laptop in trouble is moved, and it waits f
   expect room.moved.keys() == [count]
   if trouble is :late { _ = room.time_for(count + 1) }
 }
+
+type Crowd = Int where 1 <= it <= 30
+
+// However fast their blocks are sent, and whichever of them the queue drops.
+test "behind any such delay, broken laptops don't crowd out a latecomer's blocks" (
+  access_point: AccessPoint,
+  broken: Crowd,
+  opens: Tenths,
+  seed: u64,
+) {
+  set_time_limit(120s)
+  opens_at = 15s + opens * 5s
+  class = [Desk { opens_at }] + List.filled(broken, Desk { broken: (0s, 24h) })
+  var room = access_point.lesson(class, seed)
+  room.run_until_listed(0, limit: opens_at + 15m)
+}
