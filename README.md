@@ -5,7 +5,7 @@ It works in rounds. The teacher broadcasts a poll, and the laptops ask for their
 
 A slow access point needs no setting. A poll may wait in its queue, so the teacher repeats it until the first laptop answers, and only then starts timing the others' replies. The limit is 10 s for a poll to go out and an answer to come back. If the whole class is silent for longer, its laptops are taken to be switched off, and may be moved to catch-up. They still get the file.
 
-A laptop whose reports are steadily later than the others' needs no setting either. The class doesn't wait for it, but catch-up does, whenever nobody else is gaining blocks. With the default settings, it may be up to 8 s late, whatever laptops that gain nothing keep asking for.
+A laptop whose reports are steadily later than the others' needs no setting either. The class doesn't wait for it, but catch-up does, whenever nobody else is gaining blocks. With the default settings, it may be up to 8 s late, whatever laptops that gain nothing keep asking for. Those stay on the list, and are sent less and less until someone gains a block, so that their blocks can't crowd out another's.
 
 ## Try it
 hosts/c/ has a teacher's program and a laptop's, for Linux. This builds them, and sends this file to two laptops on one machine, one of which loses 40% of its packets.

@@ -29,6 +29,9 @@ pub const max_burst = 4ms
 // It covers a poll and its answer that each wait four seconds in a queue.
 const patience = 10s
 
+// The last of these takes the largest request down to one block.
+const max_halvings = 14
+
 // The last round that had any blocks, and how many it has sent.
 data Batch { round: u64 = 0, blocks: Size = 0 }
 
@@ -57,6 +60,9 @@ pub type Sender {
   pub readonly next_block: Size = 0,           // Those below this have been sent.
   batch: Batch = Batch {},
   pub readonly lateness: Lateness = Lateness.new(),
+
+  // How many catch-up rounds have sent blocks since any laptop reported a gain.
+  fruitless_rounds: Size = 0,
 
   // When to send the poll again, while it awaits an answer.
   pub readonly repeat_at: Duration? = none,
@@ -259,6 +265,7 @@ export fn Sender.hear(edit self, packet: [u8]) -> ignorable Bool {
 
   @silent_since = none
   @lateness.record(report.laptop, before.missing, report.missing)
+  if report.missing < before.missing { @fruitless_rounds = 0 }
 
   if @roster.has_started and @roster.members[report.laptop].standing.is_served() {
     merge(edit @wanted, report.wanted)
@@ -357,7 +364,7 @@ export fn Sender.next(edit self, now: Duration) -> SenderStep {
       and message.body is :poll(poll)
       and poll.file_size == @lesson.size
       and poll.reply_ms == @pace.limits.reply_ms
-      and poll.ask_limit >= 128
+      and poll.ask_limit >= if @fruitless_rounds <= 1 { 128 } else { 1 }
       and @roster.is_told_truly(poll.calls)
   }
 
@@ -457,6 +464,7 @@ export fn Sender.next(edit self, now: Duration) -> SenderStep {
   }
 
   block = @wanted.first_from(@next_block) else {
+    if @next_block > 0 and @roster.is_time_for_catch_up() { @fruitless_rounds += 1 }
     @round += 1
     @wanted.clear()
     @next_block = 0
@@ -530,7 +538,14 @@ export fn Sender.pack_block(self, block: u32, bytes: [u8]) -> List<u8> fails Bad
 
 fn Sender.poll(self, take calls: List<Call>) -> List<u8> {
   reply_ms = @pace.limits.reply_ms
-  @packet(:poll(Poll { file_size: @lesson.size, reply_ms, ask_limit: @pace.ask_limit(), calls }))
+  @packet(:poll(Poll { file_size: @lesson.size, reply_ms, ask_limit: @ask_limit(), calls }))
+}
+
+// Laptops that gain nothing ask for the same blocks each time, and a full queue may drop the same
+// ones of another's. So rounds shrink until someone gains. The latest is yet to be reported on.
+fn Sender.ask_limit(self) -> u16 {
+  halvings = (@fruitless_rounds - 1).clamp(0, max_halvings)
+  max(@pace.ask_limit() >> halvings, 1)
 }
 
 fn Sender.packet(self, body: wire.Body) -> List<u8> {

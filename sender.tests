@@ -217,3 +217,23 @@ test "a late laptop that's switched off is waited for just once" {
   answered_at = sender.due
   expect sender.run_round() == [4] and sender.due < answered_at + 200ms
 }
+
+// Runs to the next round's poll, and returns how many blocks that lets a laptop ask for.
+fn Sender.next_ask_limit(edit self) -> u16 {
+  loop {
+    :send_poll(packet) = @next(@due) else continue
+    some(:poll(poll)) = wire.decode(packet)?.body else panic("this is a poll")
+    return poll.ask_limit
+  }
+}
+
+test "catch-up rounds that gain nothing shrink to one block, and a gain restores them" {
+  var sender = Sender.new(big_lesson, 1, block_a_ms, 0s)
+  sender.start()
+  expect sender.run_round() == [] and sender.told(0, 9) and sender.run_round() == []
+  for limit in [800, 400, 200, 100, 50, 25, 12, 6, 3] + List.filled(20, 1) {
+    expect sender.told(0, 9, [4]) and sender.next_ask_limit() == limit
+  }
+
+  expect sender.told(0, 8, [5]) and sender.next_ask_limit() == 800
+}
