@@ -121,3 +121,13 @@ test "the class doesn't wait for a late laptop, even in a round in which it gain
   var room = Room.new(2_000_000, class + [odd], Air {}, pacing, seed)
   for laptop in 0..class.size { room.run_until_listed(laptop, limit: alone.now + 200ms) }
 }
+
+test "a late laptop that gains nothing doesn't keep the latecomers waiting for good" {
+  // The polls that call on those who have left wait for the broken laptop, and the others don't.
+  class = [Desk { ..broken, lag: 400ms }]
+    + List.filled(3, Desk { opens_at: 1s })
+    + List.filled(3, Desk { opens_at: 1s, closed: (1500ms, 24h) })
+
+  var room = Room.new(2_000_000, class, Air {}, default_pacing())
+  for laptop in 1..=3 { room.run_until_listed(laptop, limit: 1m) }
+}
