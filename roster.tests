@@ -209,3 +209,22 @@ test "those who wait take turns to report, but only while one laptop is served a
   expect roster.begin_round(3) == [:finished, :answer, :join, :join, :join, :wait]
   expect roster.begin_round(4) == [:finished, :answer, :join, :join, :wait, :join]
 }
+
+type Polls = Int where 1 <= it <= 4
+
+// Each item is how many polls begin before blocks next go out.
+test "a laptop that gains nothing is moved, however its reports are bunched" (bunches: [Polls; 4]) {
+  var roster = started(1, 1), round = u64(1), last_sent = u64(0)
+  for polls in bunches {
+    expect roster.count(:receiving) == 1
+    for _ in 0..polls {
+      round += 1
+      expect roster.record(0, round, 100, 1000, last_sent)
+    }
+
+    roster.review(max_lag: 128)
+    last_sent = round
+  }
+
+  expect roster.standings() == [:waiting]
+}
