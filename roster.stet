@@ -138,7 +138,9 @@ pub fn Roster.record(
 
   standing = standing_after(member, missing, @has_started)
   member = if @has_started and standing.is_served() {
-    could_gain = member.has_asked and member.last_round <= last_sent
+    // A late laptop's answers to several polls may come in one round, with no blocks between them.
+    was_stuck = member.answer?.is_stuck == true
+    could_gain = was_stuck or (member.has_asked and member.last_round <= last_sent)
     answer = Answer { heard, is_stuck: could_gain and missing == member.missing }
     Member { ..member, standing, missing, last_round: round, has_asked: true, answer }
   } else {

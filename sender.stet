@@ -227,7 +227,19 @@ export fn Sender.hear(edit self, packet: [u8]) -> ignorable Bool {
   // **Shared delay.** A laptop is blamed for gaining nothing only if it had something to gain.
   claim every laptop, member in @roster.members {
     spec before = (old @roster).members[laptop]
-    if member != before and member.answer?.is_stuck == true { before.last_round <= @batch.round }
+    if member != before and member.answer?.is_stuck == true {
+      before.last_round <= @batch.round or before.answer?.is_stuck == true
+    }
+  }
+
+  // **Never forgotten.** Only a gain clears that blame, however many reports follow in the round.
+  claim every laptop, member in @roster.members {
+    spec before = (old @roster).members[laptop]
+    if @roster.has_started
+        and before.answer?.is_stuck == true
+        and member.missing == before.missing {
+      member.answer?.is_stuck == true
+    }
   }
 
   // **One resend.** No request is taken once the round may have passed its block.
