@@ -78,7 +78,8 @@ The proofs are about the library's Stet source. They stop at its calls, and say 
 - **Catch-up doesn't set the pace.** A laptop that waits for catch-up adds no block to a round, and the losses that steer the pace are never its own. No laptop is catching up while another is still receiving with the class.
 - **No round waits for good.** No wait is longer than a reply time, or a block's time at the slowest rate. If no more reports come, and your program wakes when it's told to, a block or a new round follows within 10 s and a reply time and a quarter, counted from the next call that's due. Only a report that's taken starts that time again, and each laptop gets one for each round.
 - **Nobody is forgotten.** A laptop stays in catch-up until it finishes. Once nobody is receiving with the class, it waits only while another catches up, and for at most 32 rounds at a time, and then each poll invites its requests. One that's switched off can't go on counting as receiving: each round calls on it or moves it up the line, and a third silence in a row moves it to catch-up. Those steps are proved, but the time that they add up to is only tested.
-- **A shared delay isn't held against anyone.** While a poll that calls on a laptop has no answer from anyone, the teacher judges nobody and keeps its pace, until 10 s pass with no report. A laptop that's being served is moved only on a third setback, or if it reports that it has lost blocks. One that answers has a setback only if it gained no block though some have gone out since its last report, or another laptop heard a third more, or another lacks over 128 blocks fewer.
+- **Catch-up waits for a late laptop, and the class doesn't.** Once nobody is receiving with the class, a report that comes too late marks its laptop, and the next round awaits that one, or if it waits for catch-up, the round that lets it in. That round sends no block until the laptop is heard, someone reports a gain, or 10 s pass with no report, whatever laptops that gain nothing ask for. No round waits like that while a laptop is receiving. That these steps get it the whole file is only tested.
+- **A shared delay isn't held against anyone.** While a poll that calls on a laptop has no answer from anyone, the teacher judges nobody and keeps its pace, until 10 s pass with no report. A laptop that's being served is moved only on a third setback, or if it reports that it has lost blocks. One that answers has a setback only if it gained no block though some have gone out since its last report in an earlier round, or another laptop heard a third more, or another lacks over 128 blocks fewer.
 - **Quiet for a reason.** Each poll for its lesson gives a laptop in the class a turn within three quarters of a reply time, unless it has just acted on the same one or is listed as finished. When its turn comes to ask for blocks, it names the earliest gaps that the round and the packet have room for, except those that it heard a neighbor ask for in that round.
 - **Packets read back.** A packed block reads back with the lesson, the number and the bytes that it was given. So does every poll and report that the library sends.
 - **Pieces fit.** A piece is a missing block of this lesson, with the right size and offset, and each one that arrives is offered. A packet with a wrong checksum, or from another lesson, changes nothing. No incoming packet can make the library panic, short of running out of memory.
@@ -88,11 +89,11 @@ The proofs are about the library's Stet source. They stop at its calls, and say 
 The ranges that the header gives for arguments, and that the round's number and its count of blocks don't overflow. The teacher also checks that each block that it's about to send is in the lesson.
 
 ## What's only tested
-- That everyone gets the file in the end, and how long that takes.
+- That everyone gets the file in the end, and how long that takes. That includes a laptop that's up to 8 s late, and one whose blocks share a full queue with those of laptops that gain nothing.
 - Which laptop is typical, that one that's weak, far behind or gains nothing is moved and hardly delays the rest, and that a healthy one stays with the class on a slow access point.
 - That the laptops' turns are spread out, and that they do keep quiet for a neighbor.
 - That the pace finds the speed of an access point with a short queue.
 - That damage spoils the checksum, which has 32 bits and so misses about one in four billion badly damaged packets, and that packets are laid out as wire.stet says.
 - That the laptop program has the file that it wrote in place before it confirms, and that the teacher's program stops if the lesson changes.
 
-tests/ has a simulated classroom, where packets are lost, damaged, repeated, queued and delayed, and laptops come late, sleep and restart. In every lesson it measures the rate from the packets, checks each round's blocks against its requests, and checks each report and each "finished" against the laptop's disk. test/hosts.sh runs the C programs as forty laptops over UDP on one machine, and the library with 1,400 laptops and with a 5 GB file. test/meddling.sh changes the files in the middle of a lesson. test/header.sh checks that a release's header has no unproved claim. None of it has been tried on a real access point.
+tests/ has a simulated classroom, where packets are lost, damaged, repeated, queued and delayed, and laptops come late, answer late, sleep, restart and fail to save. In every lesson it measures the rate from the packets, checks each round's blocks against its requests, and checks each report and each "finished" against the laptop's disk. test/hosts.sh runs the C programs as forty laptops over UDP on one machine, and the library with 1,400 laptops and with a 5 GB file. test/meddling.sh changes the files in the middle of a lesson. test/header.sh checks that a release's header has no unproved claim. None of it has been tried on a real access point.

@@ -29,6 +29,12 @@ pub fn Lateness.record(edit self, laptop: Laptop, before: u32, missing: u32) {
 // Forgets those who never answered, since they may be switched off. One that waits for catch-up
 // may have nothing to say, so it isn't awaited until it's let in.
 pub fn Lateness.begin_round(edit self, members: [Member]) {
+  claim every laptop: Int {
+    spec is_let_in = 0 <= laptop < members.size and members[laptop].standing is not :waiting
+    @awaited.has(laptop) == ((old @late).has(laptop) and is_let_in)
+      and @late.has(laptop) == ((old @late).has(laptop) and not is_let_in)
+  }
+
   @awaited.clear()
   for laptop, member in members {
     if member.standing is not :waiting and @late.remove(laptop) { @awaited.add(laptop) }

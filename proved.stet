@@ -1,6 +1,7 @@
 // Laws about several calls. Each is a function that makes those calls, and is only here for its
 // proof.
 
+import ./roster { Member }
 import ./sender { Sender, is_clock_time }
 
 // Anything that a C program can do to a Sender.
@@ -72,7 +73,7 @@ pub fn wait_out_silence(edit sender: Sender, start: Duration) -> Duration {
     invariant if sender.repeat_at is some(repeat_at) {
       repeat_at <= start + 10s + reply_time
         and (sender.silent_since else now) <= start
-        and (now == start or sender.roster.is_unanswered(round))
+        and (now == start or sender.needs_answer())
     }
 
     decreases (deadline - now).micros()
@@ -85,6 +86,43 @@ pub fn wait_out_silence(edit sender: Sender, start: Duration) -> Duration {
 
     now = sender.due
   }
+}
+
+// **Late.** A round that awaits a late laptop sends no block for 10 s, so its answer will be in
+// time, whatever laptops that gain nothing ask for. Returns true if the round moved on before that
+// laptop was heard or anyone gained a block.
+pub fn is_passed_over(edit sender: Sender, laptop: Int, from: Duration, events: [Event]) -> Bool {
+  proved require sender.lateness.awaited.has(laptop) and 0 <= laptop < sender.roster.members.size
+  proved require sender.next_block == 0 and sender.silent_since is none and is_clock_time(from)
+  proved require every event in events {
+    if event is :next(now) { from <= now < from + 10s }
+  }
+
+  claim not result
+
+  round = sender.round
+  for event in events {
+    invariant sender.round == round and sender.next_block == 0
+    invariant sender.lateness.awaited.has(laptop) and laptop < sender.roster.members.size
+    invariant if sender.silent_since is some(since) { since >= from }
+
+    before = copy sender.roster.members
+    if apply(edit sender, event) is not none or sender.round != round { return true }
+    if sender.roster.members[laptop].last_round != before[laptop].last_round { break }
+    if has_anyone_gained(before, sender.roster.members) { break }
+  }
+
+  false
+}
+
+fn has_anyone_gained(before: [Member], after: [Member]) -> Bool {
+  proved require before.size == after.size
+
+  for laptop, member in after {
+    if member.missing < before[laptop].missing { return true }
+  }
+
+  false
 }
 
 // **Never forgotten.** Once nobody is receiving with the class, a laptop waits for at most 32

@@ -74,3 +74,25 @@ test "a block that two laptops ask for goes out once" {
   expect not is_sent_twice(edit sender, 2s, [:packet(report(3, 1, 1, [4])), :start, :next(3s)])
   expect sender.round == 4
 }
+
+test "a late laptop is waited for, however often another asks for what it never gains" {
+  var sender = started()
+  expect sender.hear(report(2, 0, 0)) and sender.hear(report(2, 1, 0))
+  _ = wait_out_silence(edit sender, sender.due)
+
+  // Laptop 0 has lost its file, and never gains a block. Laptop 2's first report comes too late.
+  expect sender.hear(report(3, 0, 100))
+  _ = wait_out_silence(edit sender, sender.due)
+  expect sender.hear(report(4, 0, 100, [0]))
+  _ = wait_out_silence(edit sender, sender.due)
+  expect not sender.hear(report(4, 2, 100))
+  from = wait_out_silence(edit sender, sender.due)
+
+  var events = List<Event>()
+  for tenths in 0..100 {
+    events.push(:packet(report(5, 0, 100, [0])))
+    events.push(:next(from + tenths * 100ms))
+  }
+
+  expect not is_passed_over(edit sender, 2, from, events) and sender.hear(report(5, 2, 100))
+}

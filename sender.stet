@@ -79,7 +79,7 @@ pub type Sender {
 
   // **Shared delay.** It waits for an answer before the round's first block, and never after.
   claim if @next_block == 0 {
-    @repeat_at is not none or not @roster.is_unanswered(@round)
+    @repeat_at is not none or not @needs_answer()
   } else {
     @repeat_at is none
   }
@@ -87,6 +87,15 @@ pub type Sender {
   // **Never forgotten.** Neither timer runs ahead, which would put off the end of a silence.
   claim if @repeat_at is some(time) { time <= @due + @pace.reply_time() }
   claim if @silent_since is some(time) { time <= @due }
+
+  // **Late.** While a laptop is receiving with the class, no round waits for a late one or shrinks.
+  claim every laptop: Int {
+    if @lateness.late.has(laptop) or @lateness.awaited.has(laptop) {
+      @roster.has_started and not @roster.has(:receiving)
+    }
+  }
+
+  claim @fruitless_rounds == 0 or (@roster.has_started and not @roster.has(:receiving))
 
 // Sums of Durations are clamped, so claims about time leave out readings beyond 10,000 years.
 pub spec fn is_clock_time(time: Duration) -> Bool { -87_660_000h <= time <= 87_660_000h }
@@ -111,6 +120,22 @@ spec fn nobody_rejoins(before: Sender, after: Sender) -> Bool {
         before.roster.members[laptop].standing is :receiving
       }
     }
+}
+
+// Whose report this is, if it came too late to tell the teacher something new in catch-up.
+spec fn Sender.late_laptop(self, packet: [u8]) -> Int? {
+  message = try wire.decode(packet)
+  :report(report) = message.body else return none
+  member = try @roster.members.get(report.laptop)
+  is_late = message.lesson_id == @lesson.id
+    and report.missing <= @lesson.block_count()
+    and (every block in report.wanted { block < @lesson.block_count() })
+    and member.last_round < message.round <= @batch.round
+    and not (member.standing is :finished and report.missing == 0)
+    and @roster.has_started
+    and not @roster.has(:receiving)
+
+  if is_late { report.laptop } else { none }
 }
 
 // Begins by calling for laptops to join. `now`, here and in `next`, is the time on a clock that
@@ -152,10 +177,45 @@ export fn Sender.hear(edit self, packet: [u8]) -> ignorable Bool {
     roster: @roster,
     wanted: @wanted,
     silent_since: @silent_since,
+    lateness: @lateness,
+    fruitless_rounds: @fruitless_rounds,
   })
 
-  // **Intact.** A packet that isn't taken changes nothing, so it can't hold a round open either.
-  claim result or identical(self, old self)
+  // **Intact.** A packet that isn't taken changes nothing, so it can't hold a round open either,
+  // except that a late report marks its laptop for a later round.
+  claim result or identical(self, old self) or (old self).late_laptop(packet) is not none
+  claim result
+    or (identical(self, Sender { ..old self, lateness: @lateness })
+      and identical(@lateness.awaited, old @lateness.awaited))
+
+  // **Late.** In catch-up, any such report does, whether its laptop is unknown, waits or confirms.
+  claim result or every laptop: Int {
+    @lateness.late.has(laptop)
+      == ((old @lateness).late.has(laptop) or (old self).late_laptop(packet) == laptop)
+  }
+
+  // **Late.** Any gain brings the rounds back to their full size.
+  claim if result and wire.decode(packet) is some(message) and message.body is :report(report) {
+    spec has_gained = report.missing < (old @roster).members[report.laptop].missing
+    @fruitless_rounds == if has_gained { 0 } else { old @fruitless_rounds }
+  }
+
+  // **Late.** The round stops waiting for a laptop on its own report, or on anyone's gain, and on
+  // nothing else. One that answers is still taken to be late, until it finishes.
+  claim if result and wire.decode(packet) is some(message) and message.body is :report(report) {
+    spec has_gained = report.missing < (old @roster).members[report.laptop].missing
+    every laptop: Int {
+      spec was_late = (old @lateness).late.has(laptop)
+      spec was_awaited = (old @lateness).awaited.has(laptop)
+      @lateness.awaited.has(laptop) == (was_awaited and laptop != report.laptop and not has_gained)
+        and @lateness.late.has(laptop)
+          == if laptop == report.laptop {
+            report.missing > 0 and (was_late or was_awaited)
+          } else {
+            was_late
+          }
+    }
+  }
 
   // **Never forgotten.** One that's in catch-up stays there until it finishes.
   claim nobody_is_forgotten(old self, self)
@@ -346,9 +406,10 @@ export fn Sender.next(edit self, now: Duration) -> SenderStep {
     })
   }
 
-  // **Shared delay.** That's all it does while nobody has answered, short of a long silence.
+  // **Shared delay. Late.** That's all it does while nobody has answered, or a late laptop is
+  // awaited, short of a long silence.
   claim if old @next_block == 0
-      and (old @roster).is_unanswered(old @round)
+      and (old self).needs_answer()
       and not (old @silent_since is some(since) and now - since >= 10s) {
     @round == old @round and result is not :send_block(_)
   }
@@ -360,13 +421,31 @@ export fn Sender.next(edit self, now: Duration) -> SenderStep {
   }
 
   claim if old @repeat_at is not none
-      and not (old @roster).is_unanswered(old @round)
+      and not (old self).needs_answer()
       and now < old @due + @pace.reply_time() / 4 * 3 {
     result is :wait(_)
   }
 
-  // A silence is timed from when it's first noticed.
-  claim @silent_since == old @silent_since or (old @silent_since is none and @silent_since == now)
+  // **Late.** A new round awaits just those who were late, or holds them over if they wait for
+  // catch-up. Nothing else here changes who they are.
+  claim if @round == old @round {
+    identical(@lateness, old @lateness)
+  } else {
+    every laptop: Int {
+      spec was_late = (old @lateness).late.has(laptop)
+      spec is_let_in = @progress(laptop)?.standing is some(standing) and standing is not :waiting
+      @lateness.awaited.has(laptop) == (was_late and is_let_in)
+        and @lateness.late.has(laptop) == (was_late and not is_let_in)
+    }
+  }
+
+  // A silence is timed from when it's first noticed. If it was only a late laptop's, it ends with
+  // the time for replies.
+  claim @silent_since == old @silent_since
+    or (old @silent_since is none and @silent_since == now)
+    or (@silent_since is none
+      and not (old @roster).is_unanswered(old @round)
+      and (result is :send_block(_) or @round != old @round))
 
   // **Confirmed. Never forgotten.** Each poll, even a repeat, tells each laptop just how it stands.
   claim if result is :send_poll(packet) {
@@ -386,9 +465,9 @@ export fn Sender.next(edit self, now: Duration) -> SenderStep {
   // **Never forgotten.** One that's in catch-up stays there until it finishes.
   claim nobody_is_forgotten(old self, self)
 
-  // **Never forgotten.** A poll is repeated only while it's unanswered, for 10 s of silence.
+  // **Never forgotten.** A poll is repeated only while it needs an answer, for 10 s of silence.
   claim if result is :send_poll(_) and @round == old @round {
-    @roster.is_unanswered(@round) and @silent_since is some(since) and now - since < 10s
+    @needs_answer() and @silent_since is some(since) and now - since < 10s
   }
 
   // **Never forgotten. Shared delay.** Each laptop is judged once in a round, when the time for
@@ -454,7 +533,7 @@ export fn Sender.next(edit self, now: Duration) -> SenderStep {
     spec quarter = @pace.reply_time() / 4
     spec since = old @silent_since else now
     old @repeat_at is some(repeat_at)
-      and if @roster.is_unanswered(@round) {
+      and if @needs_answer() {
         @due == now + quarter
           and @silent_since == since
           and if now < repeat_at {
@@ -498,6 +577,9 @@ export fn Sender.next(edit self, now: Duration) -> SenderStep {
 
 // Returns true if the poll has had no answer yet, or the round is waiting for a late laptop's.
 pub fn Sender.needs_answer(self) -> Bool {
+  claim result
+    == (@roster.is_unanswered(@round) or any laptop: Int { @lateness.awaited.has(laptop) })
+
   @roster.is_unanswered(@round) or not @lateness.awaited.is_empty()
 }
 
