@@ -4,7 +4,7 @@
 None.
 
 ## Rules that must always hold
-1. A laptop counts as finished only after it confirms every block, and it confirms only blocks that it has saved.
+1. A laptop counts as finished only after it confirms every block, and it confirms only blocks that it has saved. The laptop program confirms only once the file's contents and its name are both on the disk, even for an empty lesson.
 2. However many laptops ask for a block in time for a round, it's resent once: not twice, and not never. A late request for it causes no second resend.
 3. A laptop that was moved to catch-up doesn't slow the others, either by its requests or by its losses.
 4. A laptop that was moved to catch-up is never forgotten. It's served as soon as the others are done.
@@ -38,7 +38,7 @@ None.
 - The rate counts the file's bytes, not headers or polls. A caller that wakes late may make up 4 ms in a burst, so a stretch of time can hold that much and one block more than the limit.
 - In one round, a laptop may ask for as many blocks as go out in eight reply times, or for 128 if that's more. They have to lie within 11,200 blocks of its first gap.
 - In catch-up, each round whose blocks bring no report of a gain halves how many a laptop may ask for, down to one. Any gain restores it.
-- The laptop program writes to FILE.part, and renames it before it confirms. It starts over if it's restarted. With the whole file, it stops once the teacher lists it as finished, or after 10 s of silence.
+- The laptop program writes to FILE.part. It syncs that, renames it and syncs its folder, and only then confirms. If any of those fails, it says why and exits with 1. When it's the folder's sync that fails, the whole file is left as FILE. It starts over if it's restarted. With the whole file, it stops once the teacher lists it as finished, or after 10 s of silence.
 - The laptop program refuses a FILE that another run is receiving, and gives up without confirming if FILE.part is removed or replaced. It doesn't read the file back, so it wouldn't notice another program writing into FILE.part.
 - The laptop program keeps to its first lesson. If it lacks blocks, has heard no poll or block of that lesson for 10 s, and hears another announced, it says so on standard error, at most once in a run, and goes on waiting for its own.
 - A teacher that's restarted remembers nobody.

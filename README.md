@@ -31,7 +31,7 @@ In a classroom, use the network's broadcast address, such as 192.168.1.255, and 
 - **The lesson takes the access point for itself.** Behind a deep queue, the pace can climb far above the access point's speed, up to the fastest that you allow. The access point drops the excess, which costs the simulated lesson no time, but other traffic has to share its full queue.
 
 ## Call it
-out/classcast.h documents each call. Names there begin with `classcast_`. Broadcast every packet, pass on every one that arrives, and give times in microseconds on a clock that never goes back. The library sends whatever bytes you give it, so see that the file doesn't change during a lesson, as teacher.c does.
+out/classcast.h documents each call. Names there begin with `classcast_`. Broadcast every packet, pass on every one that arrives, and give times in microseconds on a clock that never goes back. The library sends whatever bytes you give it, so see that the file doesn't change during a lesson, as teacher.c does. Marking the last block as saved lets a laptop confirm, so first put the file and its name on the disk, as laptop.c does.
 
 | The teacher calls | To |
 |-|-|
@@ -94,6 +94,6 @@ The ranges that the header gives for arguments, and that the round's number and 
 - That the laptops' turns are spread out, and that they do keep quiet for a neighbor.
 - That the pace finds the speed of an access point with a short queue.
 - That damage spoils the checksum, which has 32 bits and so misses about one in four billion badly damaged packets, and that packets are laid out as wire.stet says.
-- That the laptop program has the file that it wrote in place before it confirms, and that the teacher's program stops if the lesson changes.
+- That the laptop program syncs the file that it wrote, renames it and syncs its folder before it confirms, and that the teacher's program stops if the lesson changes.
 
-tests/ has a simulated classroom, where packets are lost, damaged, repeated, queued and delayed, and laptops come late, answer late, sleep, restart and fail to save. In every lesson it measures the rate from the packets, checks each round's blocks against its requests, and checks each report and each "finished" against the laptop's disk. test/hosts.sh runs the C programs as forty laptops over UDP on one machine, and the library with 1,400 laptops and with a 5 GB file. test/meddling.sh changes the files in the middle of a lesson. test/header.sh checks that a release's header has no unproved claim. None of it has been tried on a real access point.
+tests/ has a simulated classroom, where packets are lost, damaged, repeated, queued and delayed, and laptops come late, answer late, sleep, restart and fail to save. In every lesson it measures the rate from the packets, checks each round's blocks against its requests, and checks each report and each "finished" against the laptop's disk. test/hosts.sh runs the C programs as forty laptops over UDP on one machine, and the library with 1,400 laptops and with a 5 GB file. test/meddling.sh changes the files in the middle of a lesson. test/syncing.sh watches the laptop program's syncs and makes them fail, but cuts no power. test/header.sh checks that a release's header has no unproved claim. None of it has been tried on a real access point.

@@ -1,6 +1,7 @@
 // Receives the first lesson that it hears announced. FILE appears only once it's whole.
 #include "common.h"
 
+#include <libgen.h>
 #include <limits.h>
 #include <sys/file.h>
 #include <sys/stat.h>
@@ -52,11 +53,21 @@ static void write_piece(int file, classcast_Piece piece) {
   }
 }
 
-// Closing the file gives up the lock, so that comes last.
+// A file's name is kept in its folder, so a power cut can undo a rename until that's synced too.
+static void sync_name(const char *path) {
+  char name[PATH_MAX];
+  snprintf(name, sizeof name, "%s", path);
+  int folder = open(dirname(name), O_RDONLY | O_DIRECTORY);
+  if (folder < 0 || fsync(folder) || close(folder)) err(1, "can't save %s", path);
+}
+
+// Puts the file's contents and name on the disk. Closing it gives up the lock, so that comes last.
 static void complete(int file, const char *draft, const char *path) {
   if (fsync(file)) err(1, "can't save %s", path);
   if (!is_at(file, draft)) errx(1, "can't save %s: %s was removed or replaced", path, draft);
-  if (rename(draft, path) || close(file)) err(1, "can't save %s", path);
+  if (rename(draft, path)) err(1, "can't save %s", path);
+  sync_name(path);
+  if (close(file)) err(1, "can't save %s", path);
 }
 
 int main(int argc, char **argv) {
@@ -96,7 +107,7 @@ int main(int argc, char **argv) {
     classcast_PieceOrNone piece = classcast_Receiver_hear(&receiver, packet, last_heard);
     if (!piece.is_some) continue;
 
-    // Marking the last block lets the laptop confirm, so the file has to be in place by then.
+    // Marking the last block lets the laptop confirm, so the file has to be on the disk by then.
     write_piece(file, piece.value);
     if (classcast_Receiver_missing(&receiver) == 1) complete(file, draft, path);
     classcast_Receiver_mark_saved(&receiver, piece.value.block);
