@@ -22,10 +22,11 @@ wait
 cmp README.md out/copy1
 ```
 
-In a classroom, use the network's broadcast address, such as 192.168.1.255, and give each laptop its own number, from 0. The teacher's last two arguments are the size of the class and the seconds to wait for everyone to join. It runs until they've all finished, and Ctrl-C stops it and lists those that haven't. A laptop keeps to the first lesson that it hears, so to send another file, start the laptops again too. The access point has to pass broadcasts between its clients, so turn off client isolation.
+In a classroom, use the network's broadcast address, such as 192.168.1.255, and give each laptop its own number, from 0. The teacher's last two arguments are the size of the class and the seconds to wait for everyone to join. It runs until they've all finished, and Ctrl-C stops it and lists those that haven't. The access point has to pass broadcasts between its clients, so turn off client isolation.
 
 ## Limits
 - **Anyone on the network could forge a block or a confirmation.** Packets aren't signed or encrypted, so use it only where you trust everyone who can connect.
+- **A laptop keeps to the first lesson that it hears,** so to send another file, start the laptops again too. One that lacks blocks, has heard nothing from its teacher for 10 s, and hears another lesson announced, prints "another lesson is being sent; start again to receive it" once. It goes on waiting for its own.
 - **A restarted teacher remembers nobody.** Laptops that are still running carry on. Those that had finished and stopped are listed as never having joined, and the teacher's program then runs until Ctrl-C.
 - **A slightly weak laptop may slow the class.** One that loses under a quarter of the blocks, or drops out only briefly, may not be moved to catch-up. On clean air, that has cost the rest up to a third more time.
 - **The lesson takes the access point for itself.** Behind a deep queue, the pace can climb far above the access point's speed, up to the fastest that you allow. The access point drops the excess, which costs the simulated lesson no time, but other traffic has to share its full queue.
@@ -45,6 +46,7 @@ out/classcast.h documents each call. Names there begin with `classcast_`. Broadc
 | A laptop calls | To |
 |-|-|
 | `read_announcement`, `Receiver_new` | Find a lesson and join it |
+| `is_from_teacher` | Tell whether a packet shows that the lesson is still being sent |
 | `Receiver_hear` | Pass on a packet, and get any piece that it should write |
 | `Receiver_mark_saved`, `Receiver_missing` | Say that a piece is written, and see how many are left |
 | `Receiver_next` | Learn whether to send a report, wait or stop |
@@ -94,6 +96,6 @@ The ranges that the header gives for arguments, and that the round's number and 
 - That the laptops' turns are spread out, and that they do keep quiet for a neighbor.
 - That the pace finds the speed of an access point with a short queue.
 - That damage spoils the checksum, which has 32 bits and so misses about one in four billion badly damaged packets, and that packets are laid out as wire.stet says.
-- That the laptop program syncs the file that it wrote, renames it and syncs its folder before it confirms, and that the teacher's program stops if the lesson changes.
+- That the laptop program syncs the file that it wrote, renames it and syncs its folder before it confirms, that it gives notice of another lesson, and that the teacher's program stops if the lesson changes.
 
-tests/ has a simulated classroom, where packets are lost, damaged, repeated, queued and delayed, and laptops come late, answer late, sleep, restart and fail to save. In every lesson it measures the rate from the packets, checks each round's blocks against its requests, and checks each report and each "finished" against the laptop's disk. test/hosts.sh runs the C programs as forty laptops over UDP on one machine, and the library with 1,400 laptops and with a 5 GB file. test/meddling.sh changes the files in the middle of a lesson. test/syncing.sh watches the laptop program's syncs and makes them fail, but cuts no power. test/header.sh checks that a release's header has no unproved claim. None of it has been tried on a real access point.
+tests/ has a simulated classroom, where packets are lost, damaged, repeated, queued and delayed, and laptops come late, answer late, sleep, restart and fail to save. In every lesson it measures the rate from the packets, checks each round's blocks against its requests, and checks each report and each "finished" against the laptop's disk. test/hosts.sh runs the C programs as forty laptops over UDP on one machine, and the library with 1,400 laptops and with a 5 GB file. test/meddling.sh changes the files in the middle of a lesson. test/syncing.sh watches the laptop program's syncs and makes them fail, but cuts no power. test/another_lesson.sh sends two lessons on one port. test/header.sh checks that a release's header has no unproved claim. None of it has been tried on a real access point.

@@ -24,3 +24,20 @@ export fn read_announcement(packet: [u8]) -> Lesson? {
   :poll(poll) = message.body else return none
   Lesson { id: message.lesson_id, size: poll.file_size }
 }
+
+// Returns true for a poll or a block of this lesson, which shows that its teacher is still there.
+export fn is_from_teacher(packet: [u8], lesson: Lesson) -> Bool {
+  claim never panics
+  claim result
+    == (read_announcement(packet) == lesson
+      or (wire.decode(packet) is some(message)
+        and message.lesson_id == lesson.id
+        and message.body is :block(_)))
+
+  message = wire.decode(packet) else return false
+  message.lesson_id == lesson.id and match message.body {
+    :poll(poll) => poll.file_size == lesson.size
+    :block(_) => true
+    :report(_) => false
+  }
+}

@@ -6,7 +6,7 @@
 #include <sys/file.h>
 #include <sys/stat.h>
 
-// With the whole file, it stops after this much silence, since the teacher must have gone.
+// After this much silence, the teacher must have gone. With the whole file, the program then stops.
 enum { PATIENCE = 10 * SECOND };
 
 // For a rehearsal, this share of packets is thrown away, as if the Wi-Fi were weak.
@@ -90,7 +90,8 @@ int main(int argc, char **argv) {
   classcast_Receiver receiver;
   classcast_Receiver_new(&lesson, number, &receiver);
 
-  for (classcast_Duration last_heard = now();;) {
+  bool has_given_notice = false;
+  for (classcast_Duration last_heard = now(), last_taught = last_heard;;) {
     classcast_ReceiverStep step = classcast_Receiver_next(&receiver, now());
     if (step.kind == classcast_ReceiverStep_finished) break;
     if (step.kind == classcast_ReceiverStep_not_in_class) errx(1, "the class has no laptop %d", number);
@@ -104,6 +105,13 @@ int main(int argc, char **argv) {
     }
 
     last_heard = now();
+    if (classcast_is_from_teacher(packet, &lesson)) last_taught = last_heard;
+    if (!has_given_notice && classcast_Receiver_missing(&receiver) > 0 &&
+        last_heard - last_taught >= PATIENCE && classcast_read_announcement(packet).is_some) {
+      fputs("another lesson is being sent; start again to receive it\n", stderr);
+      has_given_notice = true;
+    }
+
     classcast_PieceOrNone piece = classcast_Receiver_hear(&receiver, packet, last_heard);
     if (!piece.is_some) continue;
 
