@@ -88,7 +88,7 @@ The proofs are about the library's Stet source. They stop at its calls, and say 
 - **The limit holds.** Between any two times, `Sender_next` gives out no more than the fastest rate allows, plus 4 ms' worth and one block, however your program calls it.
 
 ## What's checked as it runs
-The ranges that the header gives for arguments, and that the round's number and its count of blocks don't overflow. The teacher also checks that each block that it's about to send is in the lesson.
+The ranges that the header gives for arguments, and that the counts of rounds and of a round's blocks don't overflow. The teacher also checks that each block that it's about to send is in the lesson.
 
 ## What's only tested
 - That everyone gets the file in the end, and how long that takes. That includes a laptop that's up to 8 s late, and one whose blocks share a full queue with those of laptops that gain nothing.

@@ -439,6 +439,12 @@ export fn Sender.next(edit self, now: Duration) -> SenderStep {
     }
   }
 
+  // **Late.** Only a round that has sent blocks makes the next one smaller.
+  claim @fruitless_rounds == old @fruitless_rounds
+    or (@fruitless_rounds == old @fruitless_rounds + 1
+      and @round != old @round
+      and old @next_block > 0)
+
   // A silence is timed from when it's first noticed. If it was only a late laptop's, it ends with
   // the time for replies.
   claim @silent_since == old @silent_since
@@ -599,8 +605,7 @@ fn Sender.await_answer(edit self, now: Duration) -> SenderStep? {
   since = @silent_since else now
   @silent_since = since
   if now >= repeat_at and now - since >= patience {
-    // If only a late laptop is silent, the others are still there, and the next poll waits for
-    // them.
+    // If only a late laptop is silent, the others are still owed their time at the next poll.
     if not @roster.is_unanswered(@round) { @silent_since = none }
     return none
   }
