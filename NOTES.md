@@ -5,16 +5,19 @@ None.
 
 ## Rules that must always hold
 1. A laptop counts as finished only after it confirms every block, and it confirms only blocks that it has saved. The laptop program confirms only once the file's contents and its name are both on the disk, even for an empty lesson.
-2. However many laptops ask for a block in time for a round, it's resent once: not twice, and not never. A late request for it causes no second resend.
-3. A laptop that was moved to catch-up doesn't slow the others, either by its requests or by its losses.
+2. However many laptops ask for a block in time for a round, it's resent once, plain or in one combined repair: not twice, and not never. A late request for it causes no second resend.
+3. A laptop that was moved to catch-up doesn't slow the others, either by its requests or by its losses, and has no say in what's combined.
 4. A laptop that was moved to catch-up is never forgotten. It's served as soon as the others are done.
 5. A laptop keeps quiet about a gap only if a neighbor has just asked for it, or it isn't its turn yet.
 6. A damaged packet, or one from another lesson, never gets into the file and never crashes a machine.
-7. The teacher's machine never sends blocks faster than the limit that it was given.
+7. The teacher's machine never sends blocks faster than the limit that it was given. A combined repair counts as one full block.
 8. A delay that the whole class shares makes nobody a straggler, up to the limit in README.md.
 9. One weak laptop doesn't hold up the rest, on a slow access point as on a fast one.
 10. A laptop that gains nothing can't keep another from finishing, even one whose reports are up to 8 s late. It stays on the list, and finishes if it recovers.
 11. Laptops that are receiving with the class never wait for a late one.
+12. So long as saved blocks read back as they were written, a rebuilt block is the teacher's, byte for byte, or nothing is written.
+13. Two blocks that one laptop asked for in a round never share a packet.
+14. Combining never keeps a laptop from finishing, even if it has the choice off or its reads always fail, and even if the whole class is like that.
 
 ## Other rules
 - The laptops in a catch-up round set that round's pace.
@@ -26,7 +29,7 @@ None.
 - A laptop that loses under a quarter of the blocks, or drops out only briefly, may stay with the class.
 - A laptop is far behind if it lacks more blocks than the typical laptop does, by over half of what it may ask for in a round and by over 128. That isn't held against one that's catching up.
 - The typical laptop is the middle one of the three that each poll calls on, or the better of two. The losses of a laptop that's the last one receiving, while another waits, are measured against the best of those who wait, three of whom are called on in turn to report. If none does, its losses aren't judged.
-- Rounds of fewer than 128 blocks aren't used to judge losses.
+- Losses are counted in packets, so a sound combined repair counts as one block heard, even at a laptop that can't use it or has the choice off. Rounds of fewer than 128 packets aren't used to judge losses.
 - A laptop that reports more missing blocks than before has restarted, and is moved to catch-up at once, even if it had finished. Until that report gets through, the teacher still lists it as finished.
 - Catch-up begins when nobody is left receiving. Whoever is moved during it is let in again when it ends, or within 32 rounds.
 - A report is dropped if any block has gone out since the poll that it answers. The laptop asks again at a later poll.
@@ -36,11 +39,18 @@ None.
 - The lesson is taken to have the access point to itself, so the pace leaves no room for other traffic.
 - Everyone on the network is trusted, so no packet is signed.
 - The rate counts the file's bytes, not headers or polls. A caller that wakes late may make up 4 ms in a burst, so a stretch of time can hold that much and one block more than the limit.
-- In one round, a laptop may ask for as many blocks as go out in eight reply times, or for 128 if that's more. They have to lie within 11,200 blocks of its first gap.
-- In catch-up, each round whose blocks bring no report of a gain halves how many a laptop may ask for, down to one. Any gain restores it.
+- In one round, a laptop may ask for as many blocks as go out in eight reply times, or for 128 if that's more. They have to lie within 11,200 blocks of its first gap, or 11,192 if it has combining on.
+- In catch-up, each round whose blocks bring no report of a gain halves how many a laptop may ask for, down to one. After such a round, nothing is combined either. Any gain restores both.
+- A combined repair stands for two to twelve blocks. One that's damaged, is from another lesson, names a block outside the lesson or names one twice changes nothing.
+- A laptop rebuilds a block only if it lacks just that one of a repair's, and only from blocks that are marked as saved. If a read fails or has the wrong length, nothing is written.
+- A laptop that has combining on keeps quiet when neighbors have asked for all that it would. If it speaks, it names their gaps too, so that two of its own aren't combined.
+- A block goes out plain if a laptop that asked for it has the choice off, or didn't rebuild the last block that it could have. Such a laptop still tries any repair that it overhears, if it has the choice on, and one success is enough.
+- A laptop that lacks more than it may ask for is taken to lack every block after the last that it names, so none of those is combined with one that it asked for.
+- A laptop that's moved to catch-up after it has asked in a round still gets that round's blocks, in packets that it can use.
 - The laptop program writes to FILE.part. It syncs that, renames it and syncs its folder, and only then confirms. If any of those fails, it says why and exits with 1. When it's the folder's sync that fails, the whole file is left as FILE. It starts over if it's restarted. With the whole file, it stops once the teacher lists it as finished, or after 10 s of silence.
-- The laptop program refuses a FILE that another run is receiving, and gives up without confirming if FILE.part is removed or replaced. It doesn't read the file back, so it wouldn't notice another program writing into FILE.part.
-- The laptop program keeps to its first lesson. If it lacks blocks, has heard no poll or block of that lesson for 10 s, and hears another announced, it says so on standard error, at most once in a run, and goes on waiting for its own.
+- The laptop program refuses a FILE that another run is receiving, and gives up without confirming if FILE.part is removed or replaced. It reads blocks back only to rebuild others, so it wouldn't notice another program writing into FILE.part, and the damage could spread to a rebuilt block.
+- The laptop program keeps to its first lesson. If it lacks blocks, has heard no poll, block or combined repair of that lesson for 10 s, and hears another announced, it says so on standard error, at most once in a run, and goes on waiting for its own.
 - A teacher that's restarted remembers nobody.
 - The teacher program takes the lesson's id from the file's contents, so a restart carries on with the laptops that are still running.
-- The teacher program stops with an error if the file's size has changed since it began, or a block that it's about to send has. To tell, it keeps 8 bytes of memory for each block.
+- The teacher program stops with an error if the file's size has changed since it began, or a block that it's about to send has, plain or combined. To tell, it keeps 8 bytes of memory for each block.
+- Just before its last line, the teacher program says how many plain blocks and combined repairs it sent, how many blocks the lesson has, and how many of the packets were combined.
