@@ -6,6 +6,7 @@ must only panic explicitly
 
 import ./lesson { Lesson }
 import ./receiver
+import ./repair { can_combine }
 import ./sender
 import ./wire
 
@@ -25,19 +26,22 @@ export fn read_announcement(packet: [u8]) -> Lesson? {
   Lesson { id: message.lesson_id, size: poll.file_size }
 }
 
-// Returns true for a poll or a block of this lesson, which shows that its teacher is still there.
+// Returns true for a poll, a block or a combined repair of this lesson, which shows that its
+// teacher is still there.
 export fn is_from_teacher(packet: [u8], lesson: Lesson) -> Bool {
   claim never panics
   claim result
     == (read_announcement(packet) == lesson
       or (wire.decode(packet) is some(message)
         and message.lesson_id == lesson.id
-        and message.body is :block(_)))
+        and (message.body is :block(_)
+          or (message.body is :repair(repair) and can_combine(repair.numbers, lesson)))))
 
   message = wire.decode(packet) else return false
   message.lesson_id == lesson.id and match message.body {
     :poll(poll) => poll.file_size == lesson.size
     :block(_) => true
+    :repair(repair) => can_combine(repair.numbers, lesson)
     :report(_) => false
   }
 }

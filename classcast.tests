@@ -1,4 +1,4 @@
-import ./wire { Block, Message, Poll, Report, Tally }
+import ./wire { Block, Message, Poll, Repair, Report, Tally }
 
 test "a poll announces the lesson, and a block doesn't" {
   poll = Poll { file_size: 5000, reply_ms: 200, ask_limit: 128, calls: [:join] }
@@ -10,13 +10,16 @@ test "a poll announces the lesson, and a block doesn't" {
     is none
 }
 
-test "only a lesson's own polls and blocks show that its teacher is there" {
+test "only a lesson's own polls, blocks and repairs show that its teacher is there" {
   poll = Poll { file_size: 5000, reply_ms: 200, ask_limit: 128, calls: [:join] }
   report = Report { laptop: 0, missing: 4, tally: Tally {}, wanted: [0] }
+  bytes = List.filled(1400, u8(9))
   (body, is_teachers) = each(
     (wire.Body.poll(poll), true),
     (wire.Body.poll(Poll { ..poll, file_size: 5001 }), false),
     (wire.Body.block(Block { number: 0, bytes: "hello" }), true),
+    (wire.Body.repair(Repair { numbers: [0, 3], bytes }), true),
+    (wire.Body.repair(Repair { numbers: [0, 4], bytes }), false),
     (wire.Body.report(report), false),
   )
 

@@ -4,7 +4,8 @@ import bitset { BitSet }
 import random
 import ./gaps { Gaps }
 import ./lesson { Lesson }
-import ./wire { Block, Call, Laptop, Message, Poll, Report, Tally }
+import ./repair { can_combine }
+import ./wire { Block, Call, Laptop, Message, Poll, Repair, Report, Tally }
 
 // Bytes to write at an offset in the file. They point into the packet that brought them.
 pub data Piece { block: u32, offset: Size, bytes: [u8] }
@@ -59,6 +60,11 @@ export fn Receiver.hear(edit self, packet: [u8], now: Duration) -> Piece? {
   // **Intact.** A damaged packet, or one from another lesson, changes nothing.
   claim wire.decode(packet)?.lesson_id == @lesson.id or identical(self, old self)
 
+  // **Intact.** Nor does a combined repair that names a block outside the lesson, or one twice.
+  claim if wire.decode(packet)?.body is some(:repair(repair)) {
+    can_combine(repair.numbers, @lesson) or identical(self, old self)
+  }
+
   // **Confirmed.** It finishes only on a poll for this lesson that lists it as finished.
   claim if @state is :finished and old @state is not :finished {
     wire.decode(packet) is some(message)
@@ -80,14 +86,22 @@ export fn Receiver.hear(edit self, packet: [u8], now: Duration) -> Piece? {
       and piece.bytes.size == extent.size
   }
 
-  // Every such block is offered, whatever the laptop's standing, and every sound one is counted.
+  // Every such block is offered, whatever the laptop's standing.
   claim if wire.decode(packet) is some(message)
       and message.lesson_id == @lesson.id
       and message.body is :block(block)
       and @lesson.extent(block.number)?.size == block.bytes.size {
-    spec so_far = if old @tally.round == message.round { Int(old @tally.blocks) } else { 0 }
     (result is not none) == @gaps.has(block.number)
-      and @tally.round == message.round
+  }
+
+  // Every sound block or combined repair is counted as heard, even if it's of no use.
+  claim if wire.decode(packet) is some(message)
+      and message.lesson_id == @lesson.id
+      and ((message.body is :block(block)
+          and @lesson.extent(block.number)?.size == block.bytes.size)
+        or (message.body is :repair(repair) and can_combine(repair.numbers, @lesson))) {
+    spec so_far = if old @tally.round == message.round { Int(old @tally.blocks) } else { 0 }
+    @tally.round == message.round
       and (@tally.blocks == so_far + 1 or @tally.blocks == so_far >= @lesson.block_count())
   } else {
     @tally == old @tally
@@ -135,6 +149,7 @@ export fn Receiver.hear(edit self, packet: [u8], now: Duration) -> Piece? {
 
   match message.body {
     :block(block) => return @hear_block(message.round, block)
+    :repair(repair) => @hear_repair(message.round, repair)
     :poll(poll) => @hear_poll(message.round, poll, now)
     :report(report) => @overhear(message.round, report)
   }
@@ -146,13 +161,20 @@ fn Receiver.hear_block(edit self, round: u64, block: Block) -> Piece? {
   extent = try @lesson.extent(block.number)
   if block.bytes.size != extent.size { return none }
 
+  @count_heard(round)
+  if not @gaps.has(block.number) { return none }
+  Piece { block: block.number, offset: extent.offset, bytes: block.bytes }
+}
+
+fn Receiver.hear_repair(edit self, round: u64, repair: Repair) {
+  if can_combine(repair.numbers, @lesson) { @count_heard(round) }
+}
+
+fn Receiver.count_heard(edit self, round: u64) {
   if @tally.round != round { @tally = Tally { round } }
 
   // A round can't have more blocks than the lesson, so any more are copies.
   if @tally.blocks < @lesson.block_count() { @tally.blocks += 1 }
-
-  if not @gaps.has(block.number) { return none }
-  Piece { block: block.number, offset: extent.offset, bytes: block.bytes }
 }
 
 // The last poll to arrive wins, whatever its round, since a teacher who restarts counts from 1

@@ -179,3 +179,34 @@ test "a laptop learns that its number isn't in the class" {
   receiver.polled(:join)
   expect receiver.next(0s) is :not_in_class
 }
+
+fn repair_packet(numbers: [u32], lesson_id: u64 = 7) -> List<u8> {
+  bytes = List.filled(1400, u8(9))
+  wire.encode(Message { lesson_id, round: 1, body: :repair(Repair { numbers, bytes }) })
+}
+
+test "a sound combined repair counts as one block heard, even if it's of no use" {
+  var receiver = holding(List.filled_by(each(0..=4), at => u32(at)))
+  expect receiver.hear(repair_packet([0, 1, 3]), 0s) is none
+  _ = receiver.hear(block_packet(2), 0s)
+  receiver.polled(:answer)
+  expect receiver.spoken()?.tally == Tally { round: 1, blocks: 2 }
+}
+
+fn unsound_repairs() -> List<List<u8>> {
+  [
+    repair_packet([0, 1], lesson_id: 8),
+    repair_packet([0, 4]),
+    repair_packet([4, 1]),
+    repair_packet([0, 1, 1]),
+    repair_packet([0, 1, 0]),
+    repair_packet([0]),
+    repair_packet([]),
+  ]
+}
+
+test "a combined repair that doesn't fit this lesson isn't counted" {
+  var receiver = holding([1, 2, 3])
+  for packet in unsound_repairs() { expect receiver.hear(packet, 0s) is none }
+  expect receiver.tally == Tally {}
+}

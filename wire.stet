@@ -2,6 +2,7 @@
 //
 //     every packet  "CC1", kind 1, lesson id 8, round 8, then the body, then CRC-32C of all that 4
 //     B, a block    number 4, its bytes
+//     C, a repair   the xor of its blocks 1400, then a number of 4 for each of them
 //     P, a poll     file size 8, reply time in ms 2, ask limit 2, a call of 1 for each laptop
 //     R, a report   laptop 2, missing 4, tally's round 8 and blocks 4, first wanted block 4,
 //                   then a bit for that block and each later one, lowest bit first
@@ -13,7 +14,10 @@ import ./lesson { FileSize, block_size }
 const magic = "CC1"
 
 // No packet is larger than this, so none is split up on its way.
-export const max_packet_size = 1446
+export const max_packet_size = 1472
+
+// A combined repair has room to name this many blocks.
+export const max_combined = 12
 
 // A poll has a byte for each laptop, and has to fit in a packet.
 export const max_class_size = 1400
@@ -29,7 +33,8 @@ pub type Call = join | wait | ask_if_needed | answer | finished
 
 pub data Poll { file_size: FileSize, reply_ms: u16, ask_limit: u16, calls: List<Call> }
 
-// How many blocks a laptop heard, needed or not, in the last round in which it heard any.
+// How many blocks a laptop heard, needed or not, in the last round in which it heard any. A
+// combined repair counts as one.
 pub data Tally { round: u64 = 0, blocks: u32 = 0 }
 
 // A laptop's answer to a poll. `missing` counts all the blocks that it lacks, so 0 confirms every
@@ -38,7 +43,8 @@ pub data Report { laptop: Laptop, missing: u32, tally: Tally, wanted: List<u32> 
   where every block in wanted { wanted[0] <= block and block - wanted[0] < max_span }
 
 pub data Block { number: u32, bytes: [u8] }
-pub type Body = block(Block) | poll(Poll) | report(Report)
+pub data Repair { numbers: List<u32>, bytes: [u8] }
+pub type Body = block(Block) | repair(Repair) | poll(Poll) | report(Report)
 pub data Message { lesson_id: u64, round: u64, body: Body }
 
 pub spec fn says_the_same(a: Report, b: Report) -> Bool {
@@ -49,8 +55,14 @@ pub spec fn says_the_same(a: Report, b: Report) -> Bool {
 }
 
 pub fn encode(message: Message) -> List<u8> {
-  // **Intact.** A block or a poll reads back as it was written.
+  // **Intact.** A block, a repair or a poll reads back as it was written.
   claim if message.body is :block(block) and block.bytes.size <= block_size {
+    decode(result) == message
+  }
+
+  claim if message.body is :repair(repair)
+      and repair.bytes.size == block_size
+      and repair.numbers.size <= max_combined {
     decode(result) == message
   }
 
@@ -70,6 +82,7 @@ pub fn encode(message: Message) -> List<u8> {
   var out = copy magic.bytes
   out.push(match message.body {
     :block(_) => 'B'
+    :repair(_) => 'C'
     :poll(_) => 'P'
     :report(_) => 'R'
   })
@@ -82,12 +95,18 @@ pub fn encode(message: Message) -> List<u8> {
       out.put_be32(block.number)
       out.extend(block.bytes)
     }
+    :repair(repair) => put_repair(edit out, repair)
     :poll(poll) => put_poll(edit out, poll)
     :report(report) => put_report(edit out, report)
   }
 
   out.put_be32(crc.crc32c(0, out))
   out
+}
+
+fn put_repair(edit out: List<u8>, repair: Repair) {
+  out.extend(repair.bytes)
+  for number in repair.numbers { out.put_be32(number) }
 }
 
 spec fn poll_bytes(poll: Poll) -> List<u8> {
@@ -186,12 +205,20 @@ fn read_message(edit input: Cursor) -> Message? {
   round = input.be64()
   body: Body = match kind {
     'B' => :block(Block { number: input.be32(), bytes: input.rest })
+    'C' => :repair(read_repair(edit input))
     'P' => :poll(try read_poll(edit input))
     'R' => :report(try read_report(edit input))
     else => return none
   }
 
   Message { lesson_id, round, body }
+}
+
+fn read_repair(edit input: Cursor) -> Repair {
+  bytes = input.bytes(block_size)
+  var numbers = List<u32>()
+  while not input.is_at_end() { numbers.push(input.be32()) }
+  Repair { numbers, bytes }
 }
 
 fn read_poll(edit input: Cursor) -> Poll? {

@@ -35,6 +35,15 @@ test "a block and a poll are laid out as documented" {
   expect codec.hex(poll[20..poll.size - 4]) == "0000000000001388" + "00c8" + "0080" + "0001020304"
 }
 
+test "a combined repair is laid out as documented, and reads back" {
+  bytes = List.filled_by(1400, at => u8.wrap(at))
+  sent = message(:repair(Repair { numbers: [258, 3], bytes }))
+  packet = encode(sent)
+  numbers: [u8; 8] = [0, 0, 1, 2, 0, 0, 0, 3]
+  expect packet == sealed(concat(["CC1C", u64(7).be_bytes(), u64(2).be_bytes(), bytes, numbers]))
+  expect decode(packet) == sent
+}
+
 test "a block reads back" (number: u32, bytes: List<u8>) {
   sent = message(:block(Block { number, bytes: bytes.first_items(block_size) }))
   packet = encode(sent)
@@ -60,14 +69,15 @@ test "a report reads back" (first: u32, steps: List<u8>) {
 test "the largest packet of each kind fits" {
   bytes = List.filled(block_size, u8(9))
   calls = List.filled(max_class_size, Call.answer)
-  body: Body = match each(0..3) {
+  body: Body = match each(0..4) {
     0 => :block(Block { number: 0, bytes })
     1 => :poll(Poll { file_size: 1, reply_ms: 1, ask_limit: 1, calls })
+    2 => :repair(Repair { numbers: List.filled_by(max_combined, at => u32(at)), bytes })
     else => :report(report_of([5, 4 + max_span]))
   }
 
   packet = encode(message(body))
-  expect packet.size <= max_packet_size and decode(packet) == message(body)
+  expect packet.size <= max_packet_size <= 1472 and decode(packet) == message(body)
 }
 
 test "a packet that's cut short or has a flipped bit is refused" {
@@ -91,8 +101,12 @@ test "a good checksum doesn't let nonsense in" {
   expect decode(sealed(concat([start("P"), [255; 12]]))) is none          // The file is too large.
   expect decode(sealed(concat([start("R"), [255; 22]]))) is none          // There's no such laptop.
   expect decode(sealed(concat([start("R"), [0; 18], [255; 5]]))) is none  // Nor such a block.
+  expect decode(sealed(concat([start("C"), [0; 1408]]))) is not none
+  expect decode(sealed(concat([start("C"), [0; 1399]]))) is none  // Its bytes are cut short.
+  expect decode(sealed(concat([start("C"), [0; 1409]]))) is none  // So is a number.
+  expect decode(sealed(concat([start("C"), [0; 1452]]))) is none  // It names thirteen blocks.
 }
 
 test "any body can be read without a panic" (body: List<u8>) {
-  _ = decode(sealed(start(each("B", "P", "R")) + body))
+  _ = decode(sealed(start(each("B", "C", "P", "R")) + body))
 }

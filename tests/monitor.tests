@@ -37,6 +37,7 @@ pub fn Monitor.teacher_sent(edit self, packet: [u8], now: Duration) {
       @sent_this_round.clear()
       @last_news = now
     }
+    :repair(_) => panic("this teacher doesn't combine")
     :report(_) => panic("only laptops report")
   }
 }
