@@ -3,12 +3,15 @@
 import bitset { BitSet }
 import random
 import ./gaps { Gaps }
-import ./lesson { Lesson }
-import ./repair { can_combine }
+import ./lesson { Extent, Lesson }
+import ./repair { are_whole, can_combine, extents_of, mix }
 import ./wire { Block, Call, Laptop, Message, Poll, Repair, Report, Tally }
 
 // Bytes to write at an offset in the file. They point into the packet that brought them.
 pub data Piece { block: u32, offset: Size, bytes: [u8] }
+
+// The same for a block that was rebuilt, whose bytes you have to free.
+pub data Rebuilt { block: u32, offset: Size, bytes: List<u8> }
 
 pub type ReceiverStep =
   | send(List<u8>)  // Broadcast this packet.
@@ -30,6 +33,7 @@ pub type Receiver {
   laptop: Laptop,
   gaps: Gaps,
   rng: random.Rng,
+  is_combining: Bool = false,
   state: State = :listening,
   tally: Tally = Tally {},
   last_poll: LastPoll? = none,
@@ -44,9 +48,17 @@ pub type Receiver {
 export fn Receiver.new(lesson: Lesson, laptop: Laptop) -> Receiver {
   claim result.lesson == lesson and result.laptop == laptop
   claim not result.gaps.is_saved.has(true) and result.state is :listening
+  claim not result.is_combining
 
   rng = random.stream(lesson.id, laptop)
   Receiver { lesson, laptop, gaps: Gaps.new(lesson.block_count()), rng }
+}
+
+// The same, for a program that rebuilds blocks from combined repairs, by `to_read` and `rebuild`.
+export fn Receiver.new_combining(lesson: Lesson, laptop: Laptop) -> Receiver {
+  claim identical(result, Receiver { ..Receiver.new(lesson, laptop), is_combining: true })
+
+  Receiver { ..Receiver.new(lesson, laptop), is_combining: true }
 }
 
 // Takes any packet that arrives. If that brings a block that the laptop lacks, write the piece to
@@ -215,6 +227,47 @@ fn Receiver.overhear(edit self, round: u64, report: Report) {
   for block in report.wanted {
     if @gaps.has(block) { @overheard.add(block) }
   }
+}
+
+// Call this after `hear`. If the packet is a combined repair from which the laptop can rebuild a
+// block, returns the saved blocks to read back for `rebuild`. Otherwise the list is empty.
+export fn Receiver.to_read(self, packet: [u8]) -> List<Extent> {
+  repair = @repair_in(packet) else return []
+  gap = @only_gap(repair) else return []
+  extents_of(repair.numbers.filter(number => number != gap), @lesson)
+}
+
+// Takes the same packet, and the blocks that `to_read` listed, in that order. Write the result to
+// the file, and then call `mark_saved`. Returns none if any block is left out or has the wrong
+// length.
+export fn Receiver.rebuild(self, packet: [u8], saved: [Block]) -> Rebuilt? {
+  repair = try @repair_in(packet)
+  gap = try @only_gap(repair)
+  if saved.map(block => block.number) != repair.numbers.filter(number => number != gap) {
+    return none
+  }
+
+  if not are_whole(saved, @lesson) { return none }
+
+  extent = @lesson.extent(gap) else panic("a gap is in the lesson")
+  var bytes = copy repair.bytes[..extent.size]
+  mix(edit bytes, saved)
+  Rebuilt { block: gap, offset: extent.offset, bytes }
+}
+
+// Returns none unless the packet is a sound combined repair of this lesson.
+fn Receiver.repair_in(self, packet: [u8]) -> Repair? {
+  message = try wire.decode(packet)
+  :repair(repair) = message.body else return none
+  if message.lesson_id != @lesson.id or not can_combine(repair.numbers, @lesson) { return none }
+  repair
+}
+
+// Returns the block that a repair can give this laptop, which has to have saved all the others.
+fn Receiver.only_gap(self, repair: Repair) -> u32? {
+  if not @is_combining { return none }
+  [gap] = repair.numbers.filter(number => @gaps.has(number)) else return none
+  gap
 }
 
 // Records that a block is safely in the file. Until then, the laptop goes on asking for it. A

@@ -210,3 +210,66 @@ test "a combined repair that doesn't fit this lesson isn't counted" {
   for packet in unsound_repairs() { expect receiver.hear(packet, 0s) is none }
   expect receiver.tally == Tally {}
 }
+
+// Laptop 0 with combining on, and some blocks saved.
+fn combining(blocks: [u32]) -> Receiver {
+  var receiver = Receiver.new_combining(four_blocks, 0)
+  for block in blocks { receiver.mark_saved(block) }
+  receiver
+}
+
+// With these, block 0 has to be all 12s for the xor to be all 9s, or all 10s where block 3 reaches.
+const block_1 = Block { number: 1, bytes: [5; 1400] }
+const block_3 = Block { number: 3, bytes: [6; 5] }
+
+test "a laptop rebuilds the one block that it lacks, until that's saved" {
+  var receiver = combining([1, 3])
+  packet = repair_packet([0, 1, 3])
+  for _ in 0..2 {
+    expect receiver.hear(packet, 0s) is none
+    expect receiver.to_read(packet)
+      == [Extent { block: 1, offset: 1400, size: 1400 }, Extent { block: 3, offset: 4200, size: 5 }]
+
+    bytes = List.filled(5, u8(10)) + List.filled(1395, u8(12))
+    expect receiver.rebuild(packet, [block_1, block_3]) == Rebuilt { block: 0, offset: 0, bytes }
+    expect receiver.missing() == 2
+  }
+
+  expect receiver.mark_saved(0) and receiver.to_read(packet).is_empty()
+  expect receiver.rebuild(packet, [block_1, block_3]) is none
+}
+
+test "the short last block is rebuilt with its true length" {
+  var receiver = combining([1])
+  expect receiver.rebuild(repair_packet([3, 1]), [block_1])
+    == Rebuilt { block: 3, offset: 4200, bytes: [12; 5] }
+}
+
+test "nothing is rebuilt by a laptop that lacks several of the blocks, or has the choice off" {
+  var receiver = if each(true, false) { combining([3]) } else { holding([1, 3]) }
+  packet = repair_packet([0, 1, 3])
+  expect receiver.to_read(packet).is_empty()
+  expect receiver.rebuild(packet, [block_1, block_3]) is none
+  expect receiver.rebuild(packet, [block_3]) is none
+}
+
+test "nothing is rebuilt from reads that are missing, of other blocks or of the wrong length" {
+  var receiver = combining([1, 2, 3])
+  packet = repair_packet([0, 1, 3])
+  expect receiver.rebuild(packet, []) is none and receiver.rebuild(packet, [block_1]) is none
+  expect receiver.rebuild(packet, [Block { ..block_1, number: 2 }, block_3]) is none
+  expect receiver.rebuild(packet, [block_1, block_3, block_3]) is none
+
+  bytes = List.filled(each(0, 4, 6, 1400), u8(6))
+  expect receiver.rebuild(packet, [block_1, Block { number: 3, bytes }]) is none
+}
+
+test "nothing is rebuilt from a combined repair that doesn't fit this lesson" {
+  var receiver = combining([1, 2, 3])
+  for packet in unsound_repairs() {
+    expect receiver.to_read(packet).is_empty()
+    for count in 0..=2 {
+      expect receiver.rebuild(packet, List.filled(count, block_1)) is none
+    }
+  }
+}

@@ -1,8 +1,8 @@
 // A combined repair is the xor of several blocks, so whoever has all but one can work that one out.
 // The short last block counts as if it ended in zeros.
 
-import ./lesson { Lesson }
-import ./wire { max_combined }
+import ./lesson { Extent, Lesson }
+import ./wire { Block, max_combined }
 
 // Returns true if a combined repair may stand for these blocks.
 pub fn can_combine(numbers: [u32], lesson: Lesson) -> Bool {
@@ -17,4 +17,21 @@ pub fn can_combine(numbers: [u32], lesson: Lesson) -> Bool {
   }
 
   true
+}
+
+// Returns where these blocks lie in the file.
+pub fn extents_of(numbers: [u32], lesson: Lesson) -> List<Extent> {
+  numbers.map(number => lesson.extent(number) else panic("these blocks are in the lesson"))
+}
+
+// Returns true if each block is in the lesson, and has its true length.
+pub fn are_whole(blocks: [Block], lesson: Lesson) -> Bool {
+  blocks.all(block => lesson.extent(block.number)?.size == block.bytes.size)
+}
+
+// Xors the blocks into `sum`, as far as it reaches.
+pub fn mix(edit sum: [u8], blocks: [Block]) {
+  for block in blocks {
+    for at, byte in block.bytes.first_items(sum.size) { sum[at] ^= byte }
+  }
 }

@@ -42,8 +42,10 @@ pub data Tally { round: u64 = 0, blocks: u32 = 0 }
 pub data Report { laptop: Laptop, missing: u32, tally: Tally, wanted: List<u32> }
   where every block in wanted { wanted[0] <= block and block - wanted[0] < max_span }
 
+// A block's number, and its bytes.
 pub data Block { number: u32, bytes: [u8] }
-pub data Repair { numbers: List<u32>, bytes: [u8] }
+
+pub data Repair { numbers: List<u32>, bytes: [u8] } where bytes.size == block_size
 pub type Body = block(Block) | repair(Repair) | poll(Poll) | report(Report)
 pub data Message { lesson_id: u64, round: u64, body: Body }
 
@@ -60,9 +62,7 @@ pub fn encode(message: Message) -> List<u8> {
     decode(result) == message
   }
 
-  claim if message.body is :repair(repair)
-      and repair.bytes.size == block_size
-      and repair.numbers.size <= max_combined {
+  claim if message.body is :repair(repair) and repair.numbers.size <= max_combined {
     decode(result) == message
   }
 

@@ -20,7 +20,7 @@ fi
 # rules itself. This stands in for that claim's check of the calls that are added later.
 editors=$(sed -nE 's/^static inline .* classcast_((Sender|Receiver)_[a-z_]+)\(.*/\1 &/p' \
   "$work/classcast.h" | grep -v '(const classcast_[A-Za-z]* \*self' | cut -d' ' -f1 | sort -u | paste -sd" ")
-expected="Receiver_hear Receiver_mark_saved Receiver_new Receiver_next"
+expected="Receiver_hear Receiver_mark_saved Receiver_new Receiver_new_combining Receiver_next"
 expected="$expected Sender_hear Sender_new Sender_next Sender_start"
 if [ "$editors" != "$expected" ]; then
   echo "FAILED: the calls that make or change a handle are now: $editors"
