@@ -39,12 +39,12 @@ None.
 - The lesson is taken to have the access point to itself, so the pace leaves no room for other traffic.
 - Everyone on the network is trusted, so no packet is signed.
 - The rate counts the file's bytes, not headers or polls. A caller that wakes late may make up 4 ms in a burst, so a stretch of time can hold that much and one block more than the limit.
-- In one round, a laptop may ask for as many blocks as go out in eight reply times, or for 128 if that's more. They have to lie within 11,200 blocks of its first gap, or 11,192 if it has combining on.
+- In one round, a laptop may ask for as many blocks as go out in eight reply times, or for 128 if that's more. They have to lie within 11,200 blocks of its first gap, or 11,192 if it can rebuild.
 - In catch-up, each round whose blocks bring no report of a gain halves how many a laptop may ask for, down to one. After such a round, nothing is combined either. Any gain restores both.
 - A combined repair stands for two to twelve blocks. One that's damaged, is from another lesson, names a block outside the lesson or names one twice changes nothing.
 - A laptop rebuilds a block only if it lacks just that one of a repair's, and only from blocks that are marked as saved. If a read fails or has the wrong length, nothing is written.
-- A laptop that has combining on keeps quiet when neighbors have asked for all that it would. If it speaks, it names their gaps too, so that two of its own aren't combined.
-- A block goes out plain if a laptop that asked for it has the choice off, or didn't rebuild the last block that it could have. Such a laptop still tries any repair that it overhears, if it has the choice on, and one success is enough.
+- A laptop can't rebuild if it has the choice off, or from when it fails to rebuild a block until it next succeeds with one that it overhears. Each block that such a laptop asks for goes out plain.
+- Any laptop keeps quiet when neighbors have asked for all that it would. One that speaks and can rebuild names their gaps too, so that two of its own aren't combined.
 - A laptop that lacks more than it may ask for is taken to lack every block after the last that it names, so none of those is combined with one that it asked for.
 - A laptop that's moved to catch-up after it has asked in a round still gets that round's blocks, in packets that it can use.
 - The laptop program writes to FILE.part. It syncs that, renames it and syncs its folder, and only then confirms. If any of those fails, it says why and exits with 1. When it's the folder's sync that fails, the whole file is left as FILE. It starts over if it's restarted. With the whole file, it stops once the teacher lists it as finished, or after 10 s of silence.

@@ -31,21 +31,27 @@ pub fn Gaps.fill(edit self, block: u32) {
   while @first < @is_saved.size and @is_saved[@first] { @first += 1 }
 }
 
-// Returns the earliest `limit` gaps that fit in a report, less those that are `already_asked`.
-// Those still use up the limit, or each laptop would go on to ask for a later part of the file.
-pub fn Gaps.to_ask_for(self, limit: Size, already_asked: BitSet) -> List<u32> {
+// Returns the earliest `limit` gaps that fit in a report's `span`, less those that are
+// `already_asked`. Those still use up the limit, or each laptop would go on to ask for a later part
+// of the file.
+pub fn Gaps.to_ask_for(
+  self,
+  limit: Size,
+  already_asked: BitSet,
+  span: Size = max_span,
+) -> List<u32> {
   claim every block in result { @has(block) and not already_asked.has(block) }
-  claim every block in result { result[0] <= block and block - result[0] < max_span }
+  claim every block in result { result[0] <= block and block - result[0] < span }
 
   // **Quiet.** A gap is left out only if it was asked for, or its turn hasn't come.
-  claim every block in @first..min(@first + max_span, @is_saved.size) {
+  claim every block in @first..min(@first + span, @is_saved.size) {
     if @has(block) and @is_saved[@first..block].count(is_saved => not is_saved) < limit {
       already_asked.has(block) or result.has(u32(block))
     }
   }
 
   var wanted = List<u32>(), passed = 0
-  for block in @first..min(@first + max_span, @is_saved.size) {
+  for block in @first..min(@first + span, @is_saved.size) {
     if @is_saved[block] { continue }
     if passed >= limit { break }
     passed += 1

@@ -5,7 +5,7 @@ import random
 import ./gaps { Gaps }
 import ./lesson { Extent, Lesson }
 import ./repair { are_whole, can_combine, extents_of, mix }
-import ./wire { Block, Call, Laptop, Message, Poll, Repair, Report, Tally }
+import ./wire { Block, Call, Laptop, Message, Poll, Repair, Report, Tally, report_span }
 
 // Bytes to write at an offset in the file. They point into the packet that brought them.
 pub data Piece { block: u32, offset: Size, bytes: [u8] }
@@ -34,6 +34,7 @@ pub type Receiver {
   gaps: Gaps,
   rng: random.Rng,
   is_combining: Bool = false,
+  owes_rebuild: Bool = false,  // It hasn't rebuilt a block since it last had the chance.
   state: State = :listening,
   tally: Tally = Tally {},
   last_poll: LastPoll? = none,
@@ -179,7 +180,11 @@ fn Receiver.hear_block(edit self, round: u64, block: Block) -> Piece? {
 }
 
 fn Receiver.hear_repair(edit self, round: u64, repair: Repair) {
-  if can_combine(repair.numbers, @lesson) { @count_heard(round) }
+  if not can_combine(repair.numbers, @lesson) { return }
+  @count_heard(round)
+
+  // Only `rebuild` undoes this, so a program needn't tell the library that a read has failed.
+  if @only_gap(repair) is not none { @owes_rebuild = true }
 }
 
 fn Receiver.count_heard(edit self, round: u64) {
@@ -239,8 +244,9 @@ export fn Receiver.to_read(self, packet: [u8]) -> List<Extent> {
 
 // Takes the same packet, and the blocks that `to_read` listed, in that order. Write the result to
 // the file, and then call `mark_saved`. Returns none if any block is left out or has the wrong
-// length.
-export fn Receiver.rebuild(self, packet: [u8], saved: [Block]) -> Rebuilt? {
+// length. After that, or if you skip this call because a read failed, the laptop asks for plain
+// blocks.
+export fn Receiver.rebuild(edit self, packet: [u8], saved: [Block]) -> Rebuilt? {
   repair = try @repair_in(packet)
   gap = try @only_gap(repair)
   if saved.map(block => block.number) != repair.numbers.filter(number => number != gap) {
@@ -252,6 +258,7 @@ export fn Receiver.rebuild(self, packet: [u8], saved: [Block]) -> Rebuilt? {
   extent = @lesson.extent(gap) else panic("a gap is in the lesson")
   var bytes = copy repair.bytes[..extent.size]
   mix(edit bytes, saved)
+  @owes_rebuild = false
   Rebuilt { block: gap, offset: extent.offset, bytes }
 }
 
@@ -357,18 +364,23 @@ fn Receiver.reply(self, turn: Turn) -> Report? {
   }
 
   claim if result is some(report) and turn.call is :ask_if_needed | :answer {
-    report.wanted == @gaps.to_ask_for(turn.ask_limit, @overheard)
+    spec left_out = if @can_rebuild() { BitSet.new() } else { @overheard }
+    report.wanted == @gaps.to_ask_for(turn.ask_limit, left_out, report_span(@can_rebuild()))
   }
+
+  // **Plain.** It invites combined repairs only with the choice on, and while its reads work.
+  claim if result is some(report) { report.can_rebuild == (@is_combining and not @owes_rebuild) }
 
   // **Quiet.** It's silent only while it waits for catch-up, or if it has nothing new to ask for.
   claim (result is none)
     == (@gaps.count > 0
       and (turn.call is :wait
         or (turn.call is :ask_if_needed
-          and @gaps.to_ask_for(turn.ask_limit, @overheard).is_empty())))
+          and @gaps.to_ask_for(turn.ask_limit, @overheard, report_span(@can_rebuild()))
+            .is_empty())))
 
   wanted: List<u32> = match turn.call {
-    :ask_if_needed | :answer => @gaps.to_ask_for(turn.ask_limit, @overheard)
+    :ask_if_needed | :answer => @request(turn.ask_limit)
     :join | :wait | :finished => []
   }
 
@@ -379,5 +391,22 @@ fn Receiver.reply(self, turn: Turn) -> Report? {
   }
 
   if not has_news { return none }
-  Report { laptop: @laptop, missing: @gaps.count, tally: @tally, wanted }
+  Report {
+    laptop: @laptop,
+    missing: @gaps.count,
+    tally: @tally,
+    wanted,
+    can_rebuild: @can_rebuild(),
+  }
 }
+
+// Returns nothing if the neighbors have asked for all that it would. Otherwise one that can rebuild
+// names their gaps too, or the teacher might combine two of its own.
+fn Receiver.request(self, limit: u16) -> List<u32> {
+  span = report_span(@can_rebuild())
+  unasked = @gaps.to_ask_for(limit, @overheard, span)
+  if unasked.is_empty() or not @can_rebuild() { return unasked }
+  @gaps.to_ask_for(limit, BitSet.new(), span)
+}
+
+fn Receiver.can_rebuild(self) -> Bool { @is_combining and not @owes_rebuild }

@@ -273,3 +273,46 @@ test "nothing is rebuilt from a combined repair that doesn't fit this lesson" {
     }
   }
 }
+
+test "a laptop that can rebuild names its neighbors' gaps too, but is still quiet if that's all" {
+  var receiver = combining([1])
+  receiver.polled(:ask_if_needed)
+  receiver.neighbor_asks([0, 1])
+  expect receiver.spoken()
+    == Report { laptop: 0, missing: 3, tally: Tally {}, wanted: [0, 2, 3], can_rebuild: true }
+
+  receiver.polled(:ask_if_needed, round: 3)
+  receiver.neighbor_asks([0, 2], round: 3)
+  receiver.neighbor_asks([3], round: 3)
+  expect receiver.spoken() is none
+}
+
+test "a laptop whose read fails asks for plain blocks, until it next rebuilds one" {
+  var receiver = combining([1])
+  packet = repair_packet([0, 1])
+
+  // A repair that's of no use is no failure.
+  expect receiver.hear(repair_packet([0, 2]), 0s) is none
+  receiver.polled(:answer)
+  expect receiver.spoken()?.can_rebuild == true
+
+  expect receiver.hear(packet, 0s) is none
+  if each(true, false) {
+    expect receiver.rebuild(packet, [Block { number: 1, bytes: [] }]) is none
+  }
+
+  receiver.polled(:answer, round: 3)
+  expect receiver.spoken() is some(report) and not report.can_rebuild and report.wanted == [0, 2, 3]
+
+  expect receiver.hear(packet, 0s) is none and receiver.rebuild(packet, [block_1]) is not none
+  receiver.polled(:answer, round: 4)
+  expect receiver.spoken()?.can_rebuild == true
+}
+
+test "the widest request of a laptop that can rebuild still fits in a report" {
+  lesson = Lesson { id: 7, size: 20_000 * 1400 }
+  var receiver = Receiver.new_combining(lesson, 0)
+  poll = Poll { file_size: lesson.size, reply_ms: 80, ask_limit: 11_200, calls: [:answer] }
+  expect receiver.hear(packet_of(2, :poll(poll)), 0s) is none
+  expect receiver.asked()?.size == 11_192
+}

@@ -5,7 +5,11 @@
 //     C, a repair   the xor of its blocks 1400, then a number of 4 for each of them
 //     P, a poll     file size 8, reply time in ms 2, ask limit 2, a call of 1 for each laptop
 //     R, a report   laptop 2, missing 4, tally's round 8 and blocks 4, first wanted block 4,
-//                   then a bit for that block and each later one, lowest bit first
+//                   then a bit for that block and each later one, lowest bit first, up to the last
+//                   that's wanted, and then a zero byte if the laptop can rebuild
+//
+// A machine that was built before combined repairs reads that zero as eight blocks that aren't
+// wanted, so it can be in the same lesson.
 
 import crc
 import cursor { Cursor }
@@ -25,6 +29,11 @@ export const max_class_size = 1400
 // A report has a bit for each block from the first that it wants to the last, and has to fit too.
 pub const max_span = 8 * 1400
 
+// The zero that says that a laptop can rebuild takes the room of eight blocks.
+pub fn report_span(can_rebuild: Bool) -> Size {
+  if can_rebuild { max_span - 8 } else { max_span }
+}
+
 // Laptops are numbered from 0.
 pub type Laptop = Int where 0 <= it < max_class_size
 
@@ -38,9 +47,18 @@ pub data Poll { file_size: FileSize, reply_ms: u16, ask_limit: u16, calls: List<
 pub data Tally { round: u64 = 0, blocks: u32 = 0 }
 
 // A laptop's answer to a poll. `missing` counts all the blocks that it lacks, so 0 confirms every
-// block. `wanted` has those that it asks for now.
-pub data Report { laptop: Laptop, missing: u32, tally: Tally, wanted: List<u32> }
-  where every block in wanted { wanted[0] <= block and block - wanted[0] < max_span }
+// block. `wanted` has those that it asks for now. One that can rebuild leaves out no gap before the
+// last that it names.
+pub data Report {
+  laptop: Laptop,
+  missing: u32,
+  tally: Tally,
+  wanted: List<u32>,
+  can_rebuild: Bool = false,
+}
+  where every block in wanted {
+    wanted[0] <= block and block - wanted[0] < report_span(can_rebuild)
+  }
 
 // A block's number, and its bytes.
 pub data Block { number: u32, bytes: [u8] }
@@ -53,6 +71,7 @@ pub spec fn says_the_same(a: Report, b: Report) -> Bool {
   a.laptop == b.laptop
     and a.missing == b.missing
     and a.tally == b.tally
+    and a.can_rebuild == b.can_rebuild
     and every block: u32 { a.wanted.has(block) == b.wanted.has(block) }
 }
 
@@ -151,6 +170,7 @@ spec fn spells_report(bytes: [u8], report: Report) -> Bool {
   22 <= bytes.size <= 22 + max_span / 8
     and bytes[..22] == report_head(report)
     and marks(bytes[22..], report.wanted.first() else 0, report.wanted)
+    and (bytes[22..].last() == 0) == report.can_rebuild
 }
 
 fn put_report(edit out: List<u8>, report: Report) {
@@ -164,17 +184,20 @@ fn put_report(edit out: List<u8>, report: Report) {
   first = report.wanted.first() else 0
   var bits = List<u8>()
   for done, block in report.wanted {
-    invariant bits.size <= max_span / 8 and marks(bits, first, report.wanted[..done])
+    invariant bits.size <= report_span(report.can_rebuild) / 8 and bits.last() != 0
+    invariant marks(bits, first, report.wanted[..done])
 
     set_bit(edit bits, Int(block - first))
   }
 
+  if report.can_rebuild { bits.push(0) }
   out.put_be32(first)
   out.extend(bits)
 }
 
 fn set_bit(edit bits: List<u8>, at: Size) {
   claim bits.size == max(old bits.size, at / 8 + 1)
+  claim if (old bits).last() != 0 { bits.last() != 0 }
   claim every other: Int {
     is_set(bits, other) == (other == at or is_set(old bits, other))
   }
@@ -260,5 +283,5 @@ fn read_report(edit input: Cursor) -> Report? {
     if ((bits[at / 8] >> (at % 8)) & 1) == 1 { wanted.push(try u32.of(first + at)) }
   }
 
-  Report { laptop, missing, tally, wanted }
+  Report { laptop, missing, tally, wanted, can_rebuild: bits.last() == 0 }
 }

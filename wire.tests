@@ -25,6 +25,13 @@ test "a report is laid out as documented" {
       + "0302"
 }
 
+test "a laptop that can rebuild only adds a zero to its report" {
+  report = report_of(each([16, 17, 25], [16, 23], []))
+  plain = encode(message(:report(report)))
+  expect encode(message(:report(Report { ..report, can_rebuild: true })))
+    == sealed(concat([plain[..plain.size - 4], [0]]))
+}
+
 test "a block and a poll are laid out as documented" {
   block = encode(message(:block(Block { number: 258, bytes: "hi" })))
   expect block == sealed(concat(["CC1B", u64(7).be_bytes(), u64(2).be_bytes(), [0, 0, 1, 2], "hi"]))
@@ -55,24 +62,29 @@ test "a poll reads back" (poll: Poll) {
   expect decode(packet) == message(:poll(poll))
 }
 
-test "a report reads back" (first: u32, steps: List<u8>) {
+test "a report reads back" (first: u32, steps: List<u8>, can_rebuild: Bool) {
   var wanted = List<u32>(), block = Int(first)
   for step in steps {
-    if block - first < max_span and u32.of(block) is some(number) { wanted.push(number) }
+    if block - first < report_span(can_rebuild) and u32.of(block) is some(number) {
+      wanted.push(number)
+    }
+
     block += Int(step) + 1
   }
 
-  packet = encode(message(:report(report_of(wanted))))
-  expect decode(packet) == message(:report(report_of(wanted)))
+  sent = message(:report(Report { ..report_of(wanted), can_rebuild }))
+  packet = encode(sent)
+  expect decode(packet) == sent
 }
 
 test "the largest packet of each kind fits" {
   bytes = List.filled(block_size, u8(9))
   calls = List.filled(max_class_size, Call.answer)
-  body: Body = match each(0..4) {
+  body: Body = match each(0..5) {
     0 => :block(Block { number: 0, bytes })
     1 => :poll(Poll { file_size: 1, reply_ms: 1, ask_limit: 1, calls })
     2 => :repair(Repair { numbers: List.filled_by(max_combined, at => u32(at)), bytes })
+    3 => :report(Report { ..report_of([5, 4 + max_span - 8]), can_rebuild: true })
     else => :report(report_of([5, 4 + max_span]))
   }
 

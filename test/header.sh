@@ -21,6 +21,7 @@ fi
 editors=$(sed -nE 's/^static inline .* classcast_((Sender|Receiver)_[a-z_]+)\(.*/\1 &/p' \
   "$work/classcast.h" | grep -v '(const classcast_[A-Za-z]* \*self' | cut -d' ' -f1 | sort -u | paste -sd" ")
 expected="Receiver_hear Receiver_mark_saved Receiver_new Receiver_new_combining Receiver_next"
+expected="$expected Receiver_rebuild"
 expected="$expected Sender_hear Sender_new Sender_next Sender_start"
 if [ "$editors" != "$expected" ]; then
   echo "FAILED: the calls that make or change a handle are now: $editors"
