@@ -7,27 +7,37 @@ import ./sender { Sender, is_clock_time }
 // Anything that a C program can do to a Sender.
 pub type Event = packet(List<u8>) | start | next(Duration)
 
-// Returns the block that the event made the Sender send, if any.
-fn apply(edit sender: Sender, event: Event) -> ignorable u32? {
+// Returns the blocks of the packet that the event made the Sender send, if any.
+fn apply(edit sender: Sender, event: Event) -> ignorable List<u32> {
   match event {
     :packet(packet) => sender.hear(packet)
     :start => sender.start()
-    :next(now) => if sender.next(now) is :send_block(extent) { return extent.block }
+    :next(now) => match sender.next(now) {
+      :send_block(extent) => return [extent.block]
+      :send_combined(extents) => return extents.map(extent => extent.block)
+      :send_poll(_) | :wait(_) => {}
+    }
   }
 
-  none
+  []
 }
 
-// **One resend.** Once a block has gone out, nothing makes it go out again in the same round.
-pub fn is_sent_twice(edit sender: Sender, now: Duration, events: [Event]) -> Bool {
+spec fn is_due(sender: Sender, block: u32) -> Bool {
+  sender.wanted.has(block) and sender.next_block <= block
+}
+
+// **One resend.** Once a block has gone out, plain or combined, nothing makes it go out again in
+// the same round.
+pub fn is_sent_twice(edit sender: Sender, block: u32, now: Duration, events: [Event]) -> Bool {
   claim not result
 
-  :send_block(first) = sender.next(now) else return false
+  if not apply(edit sender, :next(now)).has(block) { return false }
   round = sender.round
   for event in events {
-    invariant sender.round > round or (sender.round == round and sender.next_block > first.block)
+    invariant sender.round > round
+      or (sender.round == round and sender.next_block > 0 and not is_due(sender, block))
 
-    if apply(edit sender, event) == first.block and sender.round == round { return true }
+    if apply(edit sender, event).has(block) and sender.round == round { return true }
   }
 
   false
@@ -43,10 +53,10 @@ pub fn times_sent(edit sender: Sender, block: u32, events: [Event]) -> Int? {
   round = sender.round
   var times = 0
   for event in events {
-    invariant sender.round == round and sender.wanted.has(block)
-    invariant times == if sender.next_block <= block { 0 } else { 1 }
+    invariant sender.round == round and (times == 0 or sender.next_block > 0)
+    invariant times == if is_due(sender, block) { 0 } else { 1 }
 
-    if apply(edit sender, event) == block { times += 1 }
+    if apply(edit sender, event).has(block) { times += 1 }
     if sender.round != round { return times }
   }
 
@@ -79,7 +89,7 @@ pub fn wait_out_silence(edit sender: Sender, start: Duration) -> Duration {
     decreases (deadline - now).micros()
 
     match sender.next(now) {
-      :send_block(_) => return now
+      :send_block(_) | :send_combined(_) => return now
       :send_poll(_) => if sender.round != round { return now }
       :wait(_) => {}
     }
@@ -107,7 +117,7 @@ pub fn is_passed_over(edit sender: Sender, laptop: Int, from: Duration, events: 
     invariant if sender.silent_since is some(since) { since >= from }
 
     before = copy sender.roster.members
-    if apply(edit sender, event) is not none or sender.round != round { return true }
+    if not apply(edit sender, event).is_empty() or sender.round != round { return true }
     if sender.roster.members[laptop].last_round != before[laptop].last_round { break }
     if has_anyone_gained(before, sender.roster.members) { break }
   }
@@ -147,7 +157,7 @@ pub fn rounds_waited(edit sender: Sender, laptop: Int, events: [Event]) -> u64 {
 
 // **Limit.** Between any two times, however often the caller asks and whatever arrives, the blocks
 // come to no more than the fastest rate allows, with 4 ms and one block to spare. Returns how many
-// were sent.
+// were sent, where a combined repair counts as one.
 pub fn blocks_sent(edit sender: Sender, from: Duration, until: Duration, events: [Event]) -> Int {
   proved require is_clock_time(from) and is_clock_time(until) and from <= until
   proved require every event in events {
@@ -164,7 +174,7 @@ pub fn blocks_sent(edit sender: Sender, from: Duration, until: Duration, events:
     invariant sent == 0 or sent * block_time <= sender.due.micros() - from.micros() + 4000
     invariant sent == 0 or (sent - 1) * block_time <= until.micros() - from.micros() + 4000
 
-    if apply(edit sender, event) is not none { sent += 1 }
+    if not apply(edit sender, event).is_empty() { sent += 1 }
   }
 
   sent

@@ -71,7 +71,7 @@ test "a block that two laptops ask for goes out once" {
   expect times_sent(edit sender, 4, events) == 1
 
   expect sender.hear(report(3, 0, 1, [4]))
-  expect not is_sent_twice(edit sender, 2s, [:packet(report(3, 1, 1, [4])), :start, :next(3s)])
+  expect not is_sent_twice(edit sender, 4, 2s, [:packet(report(3, 1, 1, [4])), :start, :next(3s)])
   expect sender.round == 4
 }
 

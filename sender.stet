@@ -1,6 +1,7 @@
 // The teacher's side. A round is a poll, a time for replies, and then each block that was asked
 // for, once and in order. Even a block's first broadcast answers a request, so one loop does the
-// lesson, its repairs and the catch-up rounds.
+// lesson, its repairs and the catch-up rounds. With combining on, a block may take later ones with
+// it.
 //
 // A poll may sit in the access point's queue for seconds, or be dropped from it. Only an answer
 // shows that it has reached the class, so the time for replies runs from the first one. In
@@ -10,17 +11,32 @@ import bitset { BitSet }
 import ./lateness { Lateness }
 import ./lesson { Extent, Lesson, block_size }
 import ./pace { Pace, Pacing, Rate, Share, min_batch, whole_share }
+import ./repair { are_whole, can_combine, extents_of, mix }
+import ./requests { Requests }
 import ./roster { ClassSize, Roster, Standing, catch_up_polls, is_fairly_judged }
-import ./wire { Block, Call, Message, Poll, Report, Tally }
+import ./wire { Block, Call, Message, Poll, Repair, Report, Tally }
 
 pub type SenderStep =
-  | send_block(Extent)   // Read these bytes, pass them to `pack_block`, and broadcast the result.
+  | send_block(Extent)  // Read these bytes, pass them to `pack_block`, and broadcast the result.
   | send_poll(List<u8>)  // Broadcast this packet.
-  | wait(Duration)       // Pass on any packets that arrive, and ask again after this long.
+  | wait(Duration)  // Pass on any packets that arrive, and ask again after this long.
+  | send_combined(List<Extent>)  // Read each of these for `pack_combined`, and free the list.
+
+// Whether the step sends any blocks, plain or combined.
+pub spec fn SenderStep.has_blocks(self) -> Bool { self is :send_block(_) | :send_combined(_) }
+
+pub spec fn SenderStep.carries(self, block: Int) -> Bool {
+  match self {
+    :send_block(extent) => extent.block == block
+    :send_combined(extents) => any extent in extents { extent.block == block }
+    :send_poll(_) | :wait(_) => false
+  }
+}
 
 pub data Progress { standing: Standing, missing: u32 }
 
 pub type BadBlock = no_such_block | wrong_size
+pub type BadCombination = wrong_blocks | wrong_size
 
 // A caller that wakes late may make up this much lost time, since timers are coarser than blocks.
 pub const max_burst = 4ms
@@ -32,7 +48,7 @@ const patience = 10s
 // The last of these takes the largest request down to one block.
 const max_halvings = 14
 
-// The last round that had any blocks, and how many it has sent.
+// The last round that had any blocks, and how many it has sent. A combined repair counts as one.
 data Batch { round: u64 = 0, blocks: Size = 0 }
 
 fn Batch.share_heard(self, tally: Tally) -> Share? {
@@ -56,8 +72,12 @@ pub type Sender {
   pub readonly pace: Pace,
   pub readonly due: Duration,  // Nothing is sent before this time.
   pub readonly round: u64 = 0,
-  pub readonly wanted: BitSet = BitSet.new(),  // The blocks that were asked for in this round.
-  pub readonly next_block: Size = 0,           // Those below this have been sent.
+
+  // The blocks that were asked for in this round, less those that went out with an earlier one.
+  pub readonly wanted: BitSet = BitSet.new(),
+  pub readonly next_block: Size = 0,  // Those below this have been sent.
+  is_combining: Bool = false,
+  pub readonly requests: Requests = Requests.new(),  // It's empty unless combining is on.
   batch: Batch = Batch {},
   pub readonly lateness: Lateness = Lateness.new(),
 
@@ -149,6 +169,7 @@ export fn Sender.new(
   claim result.lesson == lesson and result.pace.limits == pacing and result.due == now
   claim result.roster.members.size == class_size
   claim every member in result.roster.members { member.standing is :absent }
+  claim not result.is_combining
 
   Sender {
     lesson,
@@ -156,6 +177,22 @@ export fn Sender.new(
     pace: Pace.new(pacing),
     due: now,
   }
+}
+
+// The same, for a program that handles `send_combined`. Laptops that can't rebuild still get the
+// file.
+export fn Sender.new_combining(
+  lesson: Lesson,
+  class_size: ClassSize,
+  pacing: Pacing,
+  now: Duration,
+) -> Sender {
+  claim identical(result, Sender {
+    ..Sender.new(lesson, class_size, pacing, now),
+    is_combining: true,
+  })
+
+  Sender { ..Sender.new(lesson, class_size, pacing, now), is_combining: true }
 }
 
 // Starts sending the lesson to the laptops that have joined. Any others will be latecomers.
@@ -176,6 +213,7 @@ export fn Sender.hear(edit self, packet: [u8]) -> ignorable Bool {
     ..old self,
     roster: @roster,
     wanted: @wanted,
+    requests: @requests,
     silent_since: @silent_since,
     lateness: @lateness,
     fruitless_rounds: @fruitless_rounds,
@@ -341,6 +379,7 @@ export fn Sender.hear(edit self, packet: [u8]) -> ignorable Bool {
 
   if @roster.has_started and @roster.members[report.laptop].standing.is_served() {
     merge(edit @wanted, report.wanted)
+    if @is_combining { @requests.note(report) }
   }
 
   true
@@ -376,6 +415,25 @@ export fn Sender.next(edit self, now: Duration) -> SenderStep {
       and every block in old @next_block..extent.block { not @wanted.has(block) }
   }
 
+  // So does a combined repair, whose other blocks are later ones, and are then no longer wanted.
+  claim if result is :send_combined(extents) {
+    @round == old @round
+      and 2 <= extents.size <= wire.max_combined
+      and (every extent in extents {
+        @lesson.extent(extent.block) == extent and (old @wanted).has(extent.block)
+      })
+      and (every at in 1..extents.size {
+        every before in 0..at { extents[before].block < extents[at].block }
+      })
+      and old @next_block <= extents[0].block
+      and @next_block == extents[0].block + 1
+      and (every block in old @next_block..extents[0].block { not (old @wanted).has(block) })
+      and every block: Int {
+        @wanted.has(block)
+          == ((old @wanted).has(block) and (block < @next_block or not result.carries(block)))
+      }
+  }
+
   // It ends only when it has sent them all, and leaves no request over for the next.
   claim if @round != old @round {
     result is :send_poll(_) and @round == old @round + 1 and @next_block == 0 and every block: Int {
@@ -384,11 +442,11 @@ export fn Sender.next(edit self, now: Duration) -> SenderStep {
   }
 
   // **One resend.** Only a block ends the time in which requests are taken.
-  claim @batch.round == if result is :send_block(_) { @round } else { old @batch.round }
+  claim @batch.round == if result.has_blocks() { @round } else { old @batch.round }
 
   // **No pace.** Losses are measured against the blocks that went out.
   claim @batch.blocks
-    == if result is not :send_block(_) {
+    == if not result.has_blocks() {
       old @batch.blocks
     } else if old @next_block == 0 {
       1
@@ -397,7 +455,7 @@ export fn Sender.next(edit self, now: Duration) -> SenderStep {
     }
 
   // Until then, a wait or a repeat of the poll loses no request and judges nobody.
-  claim if @round == old @round and result is not :send_block(_) {
+  claim if @round == old @round and not result.has_blocks() {
     identical(self, Sender {
       ..old self,
       due: @due,
@@ -411,7 +469,7 @@ export fn Sender.next(edit self, now: Duration) -> SenderStep {
   claim if old @next_block == 0
       and (old self).needs_answer()
       and not (old @silent_since is some(since) and now - since >= 10s) {
-    @round == old @round and result is not :send_block(_)
+    @round == old @round and not result.has_blocks()
   }
 
   // **One resend.** Requests get a whole reply time, and three quarters of one from when it was due
@@ -451,7 +509,7 @@ export fn Sender.next(edit self, now: Duration) -> SenderStep {
     or (old @silent_since is none and @silent_since == now)
     or (@silent_since is none
       and not (old @roster).is_unanswered(old @round)
-      and (result is :send_block(_) or @round != old @round))
+      and (result.has_blocks() or @round != old @round))
 
   // **Confirmed. Never forgotten.** Each poll, even a repeat, tells each laptop just how it stands.
   claim if result is :send_poll(packet) {
@@ -480,7 +538,7 @@ export fn Sender.next(edit self, now: Duration) -> SenderStep {
   // replies ends, and only on this round's answers or its own silence.
   claim every laptop, member in @roster.members {
     spec before = (old @roster).members[laptop]
-    if old @next_block == 0 and (result is :send_block(_) or @round != old @round) {
+    if old @next_block == 0 and (result.has_blocks() or @round != old @round) {
       is_fairly_judged(before, member, (old @roster).members)
     } else {
       member.setbacks == before.setbacks
@@ -515,7 +573,7 @@ export fn Sender.next(edit self, now: Duration) -> SenderStep {
   // **Limit.** Each block puts off the next by at least its time at the fastest rate.
   claim @pace.limits == old @pace.limits and @lesson == old @lesson
   claim @due >= old @due
-  claim if result is :send_block(_) {
+  claim if result.has_blocks() {
     @due
       >= max(old @due, now - max_burst)
         + (block_size * 1_000_000).ceil_div(@pace.limits.fastest) * 1us
@@ -530,12 +588,12 @@ export fn Sender.next(edit self, now: Duration) -> SenderStep {
   claim if result is :wait(delay) and is_clock_time(now) { delay > 0s and delay == @due - now }
   claim @due == old @due
     or @due <= now + @pace.reply_time()
-    or (result is :send_block(_)
+    or (result.has_blocks()
       and @due <= now + (block_size * 1_000_000).ceil_div(@pace.limits.slowest) * 1us)
 
   // **Never forgotten.** A call that's due, and sends no block and begins no round, brings the end
   // of the time for replies nearer. proved.stet adds these steps up.
-  claim if now >= old @due and @round == old @round and result is not :send_block(_) {
+  claim if now >= old @due and @round == old @round and not result.has_blocks() {
     spec quarter = @pace.reply_time() / 4
     spec since = old @silent_since else now
     old @repeat_at is some(repeat_at)
@@ -564,6 +622,7 @@ export fn Sender.next(edit self, now: Duration) -> SenderStep {
     if @next_block > 0 and @roster.is_time_for_catch_up() { @fruitless_rounds += 1 }
     @round += 1
     @wanted.clear()
+    @requests = Requests.new()
     @next_block = 0
     @due = now + @pace.reply_time() / 4
     @repeat_at = now + @pace.reply_time()
@@ -578,7 +637,15 @@ export fn Sender.next(edit self, now: Duration) -> SenderStep {
   @repeat_at = none
   @next_block = block + 1
   @due = max(@due, now - max_burst) + @pace.interval()
-  :send_block(extent)
+
+  // A quiet laptop may lack two blocks that broken ones keep asking for, and never gain either
+  // while they're combined. So catch-up goes plain for as long as nobody gains.
+  if not @is_combining or @fruitless_rounds > 0 { return :send_block(extent) }
+
+  group = @requests.group(extent.block, @wanted)
+  if group.size == 1 { return :send_block(extent) }
+  for other in group[1..] { @wanted.remove(other) }
+  :send_combined(extents_of(group, @lesson))
 }
 
 // Returns true if the poll has had no answer yet, or the round is waiting for a late laptop's.
@@ -633,6 +700,17 @@ export fn Sender.pack_block(self, block: u32, bytes: [u8]) -> List<u8> fails Bad
   extent = @lesson.extent(block) else fail :no_such_block
   if bytes.size != extent.size { fail :wrong_size }
   @packet(:block(Block { number: block, bytes }))
+}
+
+// Returns the packet for a combined repair that `next` asked for, given each block's bytes.
+export fn Sender.pack_combined(self, blocks: [Block]) -> List<u8> fails BadCombination {
+  numbers = blocks.map(block => block.number)
+  if not can_combine(numbers, @lesson) { fail :wrong_blocks }
+  if not are_whole(blocks, @lesson) { fail :wrong_size }
+
+  var bytes = List.filled(block_size, u8(0))
+  mix(edit bytes, blocks)
+  @packet(:repair(Repair { numbers, bytes }))
 }
 
 fn Sender.poll(self, take calls: List<Call>) -> List<u8> {

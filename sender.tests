@@ -237,3 +237,96 @@ test "catch-up rounds that gain nothing shrink to one block, and a gain restores
 
   expect sender.told(0, 8, [5]) and sender.next_ask_limit() == 800
 }
+
+fn Sender.told_by_rebuilder(edit self, laptop: Laptop, wanted: [u32]) -> Bool {
+  report = Report { laptop, missing: u32(wanted.size), tally: Tally {}, wanted, can_rebuild: true }
+  @hear(report_packet(@round, report))
+}
+
+// Runs to the next round's poll, and returns the blocks of each packet that was sent on the way.
+fn Sender.run_packets(edit self) -> List<List<u32>> {
+  round = @round
+  var sent = List<List<u32>>()
+  while @round == round {
+    match @next(@due) {
+      :send_block(extent) => sent.push([extent.block])
+      :send_combined(extents) => sent.push(extents.map(extent => extent.block))
+      :send_poll(_) | :wait(_) => {}
+    }
+  }
+
+  sent
+}
+
+// A class of four with combining on, in which the first few laptops came in time.
+fn combining(present: Int = 3) -> Sender {
+  var sender = Sender.new_combining(big_lesson, 4, block_a_ms, 0s)
+  expect sender.run_packets() == []
+  for laptop in 0..present { expect sender.told(laptop, 1000) }
+  sender.start()
+  expect sender.run_packets() == []
+  sender
+}
+
+test "each block goes out once, and is combined only if the teacher has chosen that" {
+  is_on = each(true, false)
+  var sender = if is_on { combining() } else { started() }
+  expect sender.told_by_rebuilder(0, [2, 4]) and sender.told_by_rebuilder(1, [4, 999])
+  expect sender.told_by_rebuilder(2, [999])
+  expected: List<List<u32>> = if is_on { [[2, 999], [4]] } else { [[2], [4], [999]] }
+  expect sender.run_packets() == expected
+
+  // The last round's requests keep no blocks apart.
+  expect sender.told_by_rebuilder(0, [4]) and sender.told_by_rebuilder(1, [999])
+  expect sender.run_packets().size == if is_on { 1 } else { 2 }
+}
+
+test "a combined repair takes one block's time, and then a request for its blocks is too late" {
+  var sender = combining()
+  expect sender.told_by_rebuilder(0, [0, 5]) and sender.told_by_rebuilder(1, [1])
+  expect sender.next(200ms) is :send_combined(_) and sender.next(200ms) == :wait(1ms)
+  expect not sender.told_by_rebuilder(2, [1]) and sender.run_packets() == [[5]]
+}
+
+test "a laptop that waits for catch-up has no say in what's combined" {
+  var sender = combining()
+  expect sender.told_by_rebuilder(0, [0]) and sender.told_by_rebuilder(1, [1])
+  expect if each(true, false) {
+    sender.told_by_rebuilder(3, [0, 1])
+  } else {
+    sender.told(3, 2, [0, 1])
+  }
+
+  expect sender.run_packets() == [[0, 1]]
+}
+
+test "catch-up combines too, except while nobody gains" {
+  var sender = combining(present: 0)
+  for laptop in 0..2 { expect sender.told(laptop, 2) }
+  expect sender.run_packets() == [] and sender.count(:catching_up) == 2
+  for count in [2, 4] {
+    expect sender.told_by_rebuilder(0, [0, 2]) and sender.told_by_rebuilder(1, [1, 3])
+    expect sender.run_packets().size == count
+  }
+
+  expect sender.told_by_rebuilder(0, [0, 2]) and sender.told_by_rebuilder(1, [3])
+  expect sender.run_packets() == [[0, 3], [2]]
+}
+
+test "a combined repair is packed only from different, whole blocks of the lesson" {
+  sender = combining()
+  full = Block { number: 0, bytes: [5; 1400] }
+  last = Block { number: 999, bytes: [6; 1399] }
+  packet = sender.pack_combined([full, last])
+  bytes = List.filled(1399, u8(3)) + [5]
+  expect wire.decode(packet)?.body == some(:repair(Repair { numbers: [0, 999], bytes }))
+
+  expect sender.pack_combined([full]) fails :wrong_blocks
+  expect sender.pack_combined([full, last, full]) fails :wrong_blocks
+  expect sender.pack_combined([full, Block { ..full, number: 1000 }]) fails :wrong_blocks
+  expect sender.pack_combined([full, Block { ..last, number: 1 }]) fails :wrong_size
+
+  many = List.filled_by(13, at => Block { ..full, number: u32(at) })
+  expect sender.pack_combined(many[..12]).size == 1472
+  expect sender.pack_combined(many) fails :wrong_blocks
+}

@@ -22,7 +22,7 @@ editors=$(sed -nE 's/^static inline .* classcast_((Sender|Receiver)_[a-z_]+)\(.*
   "$work/classcast.h" | grep -v '(const classcast_[A-Za-z]* \*self' | cut -d' ' -f1 | sort -u | paste -sd" ")
 expected="Receiver_hear Receiver_mark_saved Receiver_new Receiver_new_combining Receiver_next"
 expected="$expected Receiver_rebuild"
-expected="$expected Sender_hear Sender_new Sender_next Sender_start"
+expected="$expected Sender_hear Sender_new Sender_new_combining Sender_next Sender_start"
 if [ "$editors" != "$expected" ]; then
   echo "FAILED: the calls that make or change a handle are now: $editors"
   echo "Have a new one claim that it keeps the rules in NOTES.md, and a Sender's join Event in"

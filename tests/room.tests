@@ -151,6 +151,7 @@ fn Room.run_teacher(edit self) {
     packet = match @teacher.next(@now) {
       :wait(_) => break
       :send_poll(poll) => poll
+      :send_combined(_) => panic("this teacher doesn't combine")
       :send_block(extent) => {
         @blocks_sent += 1
         bytes = @file[extent.offset..extent.offset + extent.size]
