@@ -9,6 +9,8 @@ pub type Monitor {
   pacing: Pacing,
   round: u64 = 0,
   asked_this_round: Set<u32> = Set(),
+  requests: Map<Int, Set<u32>> = Map(),  // What each laptop has asked for in this round.
+  needed_plain: Set<u32> = Set(),        // What those that can't rebuild have.
   sent_this_round: Set<u32> = Set(),
   last_sent: Map<u32, u64> = Map(),  // The last round in which each block went out.
   credit: Int = 0,  // The bytes that may go out at once, in millionths, as of the last block.
@@ -23,23 +25,35 @@ fn opened(packet: [u8]) -> Message { wire.decode(packet) else panic("this packet
 pub fn Monitor.teacher_sent(edit self, packet: [u8], now: Duration) {
   message = opened(packet)
   match message.body {
-    :block(block) => {
-      expect @asked_this_round.has(block.number)
-      expect message.round == @round and @sent_this_round.add(block.number)
-      @last_sent[block.number] = @round
-      @check_rate(block.bytes.size, now)
-      @last_news = now
+    :block(block) => @check_blocks([block.number], block.bytes.size, message.round, now)
+    :repair(repair) => {
+      expect repair.numbers.size >= 2 and not repair.numbers.any(block => @needed_plain.has(block))
+      expect @requests.all((_, asked) => repair.numbers.count(block => asked.has(block)) <= 1)
+      @check_blocks(repair.numbers, 1400, message.round, now)
     }
     :poll(_) => if message.round != @round {
       expect message.round == @round + 1 and @sent_this_round == @asked_this_round
       @round = message.round
       @asked_this_round.clear()
+      @requests.clear()
+      @needed_plain.clear()
       @sent_this_round.clear()
       @last_news = now
     }
-    :repair(_) => panic("this teacher doesn't combine")
     :report(_) => panic("only laptops report")
   }
+}
+
+// Takes the blocks of one packet, and the bytes that it counts for.
+fn Monitor.check_blocks(edit self, blocks: [u32], bytes: Size, round: u64, now: Duration) {
+  for block in blocks {
+    expect @asked_this_round.has(block)
+    expect round == @round and @sent_this_round.add(block)
+    @last_sent[block] = @round
+  }
+
+  @check_rate(bytes, now)
+  @last_news = now
 }
 
 // A bucket that fills at the fastest rate, and holds 4 ms and one block, never runs dry.
@@ -57,6 +71,9 @@ pub fn Monitor.teacher_took(edit self, packet: [u8], standing: Standing?, now: D
   :report(report) = message.body else panic("the teacher only takes reports")
   @last_news = now
   if standing is not some(:receiving | :catching_up) { return }
+
+  @requests.get_or_insert(report.laptop, Set()).extend(report.wanted)
+  if not report.can_rebuild { @needed_plain.extend(report.wanted) }
 
   // However late a request comes, it's no reason to resend what has gone out since its poll.
   for block in report.wanted {

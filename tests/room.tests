@@ -2,13 +2,16 @@
 // the rules in NOTES.md from outside, by what's on the air and on the laptops' disks.
 
 import random
-import ../lesson { Lesson }
+import ../lesson { Extent, Lesson }
 import ../pace { Pacing }
-import ../receiver { Receiver }
+import ../receiver { Piece, Rebuilt, Receiver }
 import ../roster { Standing }
 import ../sender { Sender }
-import ../wire
+import ../wire { Block }
 import ./monitor { Monitor }
+
+// Whose programs turn combining on, apart from any laptop that opts out.
+pub type Choice = off | on | laptops_only
 
 // How one laptop behaves.
 pub data Desk {
@@ -18,8 +21,11 @@ pub data Desk {
   closed: (Duration, Duration) = (0s, 0s),  // It's asleep from the first time to the second.
   wiped_at: Duration? = none,               // It restarts, with an empty file.
   broken: (Duration, Duration) = (0s, 0s),  // It saves nothing from the first time to the second.
+  bad_blocks: List<u32>? = none,            // Or it's only these blocks that it can't save then.
   hears_blocks: Bool = true,
   lag: Duration = 0s,  // Each of its reports takes this long to reach the access point.
+  opts_out: Bool = false,
+  reads_fail: Bool = false,
 }
 
 // The access point sends one packet at a time, and drops those that don't fit in its queue.
@@ -43,12 +49,14 @@ type Machine {
 pub type Room {
   pub readonly teacher: Sender,
   pub readonly now: Duration = 0s,
-  pub readonly blocks_sent: Int = 0,
+  pub readonly blocks_sent: Int = 0,  // A combined repair counts as one.
+  pub readonly combined_sent: Int = 0,
   pub readonly reports_sent: Int = 0,
   pub readonly moved: Set<Int> = Set(),  // The laptops that have ever been in catch-up.
   lesson: Lesson,
   file: List<u8>,
   air: Air,
+  choice: Choice,
   machines: List<Machine>,
   rng: random.Rng,
   monitor: Monitor,
@@ -69,17 +77,28 @@ pub fn Room.new(
   air: Air = Air {},
   pacing: Pacing = Pacing { slowest: 30_000, first: 900_000, fastest: 3_000_000, reply_ms: 100 },
   seed: u64 = 1,
+  choice: Choice = :off,
 ) -> Room {
   var rng = random.new(seed)
   lesson = Lesson { id: seed, size: file_size }
   file = rng.bytes(file_size)
-  machines = List.filled_by(desks.size, laptop => fresh_machine(desks[laptop], lesson, laptop))
-  teacher = Sender.new(lesson, desks.size, pacing, 0s)
-  Room { teacher, lesson, file, air, machines, rng, monitor: Monitor.new(pacing) }
+  machines =
+    List.filled_by(desks.size, laptop => fresh_machine(desks[laptop], lesson, laptop, choice))
+  teacher = if choice is :on {
+    Sender.new_combining(lesson, desks.size, pacing, 0s)
+  } else {
+    Sender.new(lesson, desks.size, pacing, 0s)
+  }
+
+  Room { teacher, lesson, file, air, choice, machines, rng, monitor: Monitor.new(pacing) }
 }
 
-fn fresh_machine(desk: Desk, lesson: Lesson, laptop: Int) -> Machine {
-  Machine { desk, receiver: Receiver.new(lesson, laptop) }
+fn fresh_machine(desk: Desk, lesson: Lesson, laptop: Int, choice: Choice) -> Machine {
+  if choice is :off or desk.opts_out {
+    return Machine { desk, receiver: Receiver.new(lesson, laptop) }
+  }
+
+  Machine { desk, receiver: Receiver.new_combining(lesson, laptop) }
 }
 
 fn Desk.is_awake(self, now: Duration) -> Bool {
@@ -151,11 +170,16 @@ fn Room.run_teacher(edit self) {
     packet = match @teacher.next(@now) {
       :wait(_) => break
       :send_poll(poll) => poll
-      :send_combined(_) => panic("this teacher doesn't combine")
       :send_block(extent) => {
         @blocks_sent += 1
         bytes = @file[extent.offset..extent.offset + extent.size]
         @teacher.pack_block(extent.block, bytes) catch _ { panic("it asked for this") }
+      }
+      :send_combined(extents) => {
+        expect @choice is :on
+        @blocks_sent += 1
+        @combined_sent += 1
+        @teacher.pack_combined(blocks_at(extents, @file)) catch _ { panic("it asked for these") }
       }
     }
 
@@ -166,11 +190,15 @@ fn Room.run_teacher(edit self) {
   @monitor.teacher_waited(@now)
 }
 
+fn blocks_at(extents: [Extent], file: [u8]) -> List<Block> {
+  extents.map(extent => Block { number: extent.block, bytes: file[extent.offset..][..extent.size] })
+}
+
 fn Room.run_laptop(edit self, laptop: Int) {
   edit machine = @machines[laptop]
   if machine.desk.wiped_at == @now {
     machine = Machine {
-      ..fresh_machine(machine.desk, @lesson, laptop),
+      ..fresh_machine(machine.desk, @lesson, laptop, @choice),
       finished_at: machine.finished_at,
     }
   }
@@ -236,18 +264,42 @@ fn Room.deliver(edit self, packet: [u8]) {
 
   for edit machine in @machines {
     if not machine.desk.is_awake(@now) or @rng.chance(machine.desk.loss) { continue }
-    if not machine.desk.hears_blocks and packet.starts_with("CC1B") { continue }
+    if not machine.desk.hears_blocks
+        and (packet.starts_with("CC1B") or packet.starts_with("CC1C")) {
+      continue
+    }
+
     if packet.size > 1400 {
       if machine.busy_until > @now + machine.desk.gap * 4 { continue }
       machine.busy_until = max(machine.busy_until, @now) + machine.desk.gap
     }
 
-    piece = machine.receiver.hear(packet, @now) else continue
-    if machine.desk.broken.0 <= @now < machine.desk.broken.1 { continue }
-    expect piece.offset % 1400 == 0 and piece.bytes == @file[piece.offset..].first_items(1400)
-    expect piece.offset < @file.size and machine.written.add(piece.offset)
-    expect machine.receiver.mark_saved(piece.block)
+    if machine.receiver.hear(packet, @now) is some(piece) {
+      machine.save(piece, @file, @now)
+    } else if packet.starts_with("CC1C") and machine.rebuild(packet, @file) is some(rebuilt) {
+      machine.save(
+        Piece { block: rebuilt.block, offset: rebuilt.offset, bytes: rebuilt.bytes },
+        @file,
+        @now,
+      )
+    }
   }
+}
+
+// Whatever is on its disk was checked against the file, so that's what it reads back.
+fn Machine.rebuild(edit self, packet: [u8], file: [u8]) -> Rebuilt? {
+  extents = @receiver.to_read(packet)
+  expect extents.all(extent => @written.has(extent.offset))
+  if extents.is_empty() or @desk.reads_fail { return none }
+  @receiver.rebuild(packet, blocks_at(extents, file)) else panic("these reads are sound")
+}
+
+fn Machine.save(edit self, piece: Piece, file: [u8], now: Duration) {
+  is_bad = @desk.bad_blocks.map(blocks => blocks.has(piece.block)) else true
+  if is_bad and @desk.broken.0 <= now < @desk.broken.1 { return }
+  expect piece.offset % 1400 == 0 and piece.bytes == file[piece.offset..].first_items(1400)
+  expect piece.offset < file.size and @written.add(piece.offset)
+  expect @receiver.mark_saved(piece.block)
 }
 
 // A laptop has the whole file when it's first listed as finished, unless it has just been wiped.

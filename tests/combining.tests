@@ -1,0 +1,147 @@
+// Whole lessons with combined repairs, and the default settings.
+
+import ../pace { default_pacing }
+import ./room { Air, Choice, Desk, Room }
+
+const slow = Air { bytes_per_second: 125_000, queue_size: 256 }
+const tenth_lost = Desk { loss: 0.1 }
+
+// The `odd` laptops come last in the class of forty.
+fn classroom(
+  megabytes: Int,
+  usual: Desk,
+  odd: [Desk] = [],
+  air: Air = Air {},
+  choice: Choice = :on,
+) -> Room {
+  class = List.filled(40 - odd.size, usual) + odd
+  Room.new(megabytes * 1_000_000, class, air, default_pacing(), choice: choice)
+}
+
+fn Room.expect_listed(edit self, count: Int, limit: Duration) {
+  for laptop in 0..count { @run_until_listed(laptop, limit) }
+}
+
+test "with the same losses at each laptop, fifty megabytes meet their times" {
+  set_time_limit(240s)
+  (loss, limit) = each((0.0, 68s), (0.02, 80s), (0.1, 105s), (0.3, 175s))
+  var room = classroom(50, Desk { loss })
+  room.expect_listed(40, limit)
+  expect room.moved.is_empty() or loss > 0.1
+  expect (room.combined_sent > 0) == (loss > 0.0)
+}
+
+test "with the choice off everywhere, a tenth lost takes as long as ever" {
+  set_time_limit(240s)
+  var room = classroom(50, tenth_lost, choice: :off)
+  room.expect_listed(40, limit: 156s)
+  expect room.now > 153s and room.combined_sent == 0
+}
+
+test "a tenth lost on a slow access point meets its time" {
+  set_time_limit(120s)
+  var room = classroom(10, tenth_lost, air: slow)
+  room.expect_listed(40, limit: 140s)
+}
+
+test "one weak laptop doesn't spoil the others' repairs" {
+  set_time_limit(240s)
+  var room = classroom(50, Desk { loss: 0.02 }, [Desk { loss: 0.6 }])
+  room.expect_listed(39, limit: 82s)
+  room.expect_listed(40, limit: 211s)
+}
+
+test "no time on a slow access point is a tenth worse than without combining" {
+  set_time_limit(120s)
+  usual = Desk { loss: 0.02 }
+  (others, odd, most, all) = each(
+    (Desk {}, Desk {}, 90s, 90s),
+    (usual, usual, 141s, 141s),
+    (usual, Desk { loss: 0.5 }, 145s, 204s),
+    (usual, Desk { ..usual, gap: 30ms }, 145s, 242s),
+  )
+
+  var room = classroom(10, others, [odd], slow)
+  room.expect_listed(39, limit: most * 11 / 10)
+  room.expect_listed(40, limit: all * 11 / 10)
+}
+
+test "laptops that can't rebuild get the file, even if that's all of them" {
+  set_time_limit(240s)
+  off = Desk { ..tenth_lost, opts_out: true }
+  unreadable = Desk { ..tenth_lost, reads_fail: true }
+  var room = match each(0..3) {
+    0 => classroom(50, tenth_lost, [off, off, off, unreadable, unreadable])
+    1 => classroom(50, off)
+    else => classroom(50, unreadable)
+  }
+
+  room.expect_listed(40, limit: 170s)
+}
+
+test "laptops that have it on work with a teacher who has it off" {
+  set_time_limit(240s)
+  var room = classroom(50, tenth_lost, choice: :laptops_only)
+  room.expect_listed(40, limit: 170s)
+}
+
+test "a catch-up round for latecomers combines their repairs" {
+  set_time_limit(120s)
+  var room = classroom(5, Desk { ..tenth_lost, opens_at: 3s })
+  room.expect_listed(40, limit: 1m)
+  expect room.moved.size == 40 and room.combined_sent > 300
+}
+
+type Ability = rebuilds | opts_out | reads_fail
+
+fn Desk.having(self, ability: Ability) -> Desk {
+  Desk { ..self, opts_out: ability is :opts_out, reads_fail: ability is :reads_fail }
+}
+
+// It keeps quiet, since its neighbors ask for both, and when it's called on it answers too late.
+test "a late laptop gets two blocks that broken ones keep asking for, one each" {
+  set_time_limit(120s)
+  late = Desk { broken: (0s, 20s), bad_blocks: [3, 4], lag: each(300ms, 8s) }
+  class = [late.having(each(Ability.all))]
+    + List.filled_by(39, at => Desk { broken: (0s, 24h), bad_blocks: [u32(3 + at % 2)] })
+
+  var room = Room.new(20_000, class, Air {}, default_pacing(), choice: :on)
+  room.run_until_listed(0, limit: 5m)
+}
+
+type Percent = Int where 0 <= it <= 50
+type Tenths = Int where 0 <= it <= 80
+type SmallBlock = u32 where it < 6
+
+// It can't save its bad blocks at first, and if it isn't sound, it never can.
+data Habits {
+  ability: Ability,
+  loss: Percent,
+  opens: Tenths,
+  lag: Tenths?,
+  bad_blocks: List<SmallBlock>,
+  is_sound: Bool,
+}
+
+test "whoever can't rebuild, answers late or can't save some blocks, each sound laptop finishes" (
+  first: Habits,
+  others: List<Habits>,
+  seed: u64,
+) {
+  set_time_limit(120s)
+  class = ([Habits { ..first, is_sound: true }] + others).first_items(8)
+  desks = class.map(
+    habits => Desk {
+      loss: F64(habits.loss) / 100.0,
+      opens_at: habits.opens * 50ms,
+      lag: (habits.lag else 0) * 100ms,
+      broken: (0s, if habits.is_sound { 6s } else { 24h }),
+      bad_blocks: habits.bad_blocks.map(block => u32(block)),
+    }.having(habits.ability)
+  )
+
+  var room = Room.new(40_100, desks, Air { mishap: 0.02 }, default_pacing(), seed, :on)
+  for laptop, habits in class {
+    if habits.is_sound { room.run_until_listed(laptop, limit: 30m) }
+  }
+}
