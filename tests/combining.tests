@@ -102,11 +102,13 @@ fn Desk.having(self, ability: Ability) -> Desk {
 test "a late laptop gets two blocks that broken ones keep asking for, one each" {
   set_time_limit(120s)
   late = Desk { broken: (0s, 20s), bad_blocks: [3, 4], lag: each(300ms, 8s) }
-  class = [late.having(each(Ability.all))]
-    + List.filled_by(39, at => Desk { broken: (0s, 24h), bad_blocks: [u32(3 + at % 2)] })
+  class = [late.having(each(Ability.all))] + List.filled_by(each(20, 39, 100), at => Desk {
+    broken: (0s, 24h),
+    bad_blocks: [u32(3 + at % 2)],
+  })
 
   var room = Room.new(20_000, class, Air {}, default_pacing(), choice: :on)
-  room.run_until_listed(0, limit: 5m)
+  room.run_until_listed(0, limit: 1m)
 }
 
 type Percent = Int where 0 <= it <= 50
