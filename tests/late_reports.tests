@@ -2,21 +2,22 @@
 // keeps asking for blocks and gains none.
 
 import ../pace { Pacing, default_pacing }
-import ./room { Air, Desk, Room }
+import ./room { Air, Choice, Desk, Room, off_and_on }
 
 const broken = Desk { broken: (0s, 24h) }
 const deaf = Desk { hears_blocks: false }
 const late = Desk { opens_at: 60s, lag: 300ms }
 
 // The two `odd` laptops are numbers 38 and 39.
-fn classroom(odd: [Desk; 2], loss: F64 = 0.0) -> Room {
+fn classroom(choice: Choice, odd: [Desk; 2], loss: F64 = 0.0) -> Room {
   class = List.filled(38, Desk { loss }) + odd.map(desk => Desk { ..desk, loss })
-  Room.new(5_000_000, class, Air {}, default_pacing())
+  Room.new(5_000_000, class, Air {}, default_pacing(), choice: choice)
 }
 
 test "a latecomer that answers late gets the file, though another asks and never gains a block" {
   set_time_limit(120s)
-  var room = classroom([each(broken, deaf), late])
+  choice = off_and_on()
+  var room = classroom(choice, [each(broken, deaf), late])
   room.run_until_finished(38, limit: 16s)
   room.run_until_finished(39, limit: 360s)
   expect room.standing(39) == :finished and room.has_whole_file(39)
@@ -25,8 +26,9 @@ test "a latecomer that answers late gets the file, though another asks and never
 
 test "so does one that's there from the start, and answers seconds late" {
   set_time_limit(120s)
+  choice = off_and_on()
   (lag, limit) = each((3s, 300s), (8s, 600s))
-  var room = classroom([broken, Desk { lag }], loss: 0.02)
+  var room = classroom(choice, [broken, Desk { lag }], loss: 0.02)
   room.run_until_finished(38, limit: 21s)
   room.run_until_finished(39, limit)
   expect room.standing(39) == :finished and room.has_whole_file(39)
@@ -34,7 +36,8 @@ test "so does one that's there from the start, and answers seconds late" {
 
 test "the laptop that gained nothing finishes once its disk is mended" {
   set_time_limit(120s)
-  var room = classroom([Desk { broken: (0s, 400s) }, late])
+  choice = off_and_on()
+  var room = classroom(choice, [Desk { broken: (0s, 400s) }, late])
   room.run_until_finished(39, limit: 360s)
   room.run_until_finished(40, limit: 600s)
   expect room.has_whole_file(38) and room.has_whole_file(39)
@@ -42,11 +45,12 @@ test "the laptop that gained nothing finishes once its disk is mended" {
 
 test "pupils who are merely absent don't slow a latecomer's catch-up" {
   set_time_limit(120s)
+  choice = off_and_on()
   class = List.filled(29, Desk { loss: 0.02 })
     + [Desk { loss: 0.02, opens_at: 120s }]
     + List.filled(10, Desk { opens_at: 24h })
 
-  var room = Room.new(50_000_000, class, Air {}, default_pacing())
+  var room = Room.new(50_000_000, class, Air {}, default_pacing(), choice: choice)
   room.run_until_finished(30, limit: 120s + 62500ms * 11 / 10)
   expect room.has_whole_file(29)
 }
@@ -80,21 +84,23 @@ test "whoever gains nothing, each sound laptop that's up to 8 s late is listed a
   seed: u64,
 ) {
   set_time_limit(120s)
+  choice = off_and_on()
   sound = ([first] + others).first_items(3).map(habits => habits.desk())
   faulty = ([first_faulty] + others_faulty).first_items(4)
     .map(((habits, fault)) => faulty_desk(habits, fault))
   class = sound + faulty + List.filled(absent, Desk { opens_at: 24h })
 
-  var room = Room.new(500_000, class, Air {}, default_pacing(), seed)
+  var room = Room.new(500_000, class, Air {}, default_pacing(), seed, choice: choice)
   for laptop in 0..sound.size { room.run_until_listed(laptop, limit: 30m) }
 }
 
 test "a late laptop is heard whether it has all of the file, none of it, or has lost it" {
   set_time_limit(120s)
+  choice = off_and_on()
   lag = each(300ms, 1700ms, 8s)
   odd = each(Desk { lag }, Desk { lag, opens_at: 20s }, Desk { lag, wiped_at: 90s })
   class = [Desk {}, odd] + List.filled(each(1, 7), broken)
-  var room = Room.new(500_000, class, Air {}, default_pacing())
+  var room = Room.new(500_000, class, Air {}, default_pacing(), choice: choice)
   if odd.wiped_at is some(time) {
     room.run_until_listed(1, limit: time)
     room.run_until(time)
@@ -110,24 +116,27 @@ test "the class doesn't wait for a late laptop, even in a round in which it gain
   seed: u64,
 ) {
   set_time_limit(120s)
+  choice = off_and_on()
 
   // They save nothing for a while, which is one setback at most, and no reason to wait for anyone.
   class = List.filled(others + 3, Desk { broken: (0s, 1500ms) })
   pacing = Pacing { ..default_pacing(), fastest: 250_000 }
-  var alone = Room.new(2_000_000, class, Air {}, pacing, seed)
+  var alone = Room.new(2_000_000, class, Air {}, pacing, seed, choice: choice)
   alone.run_until_finished(class.size)
 
   odd = Desk { ..habits.desk(), lag: max(habits.lag * 100ms, 300ms) }
-  var room = Room.new(2_000_000, class + [odd], Air {}, pacing, seed)
+  var room = Room.new(2_000_000, class + [odd], Air {}, pacing, seed, choice: choice)
   for laptop in 0..class.size { room.run_until_listed(laptop, limit: alone.now + 200ms) }
 }
 
 test "a late laptop that gains nothing doesn't keep the latecomers waiting for good" {
+  choice = off_and_on()
+
   // The polls that call on those who have left wait for the broken laptop, and the others don't.
   class = [Desk { ..broken, lag: 400ms }]
     + List.filled(3, Desk { opens_at: 1s })
     + List.filled(3, Desk { opens_at: 1s, closed: (1500ms, 24h) })
 
-  var room = Room.new(2_000_000, class, Air {}, default_pacing())
+  var room = Room.new(2_000_000, class, Air {}, default_pacing(), choice: choice)
   for laptop in 1..=3 { room.run_until_listed(laptop, limit: 1m) }
 }

@@ -13,6 +13,9 @@ import ./monitor { Monitor }
 // Whose programs turn combining on, apart from any laptop that opts out.
 pub type Choice = off | on | laptops_only
 
+// Runs the test both ways, since every rule has to hold with combining as without it.
+pub fn off_and_on() -> Choice { each(Choice.off, :on) }
+
 // How one laptop behaves.
 pub data Desk {
   loss: F64 = 0.0,     // The chance that it misses a packet.

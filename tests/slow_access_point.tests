@@ -1,15 +1,27 @@
 // Lessons with the default settings, on access points that queue seconds' worth of packets.
 
 import ../pace { default_pacing }
-import ./room { Air, Desk, Room }
+import ./room { Air, Choice, Desk, Room, off_and_on }
 
 const slow = Air { bytes_per_second: 125_000, queue_size: 256 }
 const deep = Air { bytes_per_second: 700_000, queue_size: 1000 }
 const usual = Desk { loss: 0.02 }
 
 // The `odd` laptops come last in the class.
-fn classroom(air: Air, megabytes: Int, odd: [Desk] = [], others: Desk = usual) -> Room {
-  Room.new(megabytes * 1_000_000, List.filled(40 - odd.size, others) + odd, air, default_pacing())
+fn classroom(
+  choice: Choice,
+  air: Air,
+  megabytes: Int,
+  odd: [Desk] = [],
+  others: Desk = usual,
+) -> Room {
+  Room.new(
+    megabytes * 1_000_000,
+    List.filled(40 - odd.size, others) + odd,
+    air,
+    default_pacing(),
+    choice: choice,
+  )
 }
 
 // Runs until the first `count` laptops have the file, and returns the time.
@@ -24,20 +36,23 @@ fn Room.time_for(edit self, count: Int) -> Duration {
 
 test "with no losses, nobody is moved to catch-up" {
   set_time_limit(120s)
-  var room = classroom(slow, 10, others: Desk {})
+  choice = off_and_on()
+  var room = classroom(choice, slow, 10, others: Desk {})
   expect room.time_for(40) <= 105s and room.moved.size == 0
 }
 
 test "with the same losses at each laptop, one at most is moved" {
   set_time_limit(120s)
-  var room = classroom(Air { ..slow, queue_size: each(256, 64) }, 10)
+  choice = off_and_on()
+  var room = classroom(choice, Air { ..slow, queue_size: each(256, 64) }, 10)
   expect room.time_for(40) <= 160s and room.moved.size <= 1
 }
 
 test "a slow or weak laptop is moved, and hardly delays the rest" {
   set_time_limit(120s)
-  var without = classroom(slow, 10)
-  var room = classroom(slow, 10, [each(Desk { ..usual, gap: 30ms }, Desk { loss: 0.5 })])
+  choice = off_and_on()
+  var without = classroom(choice, slow, 10)
+  var room = classroom(choice, slow, 10, [each(Desk { ..usual, gap: 30ms }, Desk { loss: 0.5 })])
   expect room.time_for(39) <= without.time_for(40) * 115 / 100
   expect room.moved.has(39) and room.moved.size <= 2
   _ = room.time_for(40)
@@ -45,8 +60,9 @@ test "a slow or weak laptop is moved, and hardly delays the rest" {
 
 test "a latecomer waits for the class, and hardly delays it" {
   set_time_limit(120s)
-  var without = classroom(slow, 10)
-  var room = classroom(slow, 10, [Desk { ..usual, opens_at: 60s }])
+  choice = off_and_on()
+  var without = classroom(choice, slow, 10)
+  var room = classroom(choice, slow, 10, [Desk { ..usual, opens_at: 60s }])
   room.run_until(70s)
   while room.teacher.count(:finished) < 39 {
     expect room.standing(39) == :waiting and room.now < 5m
@@ -59,8 +75,11 @@ test "a latecomer waits for the class, and hardly delays it" {
 
 test "a laptop that's switched off ends in catch-up, and doesn't keep a latecomer out" {
   set_time_limit(120s)
-  var room =
-    classroom(slow, 10, [Desk { ..usual, opens_at: 60s }, Desk { ..usual, closed: (20s, 24h) }])
+  choice = off_and_on()
+  var room = classroom(choice, slow, 10, [
+    Desk { ..usual, opens_at: 60s },
+    Desk { ..usual, closed: (20s, 24h) },
+  ])
   _ = room.time_for(39)
   room.run_until(room.now + 1m)
   expect room.standing(39) is some(:waiting | :catching_up)
@@ -68,25 +87,29 @@ test "a laptop that's switched off ends in catch-up, and doesn't keep a latecome
 
 test "a slow laptop hardly delays the rest behind a queue of a thousand" {
   set_time_limit(240s)
-  var without = classroom(deep, 50)
+  choice = off_and_on()
+  var without = classroom(choice, deep, 50)
   expect without.time_for(40) <= 150s and without.moved.size <= 1
 
-  var room = classroom(deep, 50, [Desk { ..usual, gap: 30ms }])
+  var room = classroom(choice, deep, 50, [Desk { ..usual, gap: 30ms }])
   expect room.time_for(39) <= without.now * 115 / 100 and room.moved.has(39)
   _ = room.time_for(40)
 }
 
 test "a weak laptop hardly delays the rest on a very slow access point" {
   set_time_limit(120s)
+  choice = off_and_on()
   air = Air { bytes_per_second: 32_000, queue_size: 86 }
-  var without = classroom(air, 3)
-  var room = classroom(air, 3, [Desk { loss: 0.5 }])
+  var without = classroom(choice, air, 3)
+  var room = classroom(choice, air, 3, [Desk { loss: 0.5 }])
   expect room.time_for(39) <= without.time_for(40) * 115 / 100 and room.moved.keys() == [39]
 }
 
 test "the only laptop that came in time isn't blamed for what the queue drops" {
+  choice = off_and_on()
   class = [usual, Desk { ..usual, opens_at: 2s }]
-  var room = Room.new(7_500_000, class, Air { ..slow, queue_size: 336 }, default_pacing())
+  var room =
+    Room.new(7_500_000, class, Air { ..slow, queue_size: 336 }, default_pacing(), choice: choice)
   _ = room.time_for(1)
   expect room.moved.keys() == [1]
   _ = room.time_for(2)
@@ -107,7 +130,7 @@ data AccessPoint {
 }
 
 // The file takes the air for twenty seconds.
-fn AccessPoint.lesson(self, desks: [Desk], seed: u64) -> Room {
+fn AccessPoint.lesson(self, choice: Choice, desks: [Desk], seed: u64) -> Room {
   stalls_at = 5s + @stalls_at * 500ms
   air = Air {
     bytes_per_second: @speed * 1000,
@@ -116,7 +139,7 @@ fn AccessPoint.lesson(self, desks: [Desk], seed: u64) -> Room {
     stalled: (stalls_at, stalls_at + @stall * 50ms),
   }
 
-  Room.new(@speed * 20_000, desks, air, default_pacing(), seed)
+  Room.new(@speed * 20_000, desks, air, default_pacing(), seed, choice)
 }
 
 test "a delay that the whole class shares makes nobody a straggler" (
@@ -125,7 +148,8 @@ test "a delay that the whole class shares makes nobody a straggler" (
   seed: u64,
 ) {
   set_time_limit(120s)
-  var room = access_point.lesson(List.filled(count, Desk {}), seed)
+  choice = off_and_on()
+  var room = access_point.lesson(choice, List.filled(count, Desk {}), seed)
   _ = room.time_for(count)
   expect room.moved.is_empty()
 }
@@ -137,8 +161,9 @@ test "behind any such delay, a weak laptop gets nobody else moved" (
   seed: u64,
 ) {
   set_time_limit(120s)
+  choice = off_and_on()
   odd = Desk { loss: 0.3 + F64(weak) / 100.0 }
-  var room = access_point.lesson(List.filled(count, Desk {}) + [odd], seed)
+  var room = access_point.lesson(choice, List.filled(count, Desk {}) + [odd], seed)
   _ = room.time_for(count + 1)
   expect room.moved.all(laptop => laptop == count)
 }
@@ -152,13 +177,14 @@ test "behind any such delay, only the laptop in trouble is moved, and it waits f
   seed: u64,
 ) {
   set_time_limit(120s)
+  choice = off_and_on()
   odd = match trouble {
     :late => Desk { opens_at: 15s }  // It has missed some blocks, whatever the delay.
     :switched_off => Desk { closed: (8s, 24h) }
     :cant_save => Desk { broken: (0s, 24h) }
   }
 
-  var room = access_point.lesson(List.filled(count, Desk {}) + [odd], seed)
+  var room = access_point.lesson(choice, List.filled(count, Desk {}) + [odd], seed)
   for laptop in 0..count {
     while room.standing(laptop) != :finished {
       expect room.standing(count) != :catching_up and room.now < 5m
@@ -182,8 +208,9 @@ test "behind any such delay, broken laptops don't crowd out a latecomer's blocks
   seed: u64,
 ) {
   set_time_limit(120s)
+  choice = off_and_on()
   opens_at = 15s + opens * 5s
   class = [Desk { opens_at }] + List.filled(broken, Desk { broken: (0s, 24h) })
-  var room = access_point.lesson(class, seed)
+  var room = access_point.lesson(choice, class, seed)
   room.run_until_listed(0, limit: opens_at + 15m)
 }
