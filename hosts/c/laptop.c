@@ -35,7 +35,7 @@ static bool is_at(int file, const char *path) {
 // Empties the draft only once it holds the lock, since another run may be writing to it, or may
 // have just put it in place.
 static int open_draft(const char *draft, const char *path) {
-  int file = open(draft, O_WRONLY | O_CREAT, 0666);
+  int file = open(draft, O_RDWR | O_CREAT, 0666);
   if (file < 0) err(1, "can't create %s", draft);
 
   bool is_locked = flock(file, LOCK_EX | LOCK_NB) == 0;
@@ -53,6 +53,24 @@ static void write_piece(int file, classcast_Piece piece) {
   }
 }
 
+// Returns the block that a combined repair gives, if any. A failed read is no reason to stop, since
+// the laptop then asks for plain blocks.
+static classcast_RebuiltOrNone rebuild(classcast_Receiver *receiver, classcast_Bytes packet, int file) {
+  uint8_t buffers[classcast_max_combined][classcast_block_size];
+  classcast_Block saved[classcast_max_combined];
+  classcast_ExtentList extents = classcast_Receiver_to_read(receiver, packet);
+  size_t count = 0;
+  for (; count < extents.size; count++) {
+    classcast_Extent extent = extents.data[count];
+    ssize_t size = pread(file, buffers[count], extent.size, extent.offset);
+    if (size < 0) break;
+    saved[count] = (classcast_Block){.number = extent.block, .bytes = {buffers[count], size}};
+  }
+
+  classcast_drop_ExtentList(&extents);
+  return classcast_Receiver_rebuild(receiver, packet, (classcast_BlockSlice){saved, count});
+}
+
 // A file's name is kept in its folder, so a power cut can undo a rename until that's synced too.
 static void sync_name(const char *path) {
   char name[PATH_MAX];
@@ -68,6 +86,14 @@ static void complete(int file, const char *draft, const char *path) {
   if (rename(draft, path)) err(1, "can't save %s", path);
   sync_name(path);
   if (close(file)) err(1, "can't save %s", path);
+}
+
+// Marking the last block lets the laptop confirm, so the file has to be on the disk by then.
+static void save(classcast_Receiver *receiver, classcast_Piece piece, int file, const char *draft,
+                 const char *path) {
+  write_piece(file, piece);
+  if (classcast_Receiver_missing(receiver) == 1) complete(file, draft, path);
+  classcast_Receiver_mark_saved(receiver, piece.block);
 }
 
 int main(int argc, char **argv) {
@@ -88,7 +114,7 @@ int main(int argc, char **argv) {
   else if ((errno = posix_fallocate(file, 0, lesson.size))) err(1, "no room for the lesson");
 
   classcast_Receiver receiver;
-  classcast_Receiver_new(&lesson, number, &receiver);
+  classcast_Receiver_new_combining(&lesson, number, &receiver);
 
   bool has_given_notice = false;
   for (classcast_Duration last_heard = now(), last_taught = last_heard;;) {
@@ -113,12 +139,18 @@ int main(int argc, char **argv) {
     }
 
     classcast_PieceOrNone piece = classcast_Receiver_hear(&receiver, packet, last_heard);
-    if (!piece.is_some) continue;
+    if (piece.is_some) {
+      save(&receiver, piece.value, file, draft, path);
+      continue;
+    }
 
-    // Marking the last block lets the laptop confirm, so the file has to be on the disk by then.
-    write_piece(file, piece.value);
-    if (classcast_Receiver_missing(&receiver) == 1) complete(file, draft, path);
-    classcast_Receiver_mark_saved(&receiver, piece.value.block);
+    classcast_RebuiltOrNone rebuilt = rebuild(&receiver, packet, file);
+    if (!rebuilt.is_some) continue;
+    classcast_Piece mended = {.block = rebuilt.value.block,
+                              .offset = rebuilt.value.offset,
+                              .bytes = {rebuilt.value.bytes.data, rebuilt.value.bytes.size}};
+    save(&receiver, mended, file, draft, path);
+    classcast_drop_Rebuilt(&rebuilt.value);
   }
 
   classcast_drop_Receiver(&receiver);

@@ -1,6 +1,7 @@
 // Sends a file to the class. It runs until every laptop has finished, or it's interrupted.
 #include "common.h"
 
+#include <inttypes.h>
 #include <signal.h>
 #include <sys/stat.h>
 
@@ -52,16 +53,40 @@ static Source open_source(const char *path) {
 }
 
 // Stops the program if the file has changed, or the laptops would get parts of two versions.
-static classcast_U8List block_packet(const classcast_Sender *sender, const Source *source, uint32_t block) {
-  uint8_t buffer[classcast_block_size];
-  classcast_Bytes bytes = read_block(source, block, buffer);
-  classcast_U8ListOrBadBlock packet = classcast_Sender_pack_block(sender, block, bytes);
-  if (packet.kind != classcast_U8ListOrBadBlock_ok ||
+static classcast_Block unchanged_block(const Source *source, classcast_Extent extent, uint8_t *buffer) {
+  classcast_Bytes bytes = read_block(source, extent.block, buffer);
+  if ((int64_t)bytes.size != extent.size ||
       lseek(source->file, 0, SEEK_END) != source->lesson.size ||
-      hash_on(source->hashes[block], bytes) != source->hashes[block + 1])
+      hash_on(source->hashes[extent.block], bytes) != source->hashes[extent.block + 1])
     errx(1, "the lesson has changed, so start the teacher and the laptops again");
+  return (classcast_Block){.number = extent.block, .bytes = bytes};
+}
+
+static classcast_U8List block_packet(const classcast_Sender *sender, const Source *source,
+                                     classcast_Extent extent) {
+  uint8_t buffer[classcast_block_size];
+  classcast_Block block = unchanged_block(source, extent, buffer);
+  classcast_U8ListOrBadBlock packet = classcast_Sender_pack_block(sender, block.number, block.bytes);
+  if (packet.kind != classcast_U8ListOrBadBlock_ok) errx(1, "can't pack a block");
   return packet.ok;
 }
+
+static classcast_U8List combined_packet(const classcast_Sender *sender, const Source *source,
+                                        classcast_ExtentList extents) {
+  uint8_t buffers[classcast_max_combined][classcast_block_size];
+  classcast_Block blocks[classcast_max_combined];
+  for (size_t i = 0; i < extents.size; i++) blocks[i] = unchanged_block(source, extents.data[i], buffers[i]);
+
+  classcast_U8ListOrBadCombination packet =
+      classcast_Sender_pack_combined(sender, (classcast_BlockSlice){blocks, extents.size});
+  if (packet.kind != classcast_U8ListOrBadCombination_ok) errx(1, "can't pack a combined repair");
+  return packet.ok;
+}
+
+// How many packets of each kind have gone out, apart from polls.
+typedef struct {
+  uint64_t plain, combined;
+} Sent;
 
 // Prints a line for each laptop whose standing has changed.
 static void show_changes(const classcast_Sender *sender, int class_size, classcast_Standing *shown) {
@@ -80,7 +105,7 @@ static void show_changes(const classcast_Sender *sender, int class_size, classca
 }
 
 // Returns true if everyone has finished.
-static bool show_result(const classcast_Sender *sender, int class_size) {
+static bool show_result(const classcast_Sender *sender, int class_size, Sent sent, uint32_t blocks) {
   for (int laptop = 0; laptop < class_size; laptop++) {
     classcast_Progress progress = classcast_Sender_progress(sender, laptop).value;
     if (progress.standing == classcast_Standing_absent)
@@ -88,6 +113,9 @@ static bool show_result(const classcast_Sender *sender, int class_size) {
     else if (progress.standing != classcast_Standing_finished)
       printf("laptop %d lacked %u blocks at its last report\n", laptop, progress.missing);
   }
+
+  printf("sent %" PRIu64 " packets for %" PRIu32 " blocks, %" PRIu64 " of them combined\n",
+         sent.plain + sent.combined, blocks, sent.combined);
 
   int finished = classcast_Sender_count(sender, classcast_Standing_finished);
   printf("%d of %d laptops finished\n", finished, class_size);
@@ -104,15 +132,21 @@ int main(int argc, char **argv) {
   classcast_Pacing pacing = classcast_default_pacing();
   classcast_Duration began = now();
   classcast_Sender sender;
-  classcast_Sender_new(&source.lesson, class_size, &pacing, began, &sender);
+  classcast_Sender_new_combining(&source.lesson, class_size, &pacing, began, &sender);
   signal(SIGINT, interrupt);
   signal(SIGTERM, interrupt);
 
   classcast_Standing shown[classcast_max_class_size] = {classcast_Standing_absent};
+  Sent sent = {0};
   for (int farewells = 0; farewells < FAREWELL_POLLS && !is_interrupted;) {
     classcast_SenderStep step = classcast_Sender_next(&sender, now());
     if (step.kind == classcast_SenderStep_send_block) {
-      broadcast(&channel, block_packet(&sender, &source, step.send_block.block));
+      broadcast(&channel, block_packet(&sender, &source, step.send_block));
+      sent.plain++;
+    } else if (step.kind == classcast_SenderStep_send_combined) {
+      broadcast(&channel, combined_packet(&sender, &source, step.send_combined));
+      classcast_drop_ExtentList(&step.send_combined);
+      sent.combined++;
     } else if (step.kind == classcast_SenderStep_send_poll) {
       broadcast(&channel, step.send_poll);
       show_changes(&sender, class_size, shown);
@@ -128,7 +162,7 @@ int main(int argc, char **argv) {
       classcast_Sender_hear(&sender, packet);
   }
 
-  bool is_done = show_result(&sender, class_size);
+  bool is_done = show_result(&sender, class_size, sent, classcast_Lesson_block_count(&source.lesson));
   classcast_drop_Sender(&sender);
   free(source.hashes);
   return is_done ? 0 : 1;
