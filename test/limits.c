@@ -1,4 +1,5 @@
-// Drives the library from C at its limits, with no sockets and a made-up clock.
+// Drives the library from C at its limits, with no sockets and a made-up clock. Each lesson
+// runs with the plain calls alone, and then with combining on.
 #include <stdio.h>
 #include <stdlib.h>
 #include <string.h>
@@ -12,16 +13,56 @@ static classcast_Sender sender;
 static classcast_Receiver receivers[classcast_max_class_size];
 static int64_t bytes_saved[classcast_max_class_size];
 static int class_size;
+static bool is_combining;
+static int64_t blocks_rebuilt;
 static classcast_Duration now;
 
 // Each block begins with its own offset, which shows whether it's put in the right place.
+static classcast_BlockSlice read_blocks(const classcast_Extent *extents, size_t count) {
+  static uint8_t bytes[classcast_max_combined][classcast_block_size];
+  static classcast_Block blocks[classcast_max_combined];
+  EXPECT(count <= classcast_max_combined);
+  for (size_t i = 0; i < count; i++) {
+    memcpy(bytes[i], &extents[i].offset, sizeof extents[i].offset);
+    blocks[i] = (classcast_Block){.number = extents[i].block, .bytes = {bytes[i], extents[i].size}};
+  }
+  return (classcast_BlockSlice){blocks, count};
+}
+
 static classcast_U8List make_block(classcast_Extent extent) {
-  uint8_t bytes[classcast_block_size] = {0};
-  memcpy(bytes, &extent.offset, sizeof extent.offset);
   classcast_U8ListOrBadBlock packet =
-      classcast_Sender_pack_block(&sender, extent.block, (classcast_Bytes){bytes, extent.size});
+      classcast_Sender_pack_block(&sender, extent.block, read_blocks(&extent, 1).data->bytes);
   EXPECT(packet.kind == classcast_U8ListOrBadBlock_ok);
   return packet.ok;
+}
+
+static classcast_U8List make_repair(classcast_ExtentList extents) {
+  EXPECT(is_combining);
+  classcast_U8ListOrBadCombination packet =
+      classcast_Sender_pack_combined(&sender, read_blocks(extents.data, extents.size));
+  EXPECT(packet.kind == classcast_U8ListOrBadCombination_ok);
+  classcast_drop_ExtentList(&extents);
+  return packet.ok;
+}
+
+static void save(int laptop, uint32_t block, int64_t offset, classcast_Bytes bytes) {
+  EXPECT(memcmp(bytes.data, &offset, sizeof offset) == 0);
+  EXPECT(classcast_Receiver_mark_saved(&receivers[laptop], block));
+  bytes_saved[laptop] += bytes.size;
+}
+
+static void rebuild(int laptop, classcast_Bytes packet) {
+  classcast_ExtentList extents = classcast_Receiver_to_read(&receivers[laptop], packet);
+  if (extents.size > 0) {
+    classcast_RebuiltOrNone result =
+        classcast_Receiver_rebuild(&receivers[laptop], packet, read_blocks(extents.data, extents.size));
+    EXPECT(result.is_some);
+    classcast_Rebuilt rebuilt = result.value;
+    save(laptop, rebuilt.block, rebuilt.offset, (classcast_Bytes){rebuilt.bytes.data, rebuilt.bytes.size});
+    classcast_drop_Rebuilt(&rebuilt);
+    blocks_rebuilt++;
+  }
+  classcast_drop_ExtentList(&extents);
 }
 
 // Each laptop misses one packet in fifty.
@@ -32,10 +73,8 @@ static void broadcast(classcast_U8List list) {
   for (int laptop = 0; laptop < class_size; laptop++) {
     if (rand() % 50 == 0) continue;
     classcast_PieceOrNone piece = classcast_Receiver_hear(&receivers[laptop], packet, now);
-    if (!piece.is_some) continue;
-    EXPECT(memcmp(piece.value.bytes.data, &piece.value.offset, sizeof piece.value.offset) == 0);
-    EXPECT(classcast_Receiver_mark_saved(&receivers[laptop], piece.value.block));
-    bytes_saved[laptop] += piece.value.bytes.size;
+    if (piece.is_some) save(laptop, piece.value.block, piece.value.offset, piece.value.bytes);
+    else if (is_combining) rebuild(laptop, packet);
   }
   classcast_drop_U8List(&list);
 }
@@ -44,9 +83,12 @@ static void run_lesson(int laptops, int64_t size) {
   classcast_Lesson lesson = {.id = 1, .size = size};
   classcast_Pacing pacing = classcast_default_pacing();
   class_size = laptops;
-  classcast_Sender_new(&lesson, class_size, &pacing, now, &sender);
+  blocks_rebuilt = 0;
+  if (is_combining) classcast_Sender_new_combining(&lesson, class_size, &pacing, now, &sender);
+  else classcast_Sender_new(&lesson, class_size, &pacing, now, &sender);
   for (int laptop = 0; laptop < class_size; laptop++) {
-    classcast_Receiver_new(&lesson, laptop, &receivers[laptop]);
+    if (is_combining) classcast_Receiver_new_combining(&lesson, laptop, &receivers[laptop]);
+    else classcast_Receiver_new(&lesson, laptop, &receivers[laptop]);
     bytes_saved[laptop] = 0;
   }
 
@@ -54,6 +96,7 @@ static void run_lesson(int laptops, int64_t size) {
     classcast_SenderStep step = classcast_Sender_next(&sender, now);
     if (step.kind == classcast_SenderStep_wait) now += step.wait;
     if (step.kind == classcast_SenderStep_send_block) broadcast(make_block(step.send_block));
+    if (step.kind == classcast_SenderStep_send_combined) broadcast(make_repair(step.send_combined));
     if (step.kind != classcast_SenderStep_send_poll) continue;
 
     broadcast(step.send_poll);
@@ -70,10 +113,14 @@ static void run_lesson(int laptops, int64_t size) {
     classcast_drop_Receiver(&receivers[laptop]);
   }
   classcast_drop_Sender(&sender);
+  EXPECT((blocks_rebuilt > 0) == is_combining);
 }
 
 int main(void) {
-  run_lesson(classcast_max_class_size, 1000000);
-  run_lesson(40, 100000000);
-  run_lesson(2, 5000000000);  // Its offsets don't fit in 32 bits.
+  for (int choice = 0; choice < 2; choice++) {
+    is_combining = choice;
+    run_lesson(classcast_max_class_size, 1000000);
+    run_lesson(40, 100000000);
+    run_lesson(2, 5000000000);  // Its offsets don't fit in 32 bits.
+  }
 }
