@@ -50,8 +50,21 @@ pub fn Gaps.to_ask_for(
     }
   }
 
+  // **Usable.** It passes over no other gap, so a list that's as long as the count has them all.
+  claim every block: u32 {
+    if @has(block) and (result.size >= @count or (result.last() is some(last) and block <= last)) {
+      already_asked.has(block) or result.has(block)
+    }
+  }
+
   var wanted = List<u32>(), passed = 0
   for block in @first..min(@first + span, @is_saved.size) {
+    invariant wanted.size <= passed and passed == @is_saved[..block].count(is_saved => not is_saved)
+    invariant every asked in wanted { asked < block }
+    invariant every gap: u32 {
+      if gap < block and @has(gap) { already_asked.has(gap) or wanted.has(gap) }
+    }
+
     if @is_saved[block] { continue }
     if passed >= limit { break }
     passed += 1

@@ -85,6 +85,8 @@ fn Pace.was_too_fast(self, trial: Trial) -> Bool {
 // Returns the time from one block to the next.
 pub fn Pace.interval(self) -> Duration {
   claim (result.micros() - 1) * @rate < block_size * 1_000_000 <= result.micros() * @rate
+  claim result >= (block_size * 1_000_000).ceil_div(@limits.fastest) * 1us
+  claim result <= (block_size * 1_000_000).ceil_div(@limits.slowest) * 1us
 
   (block_size * 1_000_000).ceil_div(@rate) * 1us
 }

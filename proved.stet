@@ -1,8 +1,12 @@
 // Laws about several calls. Each is a function that makes those calls, and is only here for its
 // proof.
 
+import ./receiver { Receiver }
+import ./repair { byte_at, xor_at }
+import ./requests { known_below }
 import ./roster { Member }
 import ./sender { Sender, is_clock_time }
+import ./wire { Block }
 
 // Anything that a C program can do to a Sender.
 pub type Event = packet(List<u8>) | start | next(Duration)
@@ -61,6 +65,100 @@ pub fn times_sent(edit sender: Sender, block: u32, events: [Event]) -> Int? {
   }
 
   none
+}
+
+// **Usable.** Once a laptop's request is taken, whatever else is asked for in that round, a block
+// that it named shares a packet only with blocks that its report shows it to have, and only if it
+// can rebuild. Returns true if `asked` and `other` went out together.
+pub fn go_together(
+  edit sender: Sender,
+  packet: [u8],
+  asked: u32,
+  other: u32,
+  events: [Event],
+) -> Bool {
+  claim if result {
+    wire.decode(packet)?.body is some(:report(report))
+      and report.can_rebuild
+      and report.covers(other)
+      and not report.wanted.has(other)
+  }
+
+  :report(report) = (wire.decode(packet) else return false).body else return false
+  if asked == other or not report.wanted.has(asked) or not sender.hear(packet) { return false }
+  if not sender.roster.has_started
+      or not sender.roster.members[report.laptop].standing.is_served() {
+    return false
+  }
+
+  round = sender.round
+  for event in events {
+    invariant sender.round == round
+    invariant if sender.is_combining {
+      sender.requests.has(report.laptop, asked)
+        and sender.requests.bound(asked) <= known_below(report)
+        and (sender.requests.has(report.laptop, other) or not report.wanted.has(other))
+    }
+
+    blocks = apply(edit sender, event)
+    if blocks.has(asked) and blocks.has(other) { return true }
+    if sender.round != round { break }
+  }
+
+  false
+}
+
+// **Rebuilt.** If the blocks that a laptop reads back are the ones that the teacher combined, what
+// it rebuilds is the teacher's too. Returns true if it gave anything else to write.
+pub fn is_rebuilt_wrongly(
+  sender: Sender,
+  sent: [Block],
+  edit receiver: Receiver,
+  saved: [Block],
+) -> Bool {
+  proved require receiver.lesson == sender.lesson
+  proved require every read in saved {
+    every block in sent {
+      if read.number == block.number { read.bytes == block.bytes }
+    }
+  }
+
+  claim not result
+
+  packet = sender.pack_combined(sent) catch _ { return false }
+  rebuilt = receiver.rebuild(packet, saved) else return false
+  at = sent.find_where(block => block.number == rebuilt.block) else return true
+  proof filtered_out(sent.map(block => block.number), at)
+  prove saved.size == sent.size - 1
+  prove every index, read in saved {
+    read == sent[if index < at { index } else { index + 1 }]
+  }
+
+  proof all_but_one(sent, saved, at)
+  rebuilt.bytes != sent[at].bytes
+}
+
+// Filtering out a number that's there just once leaves those on each side of it.
+proof fn filtered_out(numbers: [u32], gap: Int) {
+  require 0 <= gap < numbers.size
+  require every at, number in numbers { at == gap or number != numbers[gap] }
+
+  claim numbers.filter(number => number != numbers[gap]) == numbers[..gap] + numbers[gap + 1..]
+
+  if gap < numbers.size - 1 { filtered_out(numbers[..numbers.size - 1], gap) }
+}
+
+// Leaving one block out of an xor is the same as xoring it in again.
+proof fn all_but_one(sent: [Block], saved: [Block], gap: Int) {
+  require 0 <= gap < sent.size and saved == sent[..gap] + sent[gap + 1..]
+
+  claim every at: Int {
+    xor_at(sent, at) ^ xor_at(saved, at) == byte_at(sent[gap], at)
+  }
+
+  if gap < sent.size - 1 {
+    all_but_one(sent[..sent.size - 1], saved[..saved.size - 1], gap)
+  }
 }
 
 // **Never forgotten.** No round waits for good. From any state, if no more reports come, a caller

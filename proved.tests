@@ -96,3 +96,51 @@ test "a late laptop is waited for, however often another asks for what it never 
 
   expect not is_passed_over(edit sender, 2, from, events) and sender.hear(report(5, 2, 100))
 }
+
+// The same with combining on, and a class of two.
+fn combining() -> Sender {
+  pacing = Pacing { slowest: 1000, first: 1_400_000, fastest: 1_400_000, reply_ms: 100 }
+  var sender = Sender.new_combining(hundred_blocks, 2, pacing, 0s)
+  expect sender.next(0s) is :send_poll(_)
+  for laptop in 0..2 { expect sender.hear(report(1, laptop, 100)) }
+  sender.start()
+  _ = wait_out_silence(edit sender, sender.due)
+  sender
+}
+
+fn rebuilder_report(laptop: Laptop, wanted: [u32]) -> List<u8> {
+  request = Report { laptop, missing: u32(wanted.size), tally: Tally {}, wanted, can_rebuild: true }
+  wire.encode(Message { lesson_id: 7, round: 2, body: :report(request) })
+}
+
+test "a combined block goes out once, and with no other that its laptop asked for" {
+  var sender = combining()
+  first = rebuilder_report(0, [2, 4])
+  steps = List.filled_by(4, at => Event.next(1s + at * 1ms))
+  events = [Event.packet(rebuilder_report(1, [9]))] + steps
+  match each(0..4) {
+    0 => expect go_together(edit sender, first, 2, 9, events)
+    1 => expect not go_together(edit sender, first, 2, 4, events) and sender.round == 3
+    2 => {
+      expect sender.hear(rebuilder_report(1, [9]))
+      expect times_sent(edit sender, 9, [Event.packet(first)] + steps) == 1
+    }
+    else => {
+      expect sender.hear(first) and sender.hear(rebuilder_report(1, [9]))
+      expect not is_sent_twice(edit sender, 9, 1s, steps) and sender.round == 3
+    }
+  }
+}
+
+test "any one of twelve blocks is rebuilt as it was sent" {
+  gap = each(0..12)
+  contents = List.filled_by(12, block => List.filled_by(1400, at => u8.wrap(at * block + 7)))
+  sent = List.filled_by(12, at => Block { number: u32(at), bytes: contents[at] })
+  saved = sent.filter(block => block.number != gap)
+  var receiver = Receiver.new_combining(hundred_blocks, 0)
+  for block in saved { receiver.mark_saved(block.number) }
+
+  sender = combining()
+  expect receiver.rebuild(sender.pack_combined(sent), saved)?.bytes == contents[gap]
+  expect not is_rebuilt_wrongly(sender, sent, edit receiver, saved)
+}

@@ -4,7 +4,7 @@ import bitset { BitSet }
 import random
 import ./gaps { Gaps }
 import ./lesson { Extent, Lesson }
-import ./repair { are_whole, can_combine, extents_of, mix }
+import ./repair { are_whole, can_combine, extents_of, mix, xor_at }
 import ./wire { Block, Call, Laptop, Message, Poll, Repair, Report, Tally, report_span }
 
 // Bytes to write at an offset in the file. They point into the packet that brought them.
@@ -29,7 +29,7 @@ data LastPoll { round: u64, until: Duration }
 type State = listening | replying(Turn) | finished | not_in_class
 
 pub type Receiver {
-  lesson: Lesson,
+  pub readonly lesson: Lesson,
   laptop: Laptop,
   gaps: Gaps,
   rng: random.Rng,
@@ -119,6 +119,10 @@ export fn Receiver.hear(edit self, packet: [u8], now: Duration) -> Piece? {
   } else {
     @tally == old @tally
   }
+
+  // **Usable.** From a repair that it could use, until it rebuilds a block, it asks for plain ones.
+  claim @is_combining == old @is_combining
+  claim @owes_rebuild == (old @owes_rebuild or (old self).mendable(packet) is not none)
 
   // **Quiet.** A poll always gives it a turn, within three quarters of the reply time, unless it
   // has just acted on the same one. Nothing else takes a turn away.
@@ -237,8 +241,20 @@ fn Receiver.overhear(edit self, round: u64, report: Report) {
 // Call this after `hear`. If the packet is a combined repair from which the laptop can rebuild a
 // block, returns the saved blocks to read back for `rebuild`. Otherwise the list is empty.
 export fn Receiver.to_read(self, packet: [u8]) -> List<Extent> {
-  repair = @repair_in(packet) else return []
-  gap = @only_gap(repair) else return []
+  claim never panics
+
+  // **Rebuilt.** They're the repair's other blocks, and each is marked as saved.
+  claim if @mendable(packet) is some((repair, gap)) {
+    result.map(extent => extent.block) == repair.numbers.filter(number => number != gap)
+  } else {
+    result.is_empty()
+  }
+
+  claim every extent in result {
+    @lesson.extent(extent.block) == extent and @gaps.is_saved[extent.block]
+  }
+
+  (repair, gap) = @mendable(packet) else return []
   extents_of(repair.numbers.filter(number => number != gap), @lesson)
 }
 
@@ -247,8 +263,28 @@ export fn Receiver.to_read(self, packet: [u8]) -> List<Extent> {
 // length. After that, or if you skip this call because a read failed, the laptop asks for plain
 // blocks.
 export fn Receiver.rebuild(edit self, packet: [u8], saved: [Block]) -> Rebuilt? {
-  repair = try @repair_in(packet)
-  gap = try @only_gap(repair)
+  claim never panics
+
+  // **Confirmed.** The block counts only once the C program says that it's saved.
+  claim identical(self, Receiver { ..old self, owes_rebuild: @owes_rebuild })
+  claim @owes_rebuild == (old @owes_rebuild and result is none)
+
+  // **Rebuilt.** It gives a block exactly when it has whole reads of all the others.
+  claim (result is not none)
+    == ((old self).mendable(packet) is some((repair, gap))
+      and saved.map(block => block.number) == repair.numbers.filter(number => number != gap)
+      and every block in saved { @lesson.extent(block.number)?.size == block.bytes.size })
+
+  // **Rebuilt. Intact.** That's the missing block, with its true length and place.
+  claim if result is some(rebuilt) {
+    (old self).mendable(packet) is some((repair, gap))
+      and rebuilt.block == gap
+      and @lesson.extent(gap)
+        == Extent { block: gap, offset: rebuilt.offset, size: rebuilt.bytes.size }
+      and every at, byte in rebuilt.bytes { byte == repair.bytes[at] ^ xor_at(saved, at) }
+  }
+
+  (repair, gap) = try @mendable(packet)
   if saved.map(block => block.number) != repair.numbers.filter(number => number != gap) {
     return none
   }
@@ -262,15 +298,29 @@ export fn Receiver.rebuild(edit self, packet: [u8], saved: [Block]) -> Rebuilt? 
   Rebuilt { block: gap, offset: extent.offset, bytes }
 }
 
-// Returns none unless the packet is a sound combined repair of this lesson.
-fn Receiver.repair_in(self, packet: [u8]) -> Repair? {
+// Returns the combined repair in a packet, and the block that it can give this laptop.
+fn Receiver.mendable(self, packet: [u8]) -> (Repair, u32)? {
+  claim (result is not none)
+    == (@is_combining
+      and wire.decode(packet) is some(message)
+      and message.lesson_id == @lesson.id
+      and message.body is :repair(repair)
+      and can_combine(repair.numbers, @lesson)
+      and repair.numbers.count(number => @gaps.has(number)) == 1)
+
+  claim if result is some((repair, gap)) {
+    wire.decode(packet)?.body == some(:repair(repair))
+      and repair.numbers.has(gap)
+      and every number in repair.numbers { @gaps.has(number) == (number == gap) }
+  }
+
   message = try wire.decode(packet)
   :repair(repair) = message.body else return none
   if message.lesson_id != @lesson.id or not can_combine(repair.numbers, @lesson) { return none }
-  repair
+  (repair, try @only_gap(repair))
 }
 
-// Returns the block that a repair can give this laptop, which has to have saved all the others.
+// Returns none unless the laptop has combining on, and has saved all of the blocks but one.
 fn Receiver.only_gap(self, repair: Repair) -> u32? {
   if not @is_combining { return none }
   [gap] = repair.numbers.filter(number => @gaps.has(number)) else return none
@@ -368,7 +418,14 @@ fn Receiver.reply(self, turn: Turn) -> Report? {
     report.wanted == @gaps.to_ask_for(turn.ask_limit, left_out, report_span(@can_rebuild()))
   }
 
-  // **Plain.** It invites combined repairs only with the choice on, and while its reads work.
+  // **Usable.** One that can rebuild passes over no gap, so the teacher knows what it has.
+  claim if result is some(report) and report.can_rebuild {
+    every block: u32 {
+      if @gaps.has(block) and report.covers(block) { report.wanted.has(block) }
+    }
+  }
+
+  // **Usable.** It invites combined repairs only with the choice on, and while its reads work.
   claim if result is some(report) { report.can_rebuild == (@is_combining and not @owes_rebuild) }
 
   // **Quiet.** It's silent only while it waits for catch-up, or if it has nothing new to ask for.
@@ -379,18 +436,26 @@ fn Receiver.reply(self, turn: Turn) -> Report? {
           and @gaps.to_ask_for(turn.ask_limit, @overheard, report_span(@can_rebuild()))
             .is_empty())))
 
-  wanted: List<u32> = match turn.call {
-    :ask_if_needed | :answer => @request(turn.ask_limit)
-    :join | :wait | :finished => []
-  }
+  span = report_span(@can_rebuild())
 
   // A laptop that's wrongly listed as finished has lost its file, and has to say so.
   has_news = match turn.call {
     :join | :answer | :finished => true
-    :wait | :ask_if_needed => @gaps.count == 0 or not wanted.is_empty()
+    :wait => @gaps.count == 0
+    :ask_if_needed =>
+      @gaps.count == 0 or not @gaps.to_ask_for(turn.ask_limit, @overheard, span).is_empty()
   }
 
   if not has_news { return none }
+
+  wanted: List<u32> = match turn.call {
+    :join | :wait | :finished => []
+    // It names its neighbors' gaps too, or the teacher might combine two of its own.
+    :ask_if_needed | :answer if @can_rebuild() =>
+      @gaps.to_ask_for(turn.ask_limit, BitSet.new(), span)
+    :ask_if_needed | :answer => @gaps.to_ask_for(turn.ask_limit, @overheard, span)
+  }
+
   Report {
     laptop: @laptop,
     missing: @gaps.count,
@@ -398,15 +463,6 @@ fn Receiver.reply(self, turn: Turn) -> Report? {
     wanted,
     can_rebuild: @can_rebuild(),
   }
-}
-
-// Returns nothing if the neighbors have asked for all that it would. Otherwise one that can rebuild
-// names their gaps too, or the teacher might combine two of its own.
-fn Receiver.request(self, limit: u16) -> List<u32> {
-  span = report_span(@can_rebuild())
-  unasked = @gaps.to_ask_for(limit, @overheard, span)
-  if unasked.is_empty() or not @can_rebuild() { return unasked }
-  @gaps.to_ask_for(limit, BitSet.new(), span)
 }
 
 fn Receiver.can_rebuild(self) -> Bool { @is_combining and not @owes_rebuild }

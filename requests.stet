@@ -19,8 +19,42 @@ pub type Requests { demands: Map<u32, Demand> = Map(), laptops: BitSet = BitSet.
 
 pub fn Requests.new() -> Requests { Requests {} }
 
+pub spec fn Requests.has(self, laptop: Int, block: u32) -> Bool {
+  @demands.get(block) is some(demand) and demand.laptops.has(laptop)
+}
+
+// Only blocks below this may share a packet with this one.
+pub spec fn Requests.bound(self, block: u32) -> Int {
+  @demands.get(block)?.known_below else past_every_block
+}
+
+// Whether each laptop that asked for `block` is known to have `other`, and can use that.
+pub spec fn Requests.allows(self, block: u32, other: u32) -> Bool {
+  other < @bound(block) and every laptop: Int { not (@has(laptop, block) and @has(laptop, other)) }
+}
+
+// Whether these are the earlier requests, and this report's.
+pub spec fn Requests.adds(self, before: Requests, report: Report) -> Bool {
+  every block: u32 {
+    spec is_named = report.wanted.has(block)
+    @bound(block)
+        == (if is_named {
+          min(before.bound(block), known_below(report))
+        } else {
+          before.bound(block)
+        })
+      and every laptop: Int {
+        @has(laptop, block) == (before.has(laptop, block) or (is_named and laptop == report.laptop))
+      }
+  }
+}
+
 // Only blocks below this may share a packet with one that the report asks for.
-fn known_below(report: Report) -> Bound {
+pub fn known_below(report: Report) -> Bound {
+  claim every block: u32 {
+    (block < result) == (report.can_rebuild and report.covers(block))
+  }
+
   if not report.can_rebuild { return 0 }
   if report.wanted.size >= report.missing { return past_every_block }
   last = report.wanted.last() else return 0
@@ -28,8 +62,20 @@ fn known_below(report: Report) -> Bound {
 }
 
 pub fn Requests.note(edit self, report: Report) {
+  claim @adds(old self, report)
+
   bound = known_below(report)
-  for block in report.wanted {
+  for done, block in report.wanted {
+    invariant every other: u32 {
+      spec is_named = report.wanted[..done].has(other)
+      @bound(other)
+          == (if is_named { min((old self).bound(other), bound) } else { (old self).bound(other) })
+        and every laptop: Int {
+          @has(laptop, other)
+            == ((old self).has(laptop, other) or (is_named and laptop == report.laptop))
+        }
+    }
+
     edit demand = @demands.get_or_insert(block, Demand {})
     demand.laptops.add(report.laptop)
     demand.known_below = min(demand.known_below, bound)
@@ -40,6 +86,16 @@ pub fn Requests.note(edit self, report: Report) {
 
 // Returns the blocks for one packet, in order: `first`, and each later one in `wanted` that fits.
 pub fn Requests.group(self, first: u32, wanted: BitSet) -> List<u32> {
+  claim 1 <= result.size <= max_combined and result[0] == first
+  claim every at in 1..result.size {
+    wanted.has(result[at]) and every before in 0..at { result[before] < result[at] }
+  }
+
+  // **Usable.**
+  claim every block in result {
+    every other in result { block == other or @allows(block, other) }
+  }
+
   var blocks: List<u32> = [first]
   own = @demands.get(first) else return blocks
 
@@ -47,7 +103,24 @@ pub fn Requests.group(self, first: u32, wanted: BitSet) -> List<u32> {
   if own.laptops.has_all(@laptops) { return blocks }
 
   var laptops = copy own.laptops, bound = own.known_below
-  for block in wanted.iter_from(Int(first) + 1) {
+  var next = Int(first) + 1
+  while wanted.first_from(next) is some(block) {
+    invariant 1 <= blocks.size <= max_combined and blocks[0] == first
+    invariant every at in 1..blocks.size {
+      wanted.has(blocks[at]) and every before in 0..at { blocks[before] < blocks[at] }
+    }
+
+    invariant every one in blocks {
+      one < next and bound <= @bound(one) and every laptop: Int {
+        if @has(laptop, one) { laptops.has(laptop) }
+      }
+    }
+
+    invariant every one in blocks {
+      every other in blocks { one == other or @allows(one, other) }
+    }
+
+    next = block + 1
     if block >= bound or blocks.size == max_combined { break }
     demand = @demands.get(u32(block)) else continue
     if block >= demand.known_below or demand.laptops.has_any(laptops) { continue }

@@ -11,7 +11,7 @@ import bitset { BitSet }
 import ./lateness { Lateness }
 import ./lesson { Extent, Lesson, block_size }
 import ./pace { Pace, Pacing, Rate, Share, min_batch, whole_share }
-import ./repair { are_whole, can_combine, extents_of, mix }
+import ./repair { are_whole, can_combine, extents_of, mix, xor_at }
 import ./requests { Requests }
 import ./roster { ClassSize, Roster, Standing, catch_up_polls, is_fairly_judged }
 import ./wire { Block, Call, Message, Poll, Repair, Report, Tally }
@@ -67,7 +67,7 @@ fn Batch.share_heard(self, tally: Tally) -> Share? {
 }
 
 pub type Sender {
-  lesson: Lesson,
+  pub readonly lesson: Lesson,
   pub readonly roster: Roster,
   pub readonly pace: Pace,
   pub readonly due: Duration,  // Nothing is sent before this time.
@@ -76,7 +76,7 @@ pub type Sender {
   // The blocks that were asked for in this round, less those that went out with an earlier one.
   pub readonly wanted: BitSet = BitSet.new(),
   pub readonly next_block: Size = 0,  // Those below this have been sent.
-  is_combining: Bool = false,
+  pub readonly is_combining: Bool = false,
   pub readonly requests: Requests = Requests.new(),  // It's empty unless combining is on.
   batch: Batch = Batch {},
   pub readonly lateness: Lateness = Lateness.new(),
@@ -355,6 +355,18 @@ export fn Sender.hear(edit self, packet: [u8]) -> ignorable Bool {
           and report.wanted.has(block)))
   }
 
+  // **Usable. No pace.** Just the same requests have a say in what's combined.
+  claim if result
+      and @is_combining
+      and wire.decode(packet) is some(message)
+      and message.body is :report(report)
+      and @roster.has_started
+      and @progress(report.laptop)?.standing is some(:receiving | :catching_up) {
+    @requests.adds(old @requests, report)
+  } else {
+    identical(@requests, old @requests)
+  }
+
   message = wire.decode(packet) else return false
   :report(report) = message.body else return false
   before = @roster.members.get(report.laptop) else return false
@@ -391,6 +403,14 @@ fn merge(edit wanted: BitSet, blocks: [u32]) {
   }
 
   for block in blocks { wanted.add(block) }
+}
+
+fn remove(edit wanted: BitSet, blocks: [u32]) {
+  claim every block: Int {
+    wanted.has(block) == ((old wanted).has(block) and not blocks.any(other => other == block))
+  }
+
+  for block in blocks { wanted.remove(block) }
 }
 
 // A late report still counts if no block has gone out since its poll. After that, it may ask for
@@ -434,7 +454,20 @@ export fn Sender.next(edit self, now: Duration) -> SenderStep {
       }
   }
 
-  // It ends only when it has sent them all, and leaves no request over for the next.
+  // **Usable.** Whoever asked for one of them is known to have the others. Nothing is combined with
+  // the choice off, or while catch-up is gaining nothing.
+  claim @is_combining == old @is_combining
+    and (@round != old @round or identical(@requests, old @requests))
+  claim if result is :send_combined(extents) {
+    @is_combining and @fruitless_rounds == 0 and every one in extents {
+      every other in extents {
+        one.block == other.block or @requests.allows(one.block, other.block)
+      }
+    }
+  }
+
+  // **One resend.** A round ends only when it has sent them all, and leaves no request over for the
+  // next.
   claim if @round != old @round {
     result is :send_poll(_) and @round == old @round + 1 and @next_block == 0 and every block: Int {
       not @wanted.has(block) and if (old @wanted).has(block) { block < old @next_block }
@@ -644,7 +677,7 @@ export fn Sender.next(edit self, now: Duration) -> SenderStep {
 
   group = @requests.group(extent.block, @wanted)
   if group.size == 1 { return :send_block(extent) }
-  for other in group[1..] { @wanted.remove(other) }
+  remove(edit @wanted, group[1..])
   :send_combined(extents_of(group, @lesson))
 }
 
@@ -704,6 +737,20 @@ export fn Sender.pack_block(self, block: u32, bytes: [u8]) -> List<u8> fails Bad
 
 // Returns the packet for a combined repair that `next` asked for, given each block's bytes.
 export fn Sender.pack_combined(self, blocks: [Block]) -> List<u8> fails BadCombination {
+  claim succeeds
+    == (can_combine(blocks.map(block => block.number), @lesson)
+      and every block in blocks { @lesson.extent(block.number)?.size == block.bytes.size })
+
+  // **Rebuilt.** A laptop reads from it this lesson's id, the blocks' numbers and their xor.
+  claim if succeeds {
+    wire.decode(result) is some(message)
+      and message.lesson_id == @lesson.id
+      and message.round == @round
+      and message.body is :repair(repair)
+      and repair.numbers == blocks.map(block => block.number)
+      and every at, byte in repair.bytes { byte == xor_at(blocks, at) }
+  }
+
   numbers = blocks.map(block => block.number)
   if not can_combine(numbers, @lesson) { fail :wrong_blocks }
   if not are_whole(blocks, @lesson) { fail :wrong_size }

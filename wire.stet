@@ -60,6 +60,11 @@ pub data Report {
     wanted[0] <= block and block - wanted[0] < report_span(can_rebuild)
   }
 
+// Whether a report speaks for this block, by naming it or a later one, or all that's missing.
+pub spec fn Report.covers(self, block: u32) -> Bool {
+  @wanted.size >= @missing or (@wanted.last() is some(last) and block <= last)
+}
+
 // A block's number, and its bytes.
 pub data Block { number: u32, bytes: [u8] }
 
@@ -123,9 +128,25 @@ pub fn encode(message: Message) -> List<u8> {
   out
 }
 
+spec fn spells_repair(bytes: [u8], repair: Repair) -> Bool {
+  bytes.size == block_size + 4 * repair.numbers.size
+    and bytes[..block_size] == repair.bytes
+    and every at, number in repair.numbers { bytes.be32(block_size + 4 * at) == number }
+}
+
 fn put_repair(edit out: List<u8>, repair: Repair) {
+  claim out.starts_with(old out) and spells_repair(out[old out.size..], repair)
+
   out.extend(repair.bytes)
-  for number in repair.numbers { out.put_be32(number) }
+  for done, number in repair.numbers {
+    invariant out.starts_with(old out + repair.bytes)
+      and out.size == old out.size + block_size + 4 * done
+    invariant every at in 0..done {
+      out.be32(old out.size + block_size + 4 * at) == repair.numbers[at]
+    }
+
+    out.put_be32(number)
+  }
 }
 
 spec fn poll_bytes(poll: Poll) -> List<u8> {
@@ -238,9 +259,20 @@ fn read_message(edit input: Cursor) -> Message? {
 }
 
 fn read_repair(edit input: Cursor) -> Repair {
+  claim every repair: Repair {
+    if spells_repair(old input.rest, repair) { succeeds and result == repair }
+  }
+
   bytes = input.bytes(block_size)
   var numbers = List<u32>()
-  while not input.is_at_end() { numbers.push(input.be32()) }
+  while not input.is_at_end() {
+    invariant block_size + 4 * numbers.size <= old input.rest.size
+      and input.rest == (old input.rest)[block_size + 4 * numbers.size..]
+    invariant every at, number in numbers { (old input.rest).be32(block_size + 4 * at) == number }
+
+    numbers.push(input.be32())
+  }
+
   Repair { numbers, bytes }
 }
 
