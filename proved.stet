@@ -129,11 +129,6 @@ pub fn is_rebuilt_wrongly(
   rebuilt = receiver.rebuild(packet, saved) else return false
   at = sent.find_where(block => block.number == rebuilt.block) else return true
   proof filtered_out(sent.map(block => block.number), at)
-  prove saved.size == sent.size - 1
-  prove every index, read in saved {
-    read == sent[if index < at { index } else { index + 1 }]
-  }
-
   proof all_but_one(sent, saved, at)
   rebuilt.bytes != sent[at].bytes
 }

@@ -45,11 +45,7 @@ pub spec fn xor_at(blocks: [Block], at: Int) -> u8 {
 pub fn mix(edit sum: [u8], blocks: [Block]) {
   claim every at, byte in sum { byte == (old sum)[at] ^ xor_at(blocks, at) }
 
-  for done, block in blocks {
-    invariant every at, byte in sum { byte == (old sum)[at] ^ xor_at(blocks[..done], at) }
-
-    mix_one(edit sum, block)
-  }
+  for block in blocks { mix_one(edit sum, block) }
 }
 
 fn mix_one(edit sum: [u8], block: Block) {

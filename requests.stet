@@ -105,19 +105,10 @@ pub fn Requests.group(self, first: u32, wanted: BitSet) -> List<u32> {
   var laptops = copy own.laptops, bound = own.known_below
   var next = Int(first) + 1
   while wanted.first_from(next) is some(block) {
-    invariant 1 <= blocks.size <= max_combined and blocks[0] == first
-    invariant every at in 1..blocks.size {
-      wanted.has(blocks[at]) and every before in 0..at { blocks[before] < blocks[at] }
-    }
-
     invariant every one in blocks {
       one < next and bound <= @bound(one) and every laptop: Int {
         if @has(laptop, one) { laptops.has(laptop) }
       }
-    }
-
-    invariant every one in blocks {
-      every other in blocks { one == other or @allows(one, other) }
     }
 
     next = block + 1

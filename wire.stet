@@ -138,15 +138,7 @@ fn put_repair(edit out: List<u8>, repair: Repair) {
   claim out.starts_with(old out) and spells_repair(out[old out.size..], repair)
 
   out.extend(repair.bytes)
-  for done, number in repair.numbers {
-    invariant out.starts_with(old out + repair.bytes)
-      and out.size == old out.size + block_size + 4 * done
-    invariant every at in 0..done {
-      out.be32(old out.size + block_size + 4 * at) == repair.numbers[at]
-    }
-
-    out.put_be32(number)
-  }
+  for number in repair.numbers { out.put_be32(number) }
 }
 
 spec fn poll_bytes(poll: Poll) -> List<u8> {
@@ -266,8 +258,6 @@ fn read_repair(edit input: Cursor) -> Repair {
   bytes = input.bytes(block_size)
   var numbers = List<u32>()
   while not input.is_at_end() {
-    invariant block_size + 4 * numbers.size <= old input.rest.size
-      and input.rest == (old input.rest)[block_size + 4 * numbers.size..]
     invariant every at, number in numbers { (old input.rest).be32(block_size + 4 * at) == number }
 
     numbers.push(input.be32())
