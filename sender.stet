@@ -457,7 +457,7 @@ export fn Sender.next(edit self, now: Duration) -> SenderStep {
   // **Usable.** Whoever asked for one of them is known to have the others. Nothing is combined with
   // the choice off, or while catch-up is gaining nothing.
   claim @is_combining == old @is_combining
-    and (@round != old @round or identical(@requests, old @requests))
+  claim identical(@requests, if @round == old @round { old @requests } else { Requests.new() })
   claim if result is :send_combined(extents) {
     @is_combining and @fruitless_rounds == 0 and every one in extents {
       every other in extents {
