@@ -3,12 +3,14 @@
 
 It works in rounds. The teacher broadcasts a poll, and the laptops ask for their earliest missing blocks, each leaving out what it has heard a neighbor ask for. Each block that was asked for then goes out once. Latecomers and persistent stragglers go on listening, and get a catch-up round when the others are done.
 
+With combining on, one repair can mend many laptops. A combined repair is the xor of up to twelve blocks that different laptops asked for, and each rebuilds its own from the others, which its program reads back. Each machine's program chooses this for itself, and any mix works: a laptop that has it off, or whose reads fail, is sent plain blocks when it asks.
+
 A slow access point needs no setting. A poll may wait in its queue, so the teacher repeats it until the first laptop answers, and only then starts timing the others' replies. The limit is 10 s for a poll to go out and an answer to come back. If the whole class is silent for longer, its laptops are taken to be switched off, and may be moved to catch-up. They still get the file.
 
 A laptop whose reports are steadily later than the others' needs no setting either. The class doesn't wait for it, but catch-up does, whenever nobody else is gaining blocks. With the default settings, it may be up to 8 s late, whatever laptops that gain nothing keep asking for. Those stay on the list, and are sent less and less until someone gains a block, so that their blocks can't crowd out another's.
 
 ## Try it
-hosts/c/ has a teacher's program and a laptop's, for Linux. This builds them, and sends this file to two laptops on one machine, one of which loses 40% of its packets.
+hosts/c/ has a teacher's program and a laptop's, for Linux, which both turn combining on. This builds them, and sends this file to two laptops on one machine, one of which loses 40% of its packets.
 
 ```sh
 stet release classcast.stet --lib c -o out
@@ -22,13 +24,15 @@ wait
 cmp README.md out/copy1
 ```
 
-In a classroom, use the network's broadcast address, such as 192.168.1.255, and give each laptop its own number, from 0. The teacher's last two arguments are the size of the class and the seconds to wait for everyone to join. It runs until they've all finished, and Ctrl-C stops it and lists those that haven't. The access point has to pass broadcasts between its clients, so turn off client isolation.
+In a classroom, use the network's broadcast address, such as 192.168.1.255, and give each laptop its own number, from 0. The teacher's last two arguments are the size of the class and the seconds to wait for everyone to join. It runs until they've all finished, and Ctrl-C stops it and lists those that haven't. Before its last line, it prints one such as "sent 3900 packets for 3572 blocks, 210 of them combined", which leaves out the polls. The access point has to pass broadcasts between its clients, so turn off client isolation.
 
 ## Limits
 - **Anyone on the network could forge a block or a confirmation.** Packets aren't signed or encrypted, so use it only where you trust everyone who can connect.
 - **A laptop keeps to the first lesson that it hears,** so to send another file, start the laptops again too. One that lacks blocks, has heard nothing from its teacher for 10 s, and hears another lesson announced, prints "another lesson is being sent; start again to receive it" once. It goes on waiting for its own.
 - **A restarted teacher remembers nobody.** Laptops that are still running carry on. Those that had finished and stopped are listed as never having joined, and the teacher's program then runs until Ctrl-C.
 - **A slightly weak laptop may slow the class.** One that loses under a quarter of the blocks, or drops out only briefly, may not be moved to catch-up. On clean air, that has cost the rest up to a third more time.
+- **Rebuilding trusts the laptop's disk.** If a saved block reads back with the right length and the wrong bytes, a block that's rebuilt from it is wrong too, and nothing notices.
+- **A laptop program that was built before combined repairs counts them as losses.** It still gets the file, but may slow the pace or be moved to catch-up. Building it again, unchanged, cures that.
 - **The lesson takes the access point for itself.** Behind a deep queue, the pace can climb far above the access point's speed, up to the fastest that you allow. The access point drops the excess, which costs the simulated lesson no time, but other traffic has to share its full queue.
 
 ## Call it
@@ -51,51 +55,70 @@ out/classcast.h documents each call. Names there begin with `classcast_`. Broadc
 | `Receiver_mark_saved`, `Receiver_missing` | Say that a piece is written, and see how many are left |
 | `Receiver_next` | Learn whether to send a report, wait or stop |
 
+Those calls leave combining off. To turn it on, a program makes its handle by another call, and does a little more.
+
+| With combining, it calls | To |
+|-|-|
+| `Sender_new_combining` | Begin as `Sender_new` does. `Sender_next` may then give `send_combined`, with a list of blocks to read |
+| `Sender_pack_combined` | Turn those blocks' bytes into one packet |
+| `Receiver_new_combining` | Join as `Receiver_new` does |
+| `Receiver_to_read` | After `Receiver_hear`, learn which saved blocks to read back for that packet, if any |
+| `Receiver_rebuild` | Turn those into the missing block, to write and mark as saved like any other piece |
+
+Free those lists with `drop_ExtentList`, and a rebuilt block with `drop_Rebuilt`. The memory that combining adds is for one round's requests at the teacher, which came to 1 or 2 MB for forty laptops, and doesn't grow with the lesson.
+
 Free each packet with `drop_U8List`, and the two handles with `drop_Sender` and `drop_Receiver`. An argument outside the range that the header gives aborts the program, unless the call is inside `classcast_TRY`. The packet format, which is at the top of wire.stet, allows 1,400 laptops and a file of 6 TB.
 
 ## How long it takes
 These are simulated times for 50 MB and forty laptops, on an access point that carries 1 MB a second. Separate downloads would take over 33 minutes.
 
-| Packets lost | 39 have it after | All 40 after |
-|-|-|-|
-| None | 66 s | 66 s |
-| 2% at each laptop | 97 s | 97 s |
-| The same, but 60% at one | 98 s | 192 s |
-| 30% at each laptop | 260 s | 260 s |
+| Packets lost | 39 have it after | All 40 after | 39, with combining | All 40, with combining |
+|-|-|-|-|-|
+| None | 66 s | 66 s | 66 s | 66 s |
+| 2% at each laptop | 97 s | 97 s | 68 s | 68 s |
+| The same, but 60% at one | 98 s | 192 s | 71 s | 186 s |
+| 10% at each laptop | 154 s | 154 s | 83 s | 83 s |
+| 30% at each laptop | 260 s | 260 s | 123 s | 123 s |
+
+With 10% lost, five laptops that can't rebuild make that 109 s. If none can, or the teacher has combining off, it takes about as long as without it.
 
 These are for 10 MB, on one that carries 125,000 bytes a second and queues 256 packets.
 
-| Packets lost | 39 have it after | All 40 after |
-|-|-|-|
-| None | 90 s | 90 s |
-| 2% at each laptop | 141 s | 141 s |
-| The same, but 50% at one | 145 s | 204 s |
-| The same, but one takes only a block every 30 ms | 145 s | 242 s |
+| Packets lost | 39 have it after | All 40 after | 39, with combining | All 40, with combining |
+|-|-|-|-|-|
+| None | 90 s | 90 s | 90 s | 90 s |
+| 2% at each laptop | 141 s | 141 s | 95 s | 95 s |
+| The same, but 50% at one | 145 s | 204 s | 101 s | 186 s |
+| The same, but one takes only a block every 30 ms | 145 s | 242 s | 103 s | 226 s |
+| 10% at each laptop | 210 s | 210 s | 107 s | 107 s |
 
 ## What's proved
 The proofs are about the library's Stet source. They stop at its calls, and say nothing of the C programs or the network. Those about time hold for clock readings within 10,000 years of zero. proved.stet has the ones that span many calls. The header from `stet release` lists each call's claims as proved. One from `stet build` calls them all unproved, since a build runs no proofs.
 
 - **Finished means confirmed.** The teacher lists a laptop as finished only on that laptop's report, for this lesson, that it lacks no block. A report gives the exact number of blocks that your program hasn't marked as saved. A poll says "finished" to just those who are listed so, and `Receiver_next` says it only after such a poll, and only with every block saved. A laptop that's wiped stays listed until its next report gets through.
-- **One resend.** A round sends each block exactly once that the laptops being served asked for in time, however many asked, and sends no other. A laptop's first report for a poll is in time until a block goes out, or its next report overtakes it.
-- **Catch-up doesn't set the pace.** A laptop that waits for catch-up adds no block to a round, and the losses that steer the pace are never its own. No laptop is catching up while another is still receiving with the class.
+- **One resend.** A round sends each block exactly once, plain or combined, that the laptops being served asked for in time, however many asked, and sends no other. A laptop's first report for a poll is in time until a block goes out, or its next report overtakes it.
+- **A rebuilt block is the teacher's.** If the blocks that your program reads back are the ones that the teacher's combined, a rebuilt block is the teacher's too, byte for byte, with its true length and place. A laptop with combining on rebuilds exactly when it lacks one of a sound repair's blocks, has marked the others as saved, and is given each of those at its true length. Rebuilding marks nothing as saved.
+- **Whoever asked can use it.** Two blocks that one laptop asked for in a round never share a packet. A block that it asked for is combined only if its report says that it can rebuild, and only with blocks that it had saved when it made that report. It says so only with combining on, and not from when it fails to rebuild a block until it next succeeds. A teacher with combining off combines nothing.
+- **Catch-up doesn't set the pace.** A laptop that waits for catch-up adds no block to a round, its reports have no say in what's combined, and the losses that steer the pace are never its own. No laptop is catching up while another is still receiving with the class.
 - **No round waits for good.** No wait is longer than a reply time, or a block's time at the slowest rate. If no more reports come, and your program wakes when it's told to, a block or a new round follows within 10 s and a reply time and a quarter, counted from the next call that's due. Only a report that's taken starts that time again, and each laptop gets one for each round.
 - **Nobody is forgotten.** A laptop stays in catch-up until it finishes. Once nobody is receiving with the class, it waits only while another catches up, and for at most 32 rounds at a time, and then each poll invites its requests. One that's switched off can't go on counting as receiving: each round calls on it or moves it up the line, and a third silence in a row moves it to catch-up. Those steps are proved, but the time that they add up to is only tested.
 - **Catch-up waits for a late laptop, and the class doesn't.** Once nobody is receiving with the class, a report that comes too late marks its laptop, and the next round awaits that one, or if it waits for catch-up, the round that lets it in. That round sends no block until the laptop is heard, someone reports a gain, or 10 s pass with no report, whatever laptops that gain nothing ask for. No round waits like that while a laptop is receiving. That these steps get it the whole file is only tested.
 - **A shared delay isn't held against anyone.** While a poll that calls on a laptop has no answer from anyone, the teacher judges nobody and keeps its pace, until 10 s pass with no report. A laptop that's being served is moved only on a third setback, or if it reports that it has lost blocks. One that answers has a setback only if it gained no block though some have gone out since its last report in an earlier round, or another laptop heard a third more, or another lacks over 128 blocks fewer.
-- **Quiet for a reason.** Each poll for its lesson gives a laptop in the class a turn within three quarters of a reply time, unless it has just acted on the same one or is listed as finished. When its turn comes to ask for blocks, it names the earliest gaps that the round and the packet have room for, except those that it heard a neighbor ask for in that round.
-- **Packets read back.** A packed block reads back with the lesson, the number and the bytes that it was given. So does every poll and report that the library sends.
-- **Pieces fit.** A piece is a missing block of this lesson, with the right size and offset, and each one that arrives is offered. A packet with a wrong checksum, or from another lesson, changes nothing. No incoming packet can make the library panic, short of running out of memory.
-- **The limit holds.** Between any two times, `Sender_next` gives out no more than the fastest rate allows, plus 4 ms' worth and one block, however your program calls it.
+- **Quiet for a reason.** Each poll for its lesson gives a laptop in the class a turn within three quarters of a reply time, unless it has just acted on the same one or is listed as finished. When its turn comes to ask for blocks, it names the earliest gaps that the round and the packet have room for, or keeps quiet if it heard neighbors ask for them all in that round. One that can't rebuild leaves out any that it heard them ask for.
+- **Packets read back.** A packed block reads back with the lesson, the number and the bytes that it was given. So does every poll and report that the library sends, and a combined repair with its blocks' numbers and their xor.
+- **Pieces fit.** A piece is a missing block of this lesson, with the right size and offset, and each one that arrives is offered. A packet with a wrong checksum, or from another lesson, changes nothing, and nor does a combined repair that names a block twice or one outside the lesson. A sound one counts as heard, even if it's of no use. No incoming packet can make the library panic, short of running out of memory.
+- **The limit holds.** Between any two times, `Sender_next` gives out no more than the fastest rate allows, plus 4 ms' worth and one block, however your program calls it. A combined repair counts as one full block.
 
 ## What's checked as it runs
 The ranges that the header gives for arguments, and that the counts of rounds and of a round's blocks don't overflow. The teacher also checks that each block that it's about to send is in the lesson.
 
 ## What's only tested
 - That everyone gets the file in the end, and how long that takes. That includes a laptop that's up to 8 s late, and one whose blocks share a full queue with those of laptops that gain nothing.
+- That blocks do get combined, in catch-up too, and that this keeps no laptop from finishing, even one that's quiet, late or can't rebuild. For that, catch-up goes plain while nobody gains.
 - Which laptop is typical, that one that's weak, far behind or gains nothing is moved and hardly delays the rest, and that a healthy one stays with the class on a slow access point.
 - That the laptops' turns are spread out, and that they do keep quiet for a neighbor.
 - That the pace finds the speed of an access point with a short queue.
 - That damage spoils the checksum, which has 32 bits and so misses about one in four billion badly damaged packets, and that packets are laid out as wire.stet says.
-- That the laptop program syncs the file that it wrote, renames it and syncs its folder before it confirms, that it gives notice of another lesson, and that the teacher's program stops if the lesson changes.
+- That the laptop program syncs the file that it wrote, renames it and syncs its folder before it confirms, that it gives notice of another lesson, that it carries on if its reads fail, and that the teacher's program stops if the lesson changes, and counts what it sent.
 
-tests/ has a simulated classroom, where packets are lost, damaged, repeated, queued and delayed, and laptops come late, answer late, sleep, restart and fail to save. In every lesson it measures the rate from the packets, checks each round's blocks against its requests, and checks each report and each "finished" against the laptop's disk. test/hosts.sh runs the C programs as forty laptops over UDP on one machine, and the library with 1,400 laptops and with a 5 GB file. test/meddling.sh changes the files in the middle of a lesson. test/syncing.sh watches the laptop program's syncs and makes them fail, but cuts no power. test/another_lesson.sh sends two lessons on one port. test/header.sh checks that a release's header has no unproved claim. None of it has been tried on a real access point.
+tests/ has a simulated classroom, where packets are lost, damaged, repeated, queued and delayed, and laptops come late, answer late, sleep, restart and fail to save or read, with combining off and on. In every lesson it measures the rate from the packets, checks each round's blocks against its requests, and checks each report and each "finished" against the laptop's disk. test/hosts.sh runs the C programs as forty laptops over UDP on one machine, and the library with 1,400 laptops and with a 5 GB file. test/combining.sh runs them with a tenth of the packets lost, and with reads that go wrong. test/meddling.sh changes the files in the middle of a lesson. test/syncing.sh watches the laptop program's syncs and makes them fail, but cuts no power. test/another_lesson.sh sends two lessons on one port. test/header.sh checks that a release's header has no unproved claim. None of it has been tried on a real access point.
