@@ -18,6 +18,9 @@ None.
 12. So long as saved blocks read back as they were written, a rebuilt block is the teacher's, byte for byte, or nothing is written.
 13. Two blocks that one laptop asked for in a round never share a packet.
 14. Combining never keeps a laptop from finishing, even if it has the choice off or its reads always fail, and even if the whole class is like that.
+15. A laptop never asks for a block that it has kept.
+16. A laptop that's started again keeps only blocks of the lesson that it hears, and only those that are still in its draft as it wrote them, even after a power cut.
+17. Being able to carry on costs a laptop that's never stopped at most a tenth more time.
 
 ## Other rules
 - The laptops in a catch-up round set that round's pace.
@@ -30,7 +33,7 @@ None.
 - A laptop is far behind if it lacks more blocks than the typical laptop does, by over half of what it may ask for in a round and by over 128. That isn't held against one that's catching up.
 - The typical laptop is the middle one of the three that each poll calls on, or the better of two. The losses of a laptop that's the last one receiving, while another waits, are measured against the best of those who wait, three of whom are called on in turn to report. If none does, its losses aren't judged.
 - Losses are counted in packets, so a sound combined repair counts as one block heard, even at a laptop that can't use it or has the choice off. Rounds of fewer than 128 packets aren't used to judge losses.
-- A laptop that reports more missing blocks than before has restarted, and is moved to catch-up at once, even if it had finished. Until that report gets through, the teacher still lists it as finished.
+- A laptop that reports more missing blocks than before has lost some, and is moved to catch-up at once, even if it had finished. Until that report gets through, the teacher still lists it as finished. One that carries on with all that it had is judged like any other, by what it missed meanwhile.
 - Catch-up begins when nobody is left receiving. Whoever is moved during it is let in again when it ends, or within 32 rounds.
 - A report is dropped if any block has gone out since the poll that it answers. The laptop asks again at a later poll.
 - Once nobody is receiving with the class, a dropped report marks its laptop as late. The next round waits for it, or the next in which it's let in if it waits for catch-up, and repeats the poll meanwhile. So does each round after that, for as long as it answers.
@@ -47,9 +50,14 @@ None.
 - Any laptop keeps quiet when neighbors have asked for all that it would. One that speaks and can rebuild names their gaps too, so that two of its own aren't combined.
 - A laptop that lacks more than it may ask for is taken to lack every block after the last that it names, so none of those is combined with one that it asked for.
 - A laptop that's moved to catch-up after it has asked in a round still gets that round's blocks, in packets that it can use.
-- The laptop program writes to FILE.part. It syncs that, renames it and syncs its folder, and only then confirms. If any of those fails, it says why and exits with 1. When it's the folder's sync that fails, the whole file is left as FILE. It starts over if it's restarted. With the whole file, it stops once the teacher lists it as finished, or after 10 s of silence.
-- The laptop program refuses a FILE that another run is receiving, and gives up without confirming if FILE.part is removed or replaced. It reads blocks back only to rebuild others, so it wouldn't notice another program writing into FILE.part, and the damage could spread to a rebuilt block.
-- The laptop program keeps to its first lesson. If it lacks blocks, has heard no poll, block or combined repair of that lesson for 10 s, and hears another announced, it says so on standard error, at most once in a run, and goes on waiting for its own.
+- The laptop program writes to FILE.part. It syncs that, renames it and syncs its folder, and only then confirms. If any of those fails, it says why and exits with 1. When it's the folder's sync that fails, the whole file is left as FILE. With the whole file, it stops once the teacher lists it as finished, or after 10 s of silence.
+- The laptop program refuses a FILE that another run is receiving, and gives up without confirming if FILE.part is removed or replaced. Once it has started, it reads blocks back only to rebuild others, so it wouldn't notice another program writing into FILE.part, and the damage could spread to a rebuilt block.
+- The laptop program notes each block, plain or rebuilt, in FILE.part.kept as soon as it has written it, so closing or killing it loses at most the block in hand. It syncs neither file until the draft is whole, so a power cut loses whatever the system hadn't yet written out.
+- When it starts, it reads back each block that's noted, and keeps those that are unchanged. It changes neither file until it hears a lesson announced. If that's another lesson, it drops them all and receives that one.
+- If it kept any blocks, it prints "carrying on with 2000 of 3572 blocks", with its own numbers, as soon as it hears the lesson announced, and once in a run. If it kept them all, it then puts the file in place, and asks for nothing.
+- It removes FILE.part.kept once the file is in place, so a later run receives the lesson afresh. It also does if the draft's sync fails, since blocks may then read back well and yet not be on the disk.
+- If it can't write FILE.part.kept, it says so on standard error, once in a run, and still receives the lesson.
+- In one run, the laptop program keeps to its first lesson. If it lacks blocks, has heard no poll, block or combined repair of that lesson for 10 s, and hears another announced, it says so on standard error, at most once in a run, and goes on waiting for its own.
 - A teacher that's restarted remembers nobody.
 - The teacher program takes the lesson's id from the file's contents, so a restart carries on with the laptops that are still running.
 - The teacher program stops with an error if the file's size has changed since it began, or a block that it's about to send has, plain or combined. To tell, it keeps 8 bytes of memory for each block.
