@@ -1,5 +1,7 @@
 // A lesson file, and how it's cut into blocks.
 
+import crc
+
 // A block and its header fit in one Wi-Fi frame, so losing a frame loses just one block.
 export const block_size = 1400
 
@@ -22,7 +24,7 @@ export fn Lesson.block_count(self) -> u32 {
 }
 
 // Returns none if the lesson has no such block.
-pub fn Lesson.extent(self, block: u32) -> Extent? {
+export fn Lesson.extent(self, block: u32) -> Extent? {
   claim (result is not none) == (block < @block_count())
 
   // The blocks cover the file, with no overlap, and none reaches past its end.
@@ -35,4 +37,13 @@ pub fn Lesson.extent(self, block: u32) -> Extent? {
   offset = Int(block) * block_size
   if offset >= @size { return none }
   Extent { block, offset, size: min(block_size, @size - offset) }
+}
+
+// Returns a checksum for a laptop to store when it writes a block. A later run may keep the block
+// if what it reads back has the same one. It's never 0, so a hole in a file is no block's receipt.
+export fn Lesson.receipt(self, block: u32, bytes: [u8]) -> u32 {
+  claim result != 0
+
+  label = concat([@id.be_bytes(), u64(@size).be_bytes(), block.be_bytes()])
+  max(crc.crc32c(crc.crc32c(0, label), bytes), 1)
 }
