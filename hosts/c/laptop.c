@@ -1,6 +1,9 @@
-// Receives the first lesson that it hears announced. FILE appears only once it's whole.
+// Receives the first lesson that it hears announced, carrying on from any of its blocks that earlier
+// runs left in the draft. FILE appears only once it's whole.
 #include "common.h"
+#include "record.h"
 
+#include <inttypes.h>
 #include <libgen.h>
 #include <limits.h>
 #include <sys/file.h>
@@ -32,8 +35,7 @@ static bool is_at(int file, const char *path) {
          opened.st_dev == named.st_dev && opened.st_ino == named.st_ino;
 }
 
-// Empties the draft only once it holds the lock, since another run may be writing to it, or may
-// have just put it in place.
+// Takes the draft's lock, since another run may be writing to it, or may have just put it in place.
 static int open_draft(const char *draft, const char *path) {
   int file = open(draft, O_RDWR | O_CREAT, 0666);
   if (file < 0) err(1, "can't create %s", draft);
@@ -41,8 +43,37 @@ static int open_draft(const char *draft, const char *path) {
   bool is_locked = flock(file, LOCK_EX | LOCK_NB) == 0;
   if (!is_locked && errno != EWOULDBLOCK) err(1, "can't lock %s", draft);
   if (!is_locked || !is_at(file, draft)) errx(1, "%s is already being received", path);
-  if (ftruncate(file, 0)) err(1, "can't empty %s", draft);
   return file;
+}
+
+// Waits for a lesson, makes the draft ready for it, and tells the receiver which blocks are kept.
+static classcast_Lesson join(classcast_Receiver *receiver, int number, Channel *channel, int file,
+                             const char *draft, Record *record) {
+  // Checking a large draft takes a while, so that's done before the teacher is waiting for a reply.
+  Kept kept = find_kept(record, file);
+  classcast_Lesson lesson = wait_for_lesson(channel);
+  uint32_t blocks = classcast_Lesson_block_count(&lesson);
+
+  bool is_carrying_on = kept.count > 0 && kept.lesson.id == lesson.id && kept.lesson.size == lesson.size;
+  if (is_carrying_on) {
+    printf("carrying on with %" PRIu32 " of %" PRIu32 " blocks\n", kept.count, blocks);
+    fflush(stdout);
+  } else {
+    remove_record(record);
+  }
+
+  // The size comes from the network, so see that the disk has room before using memory for it.
+  if (ftruncate(file, is_carrying_on ? lesson.size : 0)) err(1, "can't trim %s", draft);
+  if (lesson.size > 0) {
+    if ((errno = posix_fallocate(file, 0, lesson.size))) err(1, "no room for the lesson");
+    open_record(record, lesson);
+  }
+
+  classcast_Receiver_new_combining(&lesson, number, receiver);
+  for (uint32_t block = 0; is_carrying_on && block < blocks; block++)
+    if (kept.has[block]) classcast_Receiver_mark_saved(receiver, block);
+  free(kept.has);
+  return lesson;
 }
 
 static void write_piece(int file, classcast_Piece piece) {
@@ -80,19 +111,27 @@ static void sync_name(const char *path) {
 }
 
 // Puts the file's contents and name on the disk. Closing it gives up the lock, so that comes last.
-static void complete(int file, const char *draft, const char *path) {
-  if (fsync(file)) err(1, "can't save %s", path);
+static void complete(int file, const char *draft, const char *path, Record *record) {
+  if (fsync(file)) {
+    // The blocks may still read back from memory, and a later run's sync wouldn't write them again.
+    warn("can't save %s", path);
+    remove_record(record);
+    exit(1);
+  }
+
   if (!is_at(file, draft)) errx(1, "can't save %s: %s was removed or replaced", path, draft);
   if (rename(draft, path)) err(1, "can't save %s", path);
+  remove_record(record);
   sync_name(path);
   if (close(file)) err(1, "can't save %s", path);
 }
 
 // Marking the last block lets the laptop confirm, so the file has to be on the disk by then.
 static void save(classcast_Receiver *receiver, classcast_Piece piece, int file, const char *draft,
-                 const char *path) {
+                 const char *path, Record *record) {
   write_piece(file, piece);
-  if (classcast_Receiver_missing(receiver) == 1) complete(file, draft, path);
+  note_piece(record, piece);
+  if (classcast_Receiver_missing(receiver) == 1) complete(file, draft, path, record);
   classcast_Receiver_mark_saved(receiver, piece.block);
 }
 
@@ -107,14 +146,13 @@ int main(int argc, char **argv) {
   char draft[PATH_MAX];
   if (snprintf(draft, sizeof draft, "%s.part", path) >= PATH_MAX) errx(2, "FILE is too long");
   int file = open_draft(draft, path);
-
-  // The size comes from the network, so see that the disk has room before using memory for it.
-  classcast_Lesson lesson = wait_for_lesson(&channel);
-  if (lesson.size == 0) complete(file, draft, path);
-  else if ((errno = posix_fallocate(file, 0, lesson.size))) err(1, "no room for the lesson");
+  Record record = record_beside(draft);
 
   classcast_Receiver receiver;
-  classcast_Receiver_new_combining(&lesson, number, &receiver);
+  classcast_Lesson lesson = join(&receiver, number, &channel, file, draft, &record);
+
+  // The lesson is empty, or every block was kept. Either way, the first report will confirm it.
+  if (classcast_Receiver_missing(&receiver) == 0) complete(file, draft, path, &record);
 
   bool has_given_notice = false;
   for (classcast_Duration last_heard = now(), last_taught = last_heard;;) {
@@ -140,7 +178,7 @@ int main(int argc, char **argv) {
 
     classcast_PieceOrNone piece = classcast_Receiver_hear(&receiver, packet, last_heard);
     if (piece.is_some) {
-      save(&receiver, piece.value, file, draft, path);
+      save(&receiver, piece.value, file, draft, path, &record);
       continue;
     }
 
@@ -149,7 +187,7 @@ int main(int argc, char **argv) {
     classcast_Piece mended = {.block = rebuilt.value.block,
                               .offset = rebuilt.value.offset,
                               .bytes = {rebuilt.value.bytes.data, rebuilt.value.bytes.size}};
-    save(&receiver, mended, file, draft, path);
+    save(&receiver, mended, file, draft, path, &record);
     classcast_drop_Rebuilt(&rebuilt.value);
   }
 

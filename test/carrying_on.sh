@@ -1,0 +1,130 @@
+#!/bin/sh
+# Stops the laptop program and starts it again, in a lesson of four blocks whose packets are chosen
+# one by one.
+set -eu
+
+work=$(mktemp -d)
+trap 'wait; rm -rf "$work"' EXIT
+
+stet build --lib c classcast.stet -o "$work"
+for program in hosts/c/laptop test/prompter; do
+  cc -O2 -I"$work" $program.c "$work/libclasscast.a" -pthread -o "$work/$(basename $program)"
+done
+cd "$work"
+
+channel="127.255.255.255 ${PORT:-47450}"
+file=desk/copy
+
+fail() {
+  cat printed
+  echo "FAILED: $1"
+  kill $laptop 2>/dev/null
+  exit 1
+}
+
+# Takes the case's title, and where the lesson's bytes come from.
+begin() {
+  echo "$1"
+  rm -rf desk
+  mkdir desk
+  head -c 4300 "${2:-/dev/urandom}" >lesson
+}
+
+# Signals go to the id in "pid", so that `wait` returns only once the laptop has let go of its lock.
+start() {
+  timeout 60 sh -c 'echo $$ >pid; exec "$@"' - ./laptop $channel "$file" 0 >printed 2>&1 &
+  laptop=$!
+}
+
+# Takes the signal.
+stop() {
+  kill -"$1" "$(cat pid)"
+  if wait $laptop 2>/dev/null; then fail "the laptop had already finished"; fi
+}
+
+# Takes what the laptop should report, and then the packets to send it.
+prompt() {
+  expected=$1
+  shift
+  report=$(timeout 30 ./prompter $channel lesson "$@") || fail "the laptop never reported"
+  test "$report" = "$expected" || fail "expected '$expected', but it $report"
+}
+
+# Takes each line that this run should have printed so far.
+expect_printed() {
+  test "$(cat printed)" = "$(printf '%s\n' "$@")" || fail "it should have printed just: $*"
+}
+
+# Takes each line that the laptop should print before it says that the file is saved.
+expect_saved() {
+  prompt confirms
+  wait $laptop || fail "the laptop gave up"
+  expect_printed "$@" "saved $file"
+  cmp lesson "$file" || fail "the copy is spoiled"
+  test "$(ls -A desk)" = "$(basename "$file")" || fail "a file is left beside the copy"
+}
+
+# Leaves a laptop running that has only blocks 1 and 3.
+get_1_and_3() {
+  start
+  prompt "lacks 4, asks for 0 1 2 3" 1 3
+  prompt "lacks 2, asks for 0 2"
+}
+
+for bytes in /dev/urandom /dev/zero; do
+  begin "It's closed by Ctrl-C with two blocks from $bytes" $bytes
+  get_1_and_3
+  sleep 3
+  stop INT
+  expect_printed
+  start
+  prompt "lacks 2, asks for 0 2"
+  expect_printed "carrying on with 2 of 4 blocks"
+  prompt "lacks 2, asks for 0 2" 0 2
+  expect_saved "carrying on with 2 of 4 blocks"
+done
+
+begin "Its second run hears nothing, and its third rebuilds a block from one that it kept"
+get_1_and_3
+stop INT
+start
+sleep 3
+stop KILL
+expect_printed
+start
+prompt "lacks 2, asks for 0 2" 0+3
+sleep 3
+stop KILL
+expect_printed "carrying on with 2 of 4 blocks"
+start
+prompt "lacks 1, asks for 2" 2
+expect_saved "carrying on with 3 of 4 blocks"
+
+begin "It has nothing to carry on with, as it got no block, or had finished" /dev/zero
+start
+prompt "lacks 4, asks for 0 1 2 3"
+stop KILL
+for _ in 1 2; do
+  start
+  prompt "lacks 4, asks for 0 1 2 3" 0 1 2 3
+  expect_saved
+done
+
+begin "Its first run is for an empty lesson" /dev/null
+start
+expect_saved
+
+begin "It's started a second time while it's carrying on"
+get_1_and_3
+stop KILL
+start
+prompt "lacks 2, asks for 0 2"
+cp -r desk before
+status=0
+timeout 30 ./laptop $channel $file 0 >second 2>&1 || status=$?
+if [ $status != 1 ] || [ "$(cat second)" != "laptop: $file is already being received" ]; then
+  fail "the second run wasn't refused"
+fi
+diff -r before desk || fail "the second run changed a file"
+prompt "lacks 2, asks for 0 2" 0 2
+expect_saved "carrying on with 2 of 4 blocks"
