@@ -128,3 +128,60 @@ fi
 diff -r before desk || fail "the second run changed a file"
 prompt "lacks 2, asks for 0 2" 0 2
 expect_saved "carrying on with 2 of 4 blocks"
+
+# Takes a change to make between two runs, and the blocks that the second has to ask for.
+change_between_runs() {
+  begin "Between its runs: $1"
+  cp -r stopped/* .
+  (cd desk && eval "$1")
+  shift
+  start
+  prompt "lacks $#, asks for $*" "$@"
+  if [ $# = 4 ]; then expect_saved; else expect_saved "carrying on with $((4 - $#)) of 4 blocks"; fi
+}
+
+# Takes a file, an offset, a number of bytes, and where those come from.
+overwrite() { head -c "$3" "$4" | dd of="$1" bs=1 seek="$2" conv=notrunc status=none; }
+
+begin "It's killed with two blocks, for the changes below"
+get_1_and_3
+stop KILL
+mkdir stopped
+cp -r lesson desk stopped
+
+# A power cut may leave either file without some of what was written to it.
+change_between_runs "overwrite copy.part 2048 512 /dev/zero" 0 1 2
+change_between_runs "truncate -s 4299 copy.part" 0 2 3
+change_between_runs "truncate -s -1 copy.part.kept" 0 2 3
+change_between_runs "truncate -s 0 copy.part.kept" 0 1 2 3
+
+# Someone may have meddled, and the program that didn't carry on left no record.
+change_between_runs "cat ../lesson >>copy.part" 0 2
+change_between_runs "rm copy.part" 0 1 2 3
+change_between_runs "rm copy.part.kept" 0 1 2 3
+change_between_runs "overwrite copy.part.kept 0 32 /dev/urandom" 0 1 2 3
+
+# The teacher may have gone on to another lesson, even one that has some of the same blocks.
+change_between_runs "overwrite ../lesson 0 16 /dev/urandom" 0 1 2 3
+
+begin "The next lesson is empty"
+cp stopped/desk/* desk
+: >lesson
+start
+expect_saved
+
+begin "It's killed in the next lesson too, and carries on with that one"
+cp stopped/desk/* desk
+start
+prompt "lacks 4, asks for 0 1 2 3" 2
+prompt "lacks 3, asks for 0 1 3"
+stop KILL
+start
+prompt "lacks 3, asks for 0 1 3" 0 1 3
+expect_saved "carrying on with 1 of 4 blocks"
+
+begin "The draft's name is as long as a name can be, so there can be no record"
+file=desk/$(printf %0250d 0)
+start
+prompt "lacks 4, asks for 0 1 2 3" 0 1 2 3
+expect_saved "laptop: can't write $file.part.kept, so a later run may not carry on: File name too long"
