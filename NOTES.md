@@ -33,7 +33,7 @@ None.
 - A laptop is far behind if it lacks more blocks than the typical laptop does, by over half of what it may ask for in a round and by over 128. That isn't held against one that's catching up.
 - The typical laptop is the middle one of the three that each poll calls on, or the better of two. The losses of a laptop that's the last one receiving, while another waits, are measured against the best of those who wait, three of whom are called on in turn to report. If none does, its losses aren't judged.
 - Losses are counted in packets, so a sound combined repair counts as one block heard, even at a laptop that can't use it or has the choice off. Rounds of fewer than 128 packets aren't used to judge losses.
-- A laptop that reports more missing blocks than before has lost some, and is moved to catch-up at once, even if it had finished. Until that report gets through, the teacher still lists it as finished. One that carries on with all that it had is judged like any other, by what it missed meanwhile.
+- A laptop that reports more missing blocks than before has lost some, and is moved to catch-up at once, even if it had finished. Until that report gets through, the teacher still lists it as finished. One that carries on with all that it had is judged like any other, but counts the packets from before its restart as lost, so restarts in three rounds running may move it.
 - Catch-up begins when nobody is left receiving. Whoever is moved during it is let in again when it ends, or within 32 rounds.
 - A report is dropped if any block has gone out since the poll that it answers. The laptop asks again at a later poll.
 - Once nobody is receiving with the class, a dropped report marks its laptop as late. The next round waits for it, or the next in which it's let in if it waits for catch-up, and repeats the poll meanwhile. So does each round after that, for as long as it answers.

@@ -156,6 +156,36 @@ proof fn all_but_one(sent: [Block], saved: [Block], gap: Int) {
   }
 }
 
+// Anything that a C program can do to a Receiver.
+pub type LaptopEvent =
+  | packet(List<u8>, Duration)
+  | rebuild(List<u8>, List<Block>)
+  | saved(u32)
+  | next(Duration)
+
+// **Kept.** Once a block is marked as saved, as each kept one is when a run begins, nothing makes
+// the laptop ask for it. Returns true if a report did.
+pub fn asks_for_kept(edit receiver: Receiver, kept: u32, events: [LaptopEvent]) -> Bool {
+  claim not result
+
+  receiver.mark_saved(kept)
+  for event in events {
+    invariant not receiver.lacks(kept)
+
+    match event {
+      :packet(packet, now) => _ = receiver.hear(packet, now)
+      :rebuild(packet, saved) => _ = receiver.rebuild(packet, saved)
+      :saved(block) => _ = receiver.mark_saved(block)
+      :next(now) => if receiver.next(now) is :send(packet) {
+        some(:report(report)) = wire.decode(packet)?.body else return true
+        if report.wanted.has(kept) { return true }
+      }
+    }
+  }
+
+  false
+}
+
 // **Never forgotten.** No round waits for good. From any state, if no more reports come, a caller
 // that wakes when it's told to is given a block or a new round within 10 s and a reply time and a
 // quarter. Returns the time of that.

@@ -144,3 +144,15 @@ test "any one of twelve blocks is rebuilt as it was sent" {
   expect receiver.rebuild(sender.pack_combined(sent), saved)?.bytes == contents[gap]
   expect not is_rebuilt_wrongly(sender, sent, edit receiver, saved)
 }
+
+test "a laptop that carries on asks for the blocks on each side of one that it kept" {
+  var sender = started(), receiver = Receiver.new_combining(hundred_blocks, 0)
+  _ = wait_out_silence(edit sender, sender.due)
+  :send_poll(poll) = sender.next(sender.due + 1h) else panic("there's nothing to send but a poll")
+  heard = LaptopEvent.packet(poll, 0s)
+  expect not asks_for_kept(edit receiver, 1, [heard, :next(1s)])
+
+  _ = receiver.hear(poll, 2s)
+  :send(packet) = receiver.next(3s) else panic("it has gaps")
+  expect wire.decode(packet)?.body is some(:report(asked)) and asked.wanted[..2] == [0, 2]
+}

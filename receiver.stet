@@ -45,6 +45,8 @@ pub type Receiver {
   // **Confirmed.** It never takes itself to be finished while it lacks a block.
   claim @state is not :finished or @gaps.count == 0
 
+pub spec fn Receiver.lacks(self, block: u32) -> Bool { @gaps.has(block) }
+
 // Starts with no blocks. It takes about a byte of memory for each one in the lesson.
 export fn Receiver.new(lesson: Lesson, laptop: Laptop) -> Receiver {
   claim result.lesson == lesson and result.laptop == laptop
@@ -376,6 +378,13 @@ export fn Receiver.next(edit self, now: Duration) -> ReceiverStep {
       and message.body is :report(report)
       and report.laptop == @laptop
       and report.missing == @gaps.is_saved.count(is_saved => not is_saved)
+  }
+
+  // **Kept.** It asks only for blocks that it lacks.
+  claim if result is :send(packet) and wire.decode(packet)?.body is some(:report(report)) {
+    every block: u32 {
+      if report.wanted.has(block) { @gaps.has(block) }
+    }
   }
 
   // When its turn comes, it sends exactly its reply, if it has one, and otherwise it sends nothing.

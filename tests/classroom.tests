@@ -57,6 +57,26 @@ test "a laptop that restarts with nothing gets the file again" {
   expect_all_finish(edit room, 3)
 }
 
+test "nothing that a laptop had is sent again when it carries on, and one restart doesn't move it" {
+  choice = off_and_on()
+  restarts: List<Duration> = each([1500ms], [1200ms, 1900ms, 2600ms, 3300ms])
+  class = desks(each(0, 2), 0.0) + [Desk { restarts }]
+  var room = Room.new(2000 * 1400, class, Air { bytes_per_second: 4_000_000 }, choice: choice)
+  expect_all_finish(edit room, class.size)
+  expect room.now > restarts[restarts.size - 1] and room.blocks_sent == 2000
+
+  // A restart loses its count of the round's packets, so beside classmates, each is a setback.
+  expect room.moved.is_empty() == (restarts.size == 1 or class.size == 1)
+}
+
+test "laptops that lose packets, and are off for a while before they carry on, all finish" {
+  choice = off_and_on()
+  back_at = each(2100ms, 3s, 30s)
+  stopped = Desk { loss: 0.1, closed: (2s, back_at), restarts: [back_at] }
+  var room = Room.new(2 * megabyte, desks(5, 0.1) + List.filled(3, stopped), choice: choice)
+  expect_all_finish(edit room, 8)
+}
+
 test "replies that take longer than the reply time still get the lesson through" {
   choice = off_and_on()
   var room = Room.new(megabyte, desks(5, 0.05), Air { delay: each(60ms, 400ms) }, choice: choice)

@@ -23,6 +23,7 @@ pub data Desk {
   opens_at: Duration = 0s,
   closed: (Duration, Duration) = (0s, 0s),  // It's asleep from the first time to the second.
   wiped_at: Duration? = none,               // It restarts, with an empty file.
+  restarts: List<Duration> = [],            // It restarts, and carries on with what's on its disk.
   broken: (Duration, Duration) = (0s, 0s),  // It saves nothing from the first time to the second.
   bad_blocks: List<u32>? = none,            // Or it's only these blocks that it can't save then.
   hears_blocks: Bool = true,
@@ -204,6 +205,11 @@ fn Room.run_laptop(edit self, laptop: Int) {
       ..fresh_machine(machine.desk, @lesson, laptop, @choice),
       finished_at: machine.finished_at,
     }
+  }
+
+  if machine.desk.restarts.has(@now) {
+    machine.receiver = fresh_machine(machine.desk, @lesson, laptop, @choice).receiver
+    for offset in machine.written { expect machine.receiver.mark_saved(u32(offset / 1400)) }
   }
 
   if not machine.desk.is_awake(@now) { return }
