@@ -26,10 +26,13 @@ cmp README.md out/copy1
 
 In a classroom, use the network's broadcast address, such as 192.168.1.255, and give each laptop its own number, from 0. The teacher's last two arguments are the size of the class and the seconds to wait for everyone to join. It runs until they've all finished, and Ctrl-C stops it and lists those that haven't. Before its last line, it prints one such as "sent 3900 packets for 3572 blocks, 210 of them combined", which leaves out the polls. The access point has to pass broadcasts between its clients, so turn off client isolation.
 
+If a laptop's program is closed or killed, or its battery runs out, start it again with the same arguments, and it carries on from the blocks that it has. When it hears the lesson, it prints a line such as "carrying on with 2000 of 3572 blocks", and asks only for the rest. That works any number of times, and after the teacher's program is restarted too. Until the file is whole, the blocks are in FILE.part, and FILE.part.kept has 4 bytes for each. Both are gone once it prints "saved", so a later run receives the lesson afresh.
+
 ## Limits
 - **Anyone on the network could forge a block or a confirmation.** Packets aren't signed or encrypted, so use it only where you trust everyone who can connect.
-- **A laptop keeps to the first lesson that it hears,** so to send another file, start the laptops again too. One that lacks blocks, has heard nothing from its teacher for 10 s, and hears another lesson announced, prints "another lesson is being sent; start again to receive it" once. It goes on waiting for its own.
+- **A laptop keeps to the first lesson that it hears,** so to send another file, start the laptops again too. They then drop any blocks of the earlier one. One that lacks blocks, has heard nothing from its teacher for 10 s, and hears another lesson announced, prints "another lesson is being sent; start again to receive it" once. It goes on waiting for its own.
 - **A restarted teacher remembers nobody.** Laptops that are still running carry on. Those that had finished and stopped are listed as never having joined, and the teacher's program then runs until Ctrl-C.
+- **A power cut loses the latest blocks,** which the system hadn't yet written to the disk. On Linux that's usually up to half a minute's worth. The laptop finds which they are by reading its draft back when it starts, and asks for them again.
 - **A slightly weak laptop may slow the class.** One that loses under a quarter of the blocks, or drops out only briefly, may not be moved to catch-up. On clean air, that has cost the rest up to a third more time.
 - **Rebuilding trusts the laptop's disk.** If a saved block reads back with the right length and the wrong bytes, a block that's rebuilt from it is wrong too, and nothing notices.
 - **A laptop program that was built before combined repairs counts them as losses.** It still gets the file, but may slow the pace or be moved to catch-up. Building it again, unchanged, cures that.
@@ -54,6 +57,7 @@ out/classcast.h documents each call. Names there begin with `classcast_`. Broadc
 | `Receiver_hear` | Pass on a packet, and get any piece that it should write |
 | `Receiver_mark_saved`, `Receiver_missing` | Say that a piece is written, and see how many are left |
 | `Receiver_next` | Learn whether to send a report, wait or stop |
+| `Lesson_receipt`, `Lesson_extent` | Carry on in a later run: store each block's receipt, and mark as saved those that read back to theirs, as record.h and laptop.c do |
 
 Those calls leave combining off. To turn it on, a program makes its handle by another call, and does a little more.
 
@@ -105,6 +109,7 @@ The proofs are about the library's Stet source. They stop at its calls, and say 
 - **Catch-up waits for a late laptop, and the class doesn't.** Once nobody is receiving with the class, a report that comes too late marks its laptop, and the next round awaits that one, or if it waits for catch-up, the round that lets it in. That round sends no block until the laptop is heard, someone reports a gain, or 10 s pass with no report, whatever laptops that gain nothing ask for. No round waits like that while a laptop is receiving. That these steps get it the whole file is only tested.
 - **A shared delay isn't held against anyone.** While a poll that calls on a laptop has no answer from anyone, the teacher judges nobody and keeps its pace, until 10 s pass with no report. A laptop that's being served is moved only on a third setback, or if it reports that it has lost blocks. One that answers has a setback only if it gained no block though some have gone out since its last report in an earlier round, or another laptop heard a third more, or another lacks over 128 blocks fewer.
 - **Quiet for a reason.** Each poll for its lesson gives a laptop in the class a turn within three quarters of a reply time, unless it has just acted on the same one or is listed as finished. When its turn comes to ask for blocks, it names the earliest gaps that the round and the packet have room for, or keeps quiet if it heard neighbors ask for them all in that round. One that can't rebuild leaves out any that it heard them ask for.
+- **Kept blocks aren't asked for.** Once your program has marked a block as saved, no report from that `Receiver` asks for it. Finding which blocks an earlier run left is only tested.
 - **Packets read back.** A packed block reads back with the lesson, the number and the bytes that it was given. So does every poll and report that the library sends, and a combined repair with its blocks' numbers and their xor.
 - **Pieces fit.** A piece is a missing block of this lesson, with the right size and offset, and each one that arrives is offered. A packet with a wrong checksum, or from another lesson, changes nothing, and nor does a combined repair that names a block twice or one outside the lesson. A sound one counts as heard, even if it's of no use. No incoming packet can make the library panic, short of running out of memory.
 - **The limit holds.** Between any two times, `Sender_next` gives out no more than the fastest rate allows, plus 4 ms' worth and one block, however your program calls it. A combined repair counts as one full block.
@@ -120,5 +125,6 @@ The ranges that the header gives for arguments, and that the counts of rounds an
 - That the pace finds the speed of an access point with a short queue.
 - That damage spoils the checksum, which has 32 bits and so misses about one in four billion badly damaged packets, and that packets are laid out as wire.stet says.
 - That the laptop program syncs the file that it wrote, renames it and syncs its folder before it confirms, that it gives notice of another lesson, that it carries on if its reads fail, and that the teacher's program stops if the lesson changes, and counts what it sent.
+- That the laptop program carries on with every block that it had, and with none that's damaged or from another lesson. A receipt is a checksum of 32 bits too. What this costs a laptop that's never stopped was measured by hand: no time for one laptop, and up to 4% for forty that share a machine.
 
-tests/ has a simulated classroom, where packets are lost, damaged, repeated, queued and delayed, and laptops come late, answer late, sleep, restart and fail to save or read, with combining off and on. In every lesson it measures the rate from the packets, checks each round's blocks against its requests, and checks each report and each "finished" against the laptop's disk. test/hosts.sh runs the C programs as forty laptops over UDP on one machine, and the library with 1,400 laptops and with a 5 GB file. test/combining.sh runs them with a tenth of the packets lost, and with reads that go wrong. test/meddling.sh changes the files in the middle of a lesson. test/syncing.sh watches the laptop program's syncs and makes them fail, but cuts no power. test/another_lesson.sh sends two lessons on one port. test/header.sh checks that a release's header has no unproved claim. None of it has been tried on a real access point.
+tests/ has a simulated classroom, where packets are lost, damaged, repeated, queued and delayed, and laptops come late, answer late, sleep, restart with or without their blocks, and fail to save or read, with combining off and on. In every lesson it measures the rate from the packets, checks each round's blocks against its requests, and checks each report and each "finished" against the laptop's disk. test/hosts.sh runs the C programs as forty laptops over UDP on one machine, and the library with 1,400 laptops and with a 5 GB file. test/combining.sh runs them with a tenth of the packets lost, and with reads that go wrong. test/meddling.sh changes the files in the middle of a lesson. test/carrying_on.sh stops a laptop between chosen packets, and damages its files as a power cut might. test/restarts.sh kills laptops in whole lessons. test/syncing.sh watches the laptop program's syncs and makes them fail, but cuts no power. test/another_lesson.sh sends two lessons on one port. test/header.sh checks that a release's header has no unproved claim. None of it has been tried on a real access point.
