@@ -99,19 +99,22 @@ These are for 10 MB, on one that carries 125,000 bytes a second and queues 256 p
 ## What's proved
 The proofs are about the library's Stet source. They stop at its calls, and say nothing of the C programs or the network. Those about time hold for clock readings within 10,000 years of zero. proved.stet has the ones that span many calls. The header from `stet release` lists each call's claims as proved. One from `stet build` calls them all unproved, since a build runs no proofs.
 
+The rules about catch-up are proved a step at a time. That those steps get a laptop the whole file, and how long that takes, is only tested. A laptop is *being served* while it's receiving with the class or catching up. A *reply time* is 200 ms by default.
+
 - **Finished means confirmed.** The teacher lists a laptop as finished only on that laptop's report, for this lesson, that it lacks no block. A report gives the exact number of blocks that your program hasn't marked as saved. A poll says "finished" to just those who are listed so, and `Receiver_next` says it only after such a poll, and only with every block saved. A laptop that's wiped stays listed until its next report gets through.
 - **One resend.** A round sends each block exactly once, plain or combined, that the laptops being served asked for in time, however many asked, and sends no other. A laptop's first report for a poll is in time until a block goes out, or its next report overtakes it.
 - **A rebuilt block is the teacher's.** If the blocks that your program reads back are the ones that the teacher's combined, a rebuilt block is the teacher's too, byte for byte, with its true length and place. A laptop with combining on rebuilds exactly when it lacks one of a sound repair's blocks, has marked the others as saved, and is given each of those at its true length. Rebuilding marks nothing as saved.
-- **Whoever asked can use it.** Two blocks that one laptop asked for in a round never share a packet. A block that it asked for is combined only if its report says that it can rebuild, and only with blocks that it had saved when it made that report. It says so only with combining on, and not from when it fails to rebuild a block until it next succeeds. A teacher with combining off combines nothing.
-- **Catch-up doesn't set the pace.** A laptop that waits for catch-up adds no block to a round, its reports have no say in what's combined, and the losses that steer the pace are never its own. No laptop is catching up while another is still receiving with the class.
-- **No round waits for good.** No wait is longer than a reply time, or a block's time at the slowest rate. If no more reports come, and your program wakes when it's told to, a block or a new round follows within 10 s and a reply time and a quarter, counted from the next call that's due. Only a report that's taken starts that time again, and each laptop gets one for each round.
-- **Nobody is forgotten.** A laptop stays in catch-up until it finishes. Once nobody is receiving with the class, it waits only while another catches up, and for at most 32 rounds at a time, and then each poll invites its requests. One that's switched off can't go on counting as receiving: each round calls on it or moves it up the line, and a third silence in a row moves it to catch-up. Those steps are proved, but the time that they add up to is only tested.
-- **Catch-up waits for a late laptop, and the class doesn't.** Once nobody is receiving with the class, a report that comes too late marks its laptop, and the next round awaits that one, or if it waits for catch-up, the round that lets it in. That round sends no block until the laptop is heard, someone reports a gain, or 10 s pass with no report, whatever laptops that gain nothing ask for. No round waits like that while a laptop is receiving. That these steps get it the whole file is only tested.
-- **A shared delay isn't held against anyone.** While a poll that calls on a laptop has no answer from anyone, the teacher judges nobody and keeps its pace, until 10 s pass with no report. A laptop that's being served is moved only on a third setback, or if it reports that it has lost blocks. One that answers has a setback only if it gained no block though some have gone out since its last report in an earlier round, or another laptop heard a third more, or another lacks over 128 blocks fewer.
-- **Quiet for a reason.** Each poll for its lesson gives a laptop in the class a turn within three quarters of a reply time, unless it has just acted on the same one or is listed as finished. When its turn comes to ask for blocks, it names the earliest gaps that the round and the packet have room for, or keeps quiet if it heard neighbors ask for them all in that round. One that can't rebuild leaves out any that it heard them ask for.
+- **Whoever asked can use it.** Two blocks that one laptop asked for in a round never share a packet. A block that it asked for is combined only with blocks that its report shows it to have, and only if that report says that it can rebuild. It says so only with combining on, and a failed rebuild stops it from saying so until one succeeds. A teacher with combining off combines nothing.
+- **A laptop that waits for catch-up doesn't set the pace.** It adds no block to a round, has no say in what's combined, and its losses don't steer the pace. Nobody catches up while a laptop is still receiving with the class. Those who are being served do set the pace, however slow they are. That a weak one gets moved is only tested.
+- **No round waits for good.** The teacher is never told to wait longer than a reply time, or a block's time at the slowest rate. If no more reports come, and your program wakes when it's told to, a block or a new round follows within 10 s plus 1.25 reply times of the next call that's due. Only a report that the teacher takes starts that time again, and it takes at most one from each laptop for each round.
+- **Nobody is forgotten.** A laptop stays in catch-up until it finishes. Once nobody is receiving with the class, it waits only while another catches up, and is let in within 32 rounds. Each poll then invites its requests, though setbacks may send it back to wait again. One that's switched off can't go on counting as receiving: each round calls on it or brings its turn nearer, and a third silence in a row moves it to catch-up.
+- **Catch-up waits for a late laptop, and the class doesn't.** Once nobody is receiving with the class, a laptop whose report comes too late is awaited in the next round that serves it. That round sends no block until the laptop is heard, someone reports a gain, or 10 s pass with no report. No round waits like that while a laptop is receiving with the class.
+- **A shared delay isn't held against anyone.** While a poll that calls on a laptop has no answer from anyone, the teacher judges nobody and keeps its pace, until 10 s pass with no report.
+- **One bad round doesn't move a laptop.** One that's being served is moved only on a third setback, or if it reports that it has lost blocks. One that answers can have a setback in just three ways: another laptop heard a third more, another lacks over 128 blocks fewer, or blocks have gone out and it's judged to have gained none. That this last judgment is right is only tested.
+- **Quiet for a reason.** Each poll for its lesson gives a laptop in the class a turn within three quarters of a reply time, unless it has just acted on the same one or is listed as finished. When its turn comes to ask for blocks, it names the earliest gaps that the round and the packet have room for. It leaves one of those out, or keeps quiet, only if it heard neighbors ask for them in that round. That it does keep quiet for a neighbor is only tested.
 - **Kept blocks aren't asked for.** Once your program has marked a block as saved, no report from that `Receiver` asks for it. Finding which blocks an earlier run left is only tested.
 - **Packets read back.** A packed block reads back with the lesson, the number and the bytes that it was given. So does every poll and report that the library sends, and a combined repair with its blocks' numbers and their xor.
-- **Pieces fit.** A piece is a missing block of this lesson, with the right size and offset, and each one that arrives is offered. A packet with a wrong checksum, or from another lesson, changes nothing, and nor does a combined repair that names a block twice or one outside the lesson. A sound one counts as heard, even if it's of no use. No incoming packet can make the library panic, short of running out of memory.
+- **Pieces fit.** A piece is a missing block of this lesson, with the right size and offset, and each one that arrives is offered. A packet with a wrong checksum, or from another lesson, changes nothing, and nor does a combined repair that names a block twice or one outside the lesson. A sound one counts as heard, even if it's of no use. No packet can make the call that takes it panic, short of running out of memory.
 - **The limit holds.** Between any two times, `Sender_next` gives out no more than the fastest rate allows, plus 4 ms' worth and one block, however your program calls it. A combined repair counts as one full block.
 
 ## What's checked as it runs
