@@ -32,3 +32,36 @@ Each of these was tried. Most are described in README.md or NOTES.md, but could 
 
 ### What's called proved
 All 232 claims still prove with two slips planted: one blames a laptop for gaining nothing even when it gained, and the other makes a laptop ignore its neighbors' requests. README.md called both of those proved, and now doesn't.
+
+## 2027-01-09, second review, at 751977c
+The code is unchanged since the review above, so its findings stand, and I looked elsewhere. I ran the release library from C in about 1,700 lessons, in a simulator of my own that gives README.md's 68, 83, 95 and 107 s. They had up to 1,400 laptops, other pacings, reordered packets, losses in bursts, full socket buffers, laptops that can't hear each other, two laptops with one number, and two teachers. None gave a wrongly rebuilt block or a panic. In the 1,500 that were random, every laptop that stayed on got the file.
+
+I also ran the C programs over UDP, in the ways below. Programs built before combined repairs, at 7373659, work with today's in either role, and the copies were exact. I didn't try a full disk, a real power cut or a real access point.
+
+### Bugs, worst first
+1. **A laptop that's started with its standard streams closed spoils its copy, and confirms it.**
+   - Input: a lesson of 5 MB, and `laptop ADDRESS PORT copy 0 <&- >&- 2>&- &`, as a script might start it in the background. Kill it after 5 s, and start it again the same way.
+   - Right answer: an exact copy, or a refusal to start. The ticket says that a laptop carries on with the same arguments, and nothing but the program itself touched the draft.
+   - What it did: the copy's first 36 bytes were **"carrying on with 826 of 3572 blocks"** and a newline. Both programs exited with 0, and the teacher printed "1 of 1 laptops finished".
+   - It needs no restart of the laptop. With just `>&- 2>&-`, stop the teacher after 3 s, send another lesson for 13 s, and then send the first again. The copy then began with "another lesson is being sent; start again to receive it", and was listed as finished.
+2. **Short dropouts that the whole class shares make the lesson take three to seven times as long as steady loss does.**
+   - Input: 50 MB, forty laptops that each lose 2%, combining on, `default_pacing()`, and an access point with 1 MB a second and a queue of 64. Every packet is lost for part of each few seconds, whatever the pace, as with interference.
+   - Right answer: about the time that the same share of steady loss takes. NOTES.md says that steady radio loss doesn't slow the pace, and these losses don't depend on the pace either. The last column is the same lesson with `slowest` and `first` at 900,000, which shows what the air can carry.
+   - What it did: the pace stayed far below the access point's speed. No laptop was moved in the runs with regular dropouts, and the copies were whole.
+
+     | Dropouts | It took | Same share lost steadily | With the pace held up |
+     |-|-|-|-|
+     | 0.4 s in every 4 s | **253 s** | 83 s | 74 s |
+     | 1 s in every 3 s | **502 s** | 133 s | 103 s |
+     | 0.8 s in every 2 s | **1,021 to 1,112 s** | 147 s | 119 s |
+
+   - They needn't be regular. With the second row's dropouts and gaps each varied at random by up to half, ten seeds took 195 to 757 s. Some rhythms cost little: 1 s in every 10 s took 77 s.
+   - The C programs do it too. With 20 MB, five laptops and sends dropped by the clock, the first two rows took 75 s and 205 s, against 29 s and 37 s for steady loss. The third was no worse than steady loss there.
+
+### For the owner to decide
+Each of these was tried.
+- **Should the teacher's program notice that its lesson was saved over?** I renamed a new file onto the lesson's name during a run, as many editors do. The laptop got the old version, and was listed as finished without a word. test/meddling.sh covers this, but README.md says only that the program "stops if the lesson changes".
+- **Should a second teacher's program for the same lesson be refused?** I started one 3 s after the first. All six copies were exact, but the second was still running when I stopped it after a minute, and listed all six as lacking about 400 blocks.
+- **Should a FILE that's a folder be refused at the start?** The laptop received the whole lesson, and only then stopped with "Is a directory". The teacher went on waiting for it.
+- **Should two slow laptops be able to hold up the latecomers?** SPEC.md speaks only of one. With two that take a block every 10 ms, and 38 healthy ones that were 15 s late, the healthy ones needed up to 392 s for 50 MB. Whoever fixes bug 1 of the first review should try this too.
+- **Should a rebuilt block be checked?** One flipped bit in one read gave a copy with a wrong byte, which was "saved" and listed as finished. README.md warns of this under "Rebuilding trusts the laptop's disk".
