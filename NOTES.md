@@ -21,6 +21,7 @@ None.
 15. A laptop never asks for a block that it has kept.
 16. A laptop that's started again keeps only blocks of the lesson that it hears, and only those that are still in its draft as it wrote them, even after a power cut.
 17. Being able to carry on costs a laptop that's never stopped at most a tenth more time.
+18. Nothing that a program prints ever gets into a copy.
 
 ## Other rules
 - The laptops in a catch-up round set that round's pace.
@@ -58,6 +59,7 @@ None.
 - It removes FILE.part.kept once the file is in place, so a later run receives the lesson afresh. It also does if the draft's sync fails, since blocks may then read back well and yet not be on the disk.
 - If it can't write FILE.part.kept, it says so on standard error, once in a run, and still receives the lesson.
 - In one run, the laptop program keeps to its first lesson. If it lacks blocks, has heard no poll, block or combined repair of that lesson for 10 s, and hears another announced, it says so on standard error, at most once in a run, and goes on waiting for its own.
+- Both programs work as usual with any of their standard streams closed, and lose what they would have printed there. So does the laptop program if a stream leads to FILE.part.
 - A teacher that's restarted remembers nobody.
 - The teacher program takes the lesson's id from the file's contents, so a restart carries on with the laptops that are still running.
 - The teacher program stops with an error if the file's size has changed since it began, or a block that it's about to send has, plain or combined. To tell, it keeps 8 bytes of memory for each block.

@@ -1,4 +1,5 @@
-// The socket, the clock and the argument checks that teacher.c and laptop.c share. For Linux.
+// The socket, the clock, the standard streams and the argument checks that teacher.c and laptop.c
+// share. For Linux.
 #pragma once
 #define _FILE_OFFSET_BITS 64
 
@@ -21,6 +22,19 @@ static classcast_Duration now(void) {
   struct timespec time;
   clock_gettime(CLOCK_MONOTONIC, &time);
   return (int64_t)time.tv_sec * SECOND + time.tv_nsec / 1000;
+}
+
+// Throws away whatever is printed to a standard stream from now on.
+static void discard_stream(int stream) {
+  int null = open("/dev/null", O_RDWR);
+  if (null < 0 || dup2(null, stream) < 0) err(1, "can't open /dev/null");
+  if (null != stream) close(null);
+}
+
+// Call this first. Otherwise a file could be given a closed stream's number, and be printed into.
+static void fill_closed_streams(void) {
+  for (int stream = STDIN_FILENO; stream <= STDERR_FILENO; stream++)
+    if (fcntl(stream, F_GETFD) < 0) discard_stream(stream);
 }
 
 static long number_argument(const char *text, const char *name, long low, long high) {

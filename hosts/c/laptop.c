@@ -37,6 +37,9 @@ static bool is_at(int file, const char *path) {
 
 // Takes the draft's lock, since another run may be writing to it, or may have just put it in place.
 static int open_draft(const char *draft, const char *path) {
+  for (int stream = STDOUT_FILENO; stream <= STDERR_FILENO; stream++)
+    if (is_at(stream, draft)) discard_stream(stream);
+
   int file = open(draft, O_RDWR | O_CREAT, 0666);
   if (file < 0) err(1, "can't create %s", draft);
 
@@ -136,6 +139,7 @@ static void save(classcast_Receiver *receiver, classcast_Piece piece, int file, 
 }
 
 int main(int argc, char **argv) {
+  fill_closed_streams();
   if (argc != 5 && argc != 6) errx(2, "usage: laptop ADDRESS PORT FILE NUMBER [LOSS_PERCENT]");
   int number = number_argument(argv[4], "NUMBER", 0, classcast_max_class_size - 1);
   if (argc == 6) loss_percent = number_argument(argv[5], "LOSS_PERCENT", 0, 100);

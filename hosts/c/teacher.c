@@ -123,6 +123,7 @@ static bool show_result(const classcast_Sender *sender, int class_size, Sent sen
 }
 
 int main(int argc, char **argv) {
+  fill_closed_streams();
   if (argc != 6) errx(2, "usage: teacher ADDRESS PORT FILE CLASS_SIZE SECONDS_TO_JOIN");
   int class_size = number_argument(argv[4], "CLASS_SIZE", 1, classcast_max_class_size);
   int64_t time_to_join = number_argument(argv[5], "SECONDS_TO_JOIN", 0, INT32_MAX) * (int64_t)SECOND;
