@@ -39,7 +39,12 @@ pub data Air {
   delay: Duration = 2ms,
   stalled: (Duration, Duration) = (0s, 0s),  // It only queues from the first time to the second.
   mishap: F64 = 0.0,  // The chance of each of these: a packet is lost, damaged or repeated later.
+  interference: Interference? = none,
 }
+
+// Every packet is lost for the last part of each period. Each dropout, and each clear spell, is
+// longer or shorter at random by up to the share in `varies`.
+pub data Interference { period: Duration, dropout: Duration, varies: F64 = 0.0 }
 
 type Machine {
   desk: Desk,
@@ -68,6 +73,7 @@ pub type Room {
   queue: Deque<Duration> = Deque(),  // When each packet in the access point will have gone out.
   echoes: List<List<u8>> = [],
   teacher_busy_until: Duration = 0s,
+  dropout: (Duration, Duration) = (0s, 0s),  // When the present or next one begins and ends.
 }
 
 const tick = 1ms
@@ -255,7 +261,7 @@ fn Room.broadcast(edit self, take packet: List<u8>) {
   begins_at = if @air.stalled.0 <= turn < @air.stalled.1 { @air.stalled.1 } else { turn }
   sent_at = begins_at + 1s * (packet.size + 60) / @air.bytes_per_second
   @queue.push_back(sent_at)
-  if @rng.chance(@air.mishap) { return }
+  if @is_in_dropout(sent_at) or @rng.chance(@air.mishap) { return }
   if @rng.chance(@air.mishap) { packet[@rng.below(packet.size)] ^= 0x10 }
   if @rng.chance(@air.mishap) { @echoes.push(packet) }
   @in_flight.push_back((sent_at + @air.delay, packet))
@@ -263,6 +269,22 @@ fn Room.broadcast(edit self, take packet: List<u8>) {
     echo = @echoes.swap_remove(@rng.below(@echoes.size))
     @in_flight.push_back((sent_at + @air.delay, echo))
   }
+}
+
+// Each call's time is later than the last.
+fn Room.is_in_dropout(edit self, time: Duration) -> Bool {
+  interference = @air.interference else return false
+  while @dropout.1 <= time {
+    begins = @dropout.1 + @varied(interference.period - interference.dropout, interference.varies)
+    @dropout = (begins, begins + @varied(interference.dropout, interference.varies))
+  }
+
+  @dropout.0 <= time
+}
+
+fn Room.varied(edit self, time: Duration, share: F64) -> Duration {
+  most = (F64(time.micros()) * share).to_int() else panic("this is a share")
+  time + @rng.between(-most, most) * 1us
 }
 
 fn Room.deliver(edit self, packet: [u8]) {
