@@ -22,6 +22,7 @@ None.
 16. A laptop that's started again keeps only blocks of the lesson that it hears, and only those that are still in its draft as it wrote them, even after a power cut.
 17. Being able to carry on costs a laptop that's never stopped at most a tenth more time.
 18. Nothing that a program prints ever gets into a copy.
+19. Short dropouts that the whole class shares make a lesson take at most about half as long again as the same share lost steadily.
 
 ## Other rules
 - The laptops in a catch-up round set that round's pace.
@@ -39,7 +40,8 @@ None.
 - A report is dropped if any block has gone out since the poll that it answers. The laptop asks again at a later poll.
 - Once nobody is receiving with the class, a dropped report marks its laptop as late. The next round waits for it, or the next in which it's let in if it waits for catch-up, and repeats the poll meanwhile. So does each round after that, for as long as it answers.
 - That wait ends when each late laptop has answered, when any laptop reports that it has gained a block, or after 10 s without a report.
-- The pace follows the typical laptop. After each round it goes up by a quarter, or down by a fifth if over 5% was lost and losses were worse at the faster of the last two rates. Steady radio loss doesn't slow it. Behind a deep queue, this can take it far above the access point's speed.
+- The pace follows the typical laptop. After each round it goes up by a quarter, unless the round was too fast. It was if over 5% was lost, and among the last nine rounds, each at the faster of the last two rates or above was heard a tenth worse than each at the slower or below. Steady radio loss doesn't slow it, and nor do dropouts. Behind a deep queue, or with dropouts, this can take it far above the access point's speed.
+- After a round that was too fast, the pace goes down by a fifth. But a rate that it has come back up to gets three such rounds first.
 - The lesson is taken to have the access point to itself, so the pace leaves no room for other traffic.
 - Everyone on the network is trusted, so no packet is signed.
 - The rate counts the file's bytes, not headers or polls. A caller that wakes late may make up 4 ms in a burst, so a stretch of time can hold that much and one block more than the limit.

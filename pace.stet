@@ -33,10 +33,16 @@ pub type Share = Int where 0 <= it <= whole_share
 // A round that's heard this well wasn't too fast.
 const clean_share = 950
 
+// Losses are compared over this many earlier rounds, so that a dropout isn't blamed on the rate.
+const trials_kept = 8
+
+// A rate that the pace has come back up to gets this many rounds before it's given up again.
+const tries_on_return = 3
+
 // A round's rate, and how much of it the typical laptop heard.
 data Trial { rate: Rate, heard: Share }
 
-pub type Pace { pub readonly limits: Pacing, pub readonly rate: Rate, previous: Trial? = none }
+pub type Pace { pub readonly limits: Pacing, pub readonly rate: Rate, trials: List<Trial> = [] }
   // **Limit.**
   claim @limits.slowest <= @rate <= @limits.fastest
   claim every method { @limits == old @limits }
@@ -53,13 +59,13 @@ pub fn Pace.adjust(edit self, heard: Share) {
 
   trial = Trial { rate: @rate, heard }
   rate = Int(@rate)
-  @rate = if @was_too_fast(trial) {
-    u32(max(rate * 4 / 5, @limits.slowest))
-  } else {
-    u32(min((rate * 5).ceil_div(4), @limits.fastest))
+  if not @was_too_fast(trial) {
+    @rate = u32(min((rate * 5).ceil_div(4), @limits.fastest))
+  } else if not @gets_another_try() {
+    @rate = u32(max(rate * 4 / 5, @limits.slowest))
   }
 
-  @previous = trial
+  @trials = @trials.last_items(trials_kept - 1) + [trial]
 }
 
 // The same step as a value, since a claim can't call a method that edits.
@@ -69,17 +75,30 @@ pub fn Pace.adjusted(self, heard: Share) -> Pace {
   pace
 }
 
-// A weak radio loses packets at any speed, and slowing down for that would only waste the period.
-// So losses count only if they were worse at the faster of the last two rates.
+// A weak radio loses packets at any speed, and so does interference, though only in some rounds.
+// Slowing down for those would only waste the period. So losses count only if they set the last two
+// rates apart: each recent round at the faster or above was heard a tenth worse than each at the
+// slower or below.
 fn Pace.was_too_fast(self, trial: Trial) -> Bool {
   if trial.heard >= clean_share { return false }
 
-  // With nothing to compare, try another rate.
-  previous = @previous else return trial.rate > @limits.slowest
-  if previous.rate == trial.rate { return trial.rate > @limits.slowest }
+  // With nothing to compare, or when it's resting at a limit, try another rate.
+  other = @trials.last_where(earlier => earlier.rate != @rate) else return @rate > @limits.slowest
+  is_at_limit = @rate == @limits.slowest or @rate == @limits.fastest
+  if is_at_limit and @trials.last()?.rate == @rate { return @rate > @limits.slowest }
 
-  (slower, faster) = if previous.rate < trial.rate { (previous, trial) } else { (trial, previous) }
-  faster.heard * 10 <= slower.heard * 9
+  recent = @trials + [trial]
+  faster = recent.filter(one => one.rate >= max(@rate, other.rate))
+  slower = recent.filter(one => one.rate <= min(@rate, other.rate))
+  faster.all(fast => slower.all(slow => fast.heard * 10 <= slow.heard * 9))
+}
+
+// Dropouts can keep time with the pace's steps, and hit just the faster rounds. But no steady
+// rhythm hits one round alone, and then three in a row. The oldest may not have been hit alone.
+fn Pace.gets_another_try(self) -> Bool {
+  before = @trials.find_last_where(earlier => earlier.rate != @rate) else return false
+  given_up = @trials[..before].find_last_where(earlier => earlier.rate >= @rate) else return false
+  given_up > 0 and @trials[before].rate < @rate and @trials.size - before < tries_on_return
 }
 
 // Returns the time from one block to the next.

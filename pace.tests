@@ -47,3 +47,23 @@ test "the pace stays at a limit, or within a step of it" {
   expect settled_rates(250_000, 9_000_000, 300).all(rate => 2_400_000 <= rate <= 3_000_000)
   expect settled_rates(250_000, 9_000_000, 1000).all(rate => 30_000 <= rate <= 37_500)
 }
+
+// Each is how much of a round is heard at any rate, in turn. The first two keep time with the
+// steps.
+test "losses that come and go don't hold the pace down" {
+  shares: List<Share> = each([980, 800], [980, 800, 800, 800], [980, 370, 750], [500, 980, 980])
+  offset = each(0..4)
+  var pace = at(250_000)
+  for round in 0..24 { pace.adjust(shares[(round + offset) % shares.size]) }
+  expect pace.rate > 3_000_000
+}
+
+test "a rate that's too fast is given up at once, but after three rounds the next time" {
+  var pace = at(1000), rates = List<Rate>()
+  for _ in 0..10 {
+    pace.adjust(whole_share * 1000 / pace.rate)
+    rates.push(pace.rate)
+  }
+
+  expect rates == [1250, 1000, 1250, 1250, 1250, 1000, 1250, 1250, 1250, 1000]
+}
