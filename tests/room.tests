@@ -66,6 +66,7 @@ pub type Room {
   file: List<u8>,
   air: Air,
   choice: Choice,
+  starts_at: Duration,
   machines: List<Machine>,
   rng: random.Rng,
   monitor: Monitor,
@@ -78,9 +79,6 @@ pub type Room {
 
 const tick = 1ms
 
-// This leaves time for the first poll to be answered.
-fn Air.lesson_starts_at(self) -> Duration { max(1s, @delay * 2 + 200ms) }
-
 pub fn Room.new(
   file_size: Int,
   desks: [Desk],
@@ -88,6 +86,7 @@ pub fn Room.new(
   pacing: Pacing = Pacing { slowest: 30_000, first: 900_000, fastest: 3_000_000, reply_ms: 100 },
   seed: u64 = 1,
   choice: Choice = :off,
+  time_to_join: Duration = 1s,
 ) -> Room {
   var rng = random.new(seed)
   lesson = Lesson { id: seed, size: file_size }
@@ -100,7 +99,10 @@ pub fn Room.new(
     Sender.new(lesson, desks.size, pacing, 0s)
   }
 
-  Room { teacher, lesson, file, air, choice, machines, rng, monitor: Monitor.new(pacing) }
+  // This leaves time for the first poll to be answered.
+  starts_at = max(time_to_join, air.delay * 2 + 200ms)
+  monitor = Monitor.new(pacing)
+  Room { teacher, lesson, file, air, choice, starts_at, machines, rng, monitor }
 }
 
 fn fresh_machine(desk: Desk, lesson: Lesson, laptop: Int, choice: Choice) -> Machine {
@@ -162,7 +164,7 @@ pub fn Room.has_whole_file(self, laptop: Int) -> Bool {
 
 fn Room.step(edit self) {
   @now += tick
-  if @now == @air.lesson_starts_at() { @teacher.start() }
+  if @now == @starts_at { @teacher.start() }
   while @in_flight.first() is some((arrival, _)) and arrival <= @now {
     (_, packet) = @in_flight.pop_front() else panic("there's a first packet")
     @deliver(packet)
