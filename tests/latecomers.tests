@@ -27,3 +27,64 @@ test "a healthy laptop that alone came in time isn't slowed by the rest" {
   expect not room.moved.has(0)
   for laptop in 1..40 { room.run_until_listed(laptop, limit: 90s) }
 }
+
+type Milliseconds = Int where 3 <= it <= 40
+type Percent = Int where 30 <= it <= 70
+type Tenths = Int where 3 <= it <= 80
+type Trouble = slow(Milliseconds) | weak(Percent) | late(Tenths) | cant_save
+type Few = Int where 1 <= it <= 4
+type Seconds = Int where 10 <= it <= 25
+
+fn Trouble.desk(self) -> Desk {
+  match self {
+    :slow(gap) => Desk { ..usual, gap: gap * 1ms }
+    :weak(loss) => Desk { loss: F64(loss) / 100.0 }
+    :late(lag) => Desk { ..usual, lag: lag * 100ms }
+    :cant_save => Desk { ..usual, broken: (0s, 24h) }
+  }
+}
+
+// There's time for the latest of reports to join.
+fn small_classroom(class: [Desk], seed: u64) -> Room {
+  Room.new(30_000_000, class, Air {}, default_pacing(), seed, :on, time_to_join: 9s)
+}
+
+test "whatever is wrong with the few who came in time, it costs the rest under a minute" (
+  trouble: Trouble,
+  count: Few,
+  opens: Seconds,
+  seed: u64,
+) {
+  set_time_limit(240s)
+  on_time = List.filled(count, trouble.desk())
+  latecomers = List.filled(count * 3, Desk { ..usual, opens_at: opens * 1s })
+  var alone = small_classroom(latecomers, seed)
+  alone.run_until_finished(latecomers.size)
+
+  var room = small_classroom(latecomers + on_time, seed)
+  for laptop in 0..latecomers.size { room.run_until_listed(laptop, limit: alone.now + 1m) }
+}
+
+type SmallLoss = Int where 0 <= it <= 2  // In percent.
+type AnyLoss = Int where 0 <= it <= 70
+type Kilobytes = Int where 100 <= it <= 1000
+
+test "whoever comes late, a healthy laptop that came in time isn't moved or slowed" (
+  loss: SmallLoss,
+  latecomers: List<(AnyLoss, Seconds)>,
+  speed: Kilobytes,
+  seed: u64,
+) {
+  set_time_limit(240s)
+  healthy = [Desk { loss: F64(loss) / 100.0 }]
+  air = Air { bytes_per_second: speed * 1000, queue_size: 32 }
+  var alone = Room.new(speed * 40_000, healthy, air, default_pacing(), seed, :on)
+  alone.run_until_finished(1)
+
+  class = healthy + latecomers.first_items(6)
+    .map(((lost, opens)) => Desk { loss: F64(lost) / 100.0, opens_at: opens * 1s })
+
+  var room = Room.new(speed * 40_000, class, air, default_pacing(), seed, :on)
+  room.run_until_listed(0, limit: alone.now * 11 / 10)
+  expect not room.moved.has(0)
+}
