@@ -12,7 +12,7 @@ None.
 6. A damaged packet, or one from another lesson, never gets into the file and never crashes a machine.
 7. The teacher's machine never sends blocks faster than the limit that it was given. A combined repair counts as one full block.
 8. A delay that the whole class shares makes nobody a straggler, up to the limit in README.md.
-9. One weak laptop doesn't hold up the rest, on a slow access point as on a fast one.
+9. One weak or broken laptop doesn't hold up the rest, whoever joined first, on a slow access point as on a fast one. A healthy one that joined in time isn't slowed by latecomers.
 10. A laptop that gains nothing can't keep another from finishing, even one whose reports are up to 8 s late. It stays on the list, and finishes if it recovers.
 11. Laptops that are receiving with the class never wait for a late one.
 12. So long as saved blocks read back as they were written, a rebuilt block is the teacher's, byte for byte, or nothing is written.
@@ -33,7 +33,8 @@ None.
 - A laptop is moved to catch-up after three setbacks with no good report between them. A setback is not answering when called on, gaining none of the blocks that have gone out since its last request, hearing under three quarters of what the typical laptop heard, or being far behind.
 - A laptop that loses under a quarter of the blocks, or drops out only briefly, may stay with the class.
 - A laptop is far behind if it lacks more blocks than the typical laptop does, by over half of what it may ask for in a round and by over 128. That isn't held against one that's catching up.
-- The typical laptop is the middle one of the three that each poll calls on, or the better of two. The losses of a laptop that's the last one receiving, while another waits, are measured against the best of those who wait, three of whom are called on in turn to report. If none does, its losses aren't judged.
+- The typical laptop is the middle one of the three that each poll calls on, or the better of two.
+- The class is outnumbered while at least as many laptops wait as are receiving. Three of those who wait are then called on in turn to report, and the class's losses are measured against the best of them too.
 - Losses are counted in packets, so a sound combined repair counts as one block heard, even at a laptop that can't use it or has the choice off. Rounds of fewer than 128 packets aren't used to judge losses.
 - A laptop that reports more missing blocks than before has lost some, and is moved to catch-up at once, even if it had finished. Until that report gets through, the teacher still lists it as finished. One that carries on with all that it had is judged like any other, but counts the packets from before its restart as lost, so restarts in three rounds running may move it.
 - Catch-up begins when nobody is left receiving. Whoever is moved during it is let in again when it ends, or within 32 rounds.

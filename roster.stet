@@ -42,6 +42,7 @@ pub type Roster {
   pub readonly members: List<Member>,
   pub readonly has_started: Bool,
   next_to_call: Size,
+  next_waiting_to_call: Size = 0,
   best_waiting: Share? = none,  // The best share that those who wait have reported in this round.
 }
   claim 1 <= @members.size <= max_class_size and @next_to_call < @members.size
@@ -186,10 +187,17 @@ pub fn Roster.review(edit self, max_lag: Lag) {
     }
   }
 
-  yardstick = if @is_one_holding_up_others() { @best_waiting } else { @typical_share() }
+  fair_share = @fair_share()
   most_missing = @typical_missing().map(missing => Int(missing) + max_lag)
   @best_waiting = none
-  for edit member in @members { member = reviewed(member, yardstick, most_missing) }
+  for edit member in @members { member = reviewed(member, fair_share, most_missing) }
+}
+
+// Returns the least of this round that a laptop may have heard without a setback. Losses that the
+// whole class shares are the access point's fault, and not any one laptop's.
+fn Roster.fair_share(self) -> Share {
+  best = (if @is_outnumbered() { @best_waiting } else { none }) else 0
+  (max(@typical_share() else 0, best) * 3).ceil_div(4)
 }
 
 // Whether a laptop that's receiving lacks over 128 blocks more than one that answered this poll.
@@ -248,15 +256,15 @@ fn Roster.typical_missing(self) -> u32? {
   counts.sorted().get((counts.size - 1) / 2)
 }
 
-// A laptop that's served alone is always typical, however weak. Only those who wait can show
-// whether its losses are its own or the access point's, so they take turns at the spot checks.
-fn Roster.is_one_holding_up_others(self) -> Bool { @count(:receiving) == 1 and @has(:waiting) }
+// A few laptops that are served alone are always typical, however weak. Only those who wait can
+// show whether their losses are their own or the access point's.
+fn Roster.is_outnumbered(self) -> Bool { 0 < @count(:receiving) <= @count(:waiting) }
 
-fn reviewed(member: Member, yardstick: Share?, most_missing: Int?) -> Member {
+fn reviewed(member: Member, fair_share: Share, most_missing: Int?) -> Member {
   if not member.standing.is_served() { return member }
   if member.answer is none and not member.is_called { return member }
 
-  if not has_setback(member.answer, yardstick) and not is_behind(member, most_missing) {
+  if not has_setback(member.answer, fair_share) and not is_behind(member, most_missing) {
     return Member { ..member, answer: none, setbacks: 0 }
   }
 
@@ -267,12 +275,10 @@ fn reviewed(member: Member, yardstick: Share?, most_missing: Int?) -> Member {
   Member { standing: :waiting, missing: member.missing, last_round: member.last_round }
 }
 
-// A setback is not answering, gaining nothing, or hearing under three quarters of what's typical.
-// Losses that the whole class shares are the access point's fault, and not any one laptop's.
-fn has_setback(reply: Answer?, yardstick: Share?) -> Bool {
+// A setback is not answering, gaining nothing, or hearing less than is fair.
+fn has_setback(reply: Answer?, fair_share: Share) -> Bool {
   answer = reply else return true
-  answer.is_stuck
-    or (answer.heard is some(heard) and yardstick is some(typical) and heard * 4 < typical * 3)
+  answer.is_stuck or (answer.heard is some(heard) and heard < fair_share)
 }
 
 // Being far behind is a setback too. A laptop that has slept may hear as well as any, but it asks
@@ -316,6 +322,7 @@ pub fn Roster.begin_round(edit self, round: u64) -> List<Call> {
 
   @admit(round)
   @choose_spot_checks()
+  if @is_outnumbered() { @call_on_waiting() }
   @calls()
 }
 
@@ -377,7 +384,6 @@ fn Roster.choose_spot_checks(edit self) {
   }
 
   first = @next_to_call
-  is_alone = @is_one_holding_up_others()
   var called = 0
   for step in 0..@members.size {
     invariant called == 0
@@ -392,13 +398,32 @@ fn Roster.choose_spot_checks(edit self) {
     }
 
     at = (first + step) % @members.size
-    standing = @members[at].standing
-    takes_turns = if is_alone { standing is :waiting } else { standing.is_served() }
-    has_turn = @has_started and called < spot_checks and takes_turns
-    @members[at].is_called = has_turn or (@has_started and is_alone and standing is :receiving)
+    has_turn = @has_started and called < spot_checks and @members[at].standing.is_served()
+    @members[at].is_called = has_turn
     if has_turn {
       called += 1
       @next_to_call = (at + 1) % @members.size
+    }
+  }
+}
+
+// Those who wait have spot checks of their own, and also take turns.
+fn Roster.call_on_waiting(edit self) {
+  claim @next_to_call == old @next_to_call
+  claim every at, member in @members {
+    spec before = (old @members)[at]
+    member == before
+      or (before.standing is :waiting and member == Member { ..before, is_called: true })
+  }
+
+  first = @next_waiting_to_call
+  var called = 0
+  for step in 0..@members.size {
+    at = (first + step) % @members.size
+    if called < spot_checks and @members[at].standing is :waiting {
+      @members[at].is_called = true
+      called += 1
+      @next_waiting_to_call = at + 1
     }
   }
 }

@@ -201,13 +201,23 @@ test "a laptop that's served alone stays if nobody who waits is known to hear be
   expect roster.standings() == [:receiving, :waiting]
 }
 
-test "those who wait take turns to report, but only while one laptop is served alone" {
-  var roster = started(6, 2)
-  for laptop in 2..6 { expect roster.record(laptop, 1, 100) }
-  expect roster.begin_round(2) == [:answer, :answer, :wait, :wait, :wait, :wait]
-  expect roster.record(0, 2, 0)
-  expect roster.begin_round(3) == [:finished, :answer, :join, :join, :join, :wait]
-  expect roster.begin_round(4) == [:finished, :answer, :join, :join, :wait, :join]
+test "those who wait take turns to report, but only while they're as many as the class" {
+  var roster = started(6, 3)
+  for laptop in 3..5 { expect roster.record(laptop, 1, 100) }
+  expect roster.begin_round(2) == [:answer, :answer, :answer, :wait, :wait, :join]
+  expect roster.record(5, 2, 100)
+  expect roster.begin_round(3) == [:answer, :answer, :answer, :join, :join, :join]
+  expect roster.record(0, 3, 0) and roster.record(2, 3, 101)
+  expect roster.begin_round(4) == [:finished, :answer, :join, :join, :join, :wait]
+  expect roster.begin_round(5) == [:finished, :answer, :join, :join, :wait, :join]
+}
+
+test "two weak laptops give way to two latecomers, but not to one" {
+  (latecomers, moved) = each((1, 0), (2, 2))
+  var roster = started(2 + latecomers, 2)
+  shares: List<Share?> = [400, 400, 1000, 1000]
+  for round in 2..5 { roster.run_round(round, shares[..2 + latecomers]) }
+  expect roster.count(:receiving) == 2 - moved
 }
 
 type Polls = Int where 1 <= it <= 4
