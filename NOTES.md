@@ -30,11 +30,12 @@ None.
 - While any laptop is being served, a poll is repeated each reply time until someone answers it. The rest then have at least three quarters of a reply time, less however late the teacher's program woke. A repeat isn't a new round.
 - A laptop ignores a repeat that comes within half a reply time of the last poll that it acted on.
 - After 10 s without a report from anyone, polls are no longer repeated, and not answering is a setback as usual. So if every laptop that's being served is switched off, those who wait for catch-up may wait that much longer.
-- A laptop is moved to catch-up after three setbacks with no good report between them. A setback is not answering when called on, gaining none of the blocks that have gone out since its last request, hearing under three quarters of what the typical laptop heard, or being far behind.
+- A laptop is moved to catch-up after three setbacks with no good report between them. A setback is not answering when called on, gaining none of the blocks that have gone out since its last request, hearing under three quarters of what the typical laptop heard, holding the pace down, or being far behind.
 - A laptop that loses under a quarter of the blocks, or drops out only briefly, may stay with the class.
 - A laptop is far behind if it lacks more blocks than the typical laptop does, by over half of what it may ask for in a round and by over 128. That isn't held against one that's catching up.
 - The typical laptop is the middle one of the three that each poll calls on, or the better of two.
 - The class is outnumbered while at least as many laptops wait as are receiving. Three of those who wait are then called on in turn to report, and the class's losses are measured against the best of them too.
+- A laptop in an outnumbered class holds the pace down if a round is too fast for the class, the best of those who wait heard it within a twentieth as well as a slower one, and the laptop heard a twentieth less than that one did.
 - Losses are counted in packets, so a sound combined repair counts as one block heard, even at a laptop that can't use it or has the choice off. Rounds of fewer than 128 packets aren't used to judge losses.
 - A laptop that reports more missing blocks than before has lost some, and is moved to catch-up at once, even if it had finished. Until that report gets through, the teacher still lists it as finished. One that carries on with all that it had is judged like any other, but counts the packets from before its restart as lost, so restarts in three rounds running may move it.
 - Catch-up begins when nobody is left receiving. Whoever is moved during it is let in again when it ends, or within 32 rounds.

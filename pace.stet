@@ -36,11 +36,15 @@ const clean_share = 950
 // Losses are compared over this many earlier rounds, so that a dropout isn't blamed on the rate.
 const trials_kept = 8
 
-// A rate that the pace has come back up to gets this many rounds before it's given up again.
+// A rate that the pace has come back up to gets this many rounds before it's given up again. That's
+// also enough setbacks to move a laptop that alone finds it too fast.
 const tries_on_return = 3
 
-// A round's rate, and how much of it the typical laptop heard.
-data Trial { rate: Rate, heard: Share }
+// A round's rate, and how much of it was heard.
+pub data Trial { rate: Rate, heard: Share }
+
+// What the pace made of a round.
+pub data Verdict { rate: Rate, was_too_fast: Bool }
 
 pub type Pace { pub readonly limits: Pacing, pub readonly rate: Rate, trials: List<Trial> = [] }
   // **Limit.**
@@ -54,18 +58,20 @@ pub fn Pace.new(limits: Pacing) -> Pace {
 }
 
 // Steps up or down, given how much of the last round the typical laptop heard.
-pub fn Pace.adjust(edit self, heard: Share) {
+pub fn Pace.adjust(edit self, heard: Share) -> ignorable Verdict {
   claim if heard >= clean_share { @rate > old @rate or @rate == @limits.fastest }
 
   trial = Trial { rate: @rate, heard }
   rate = Int(@rate)
-  if not @was_too_fast(trial) {
+  was_too_fast = @was_too_fast(trial)
+  if not was_too_fast {
     @rate = u32(min((rate * 5).ceil_div(4), @limits.fastest))
   } else if not @gets_another_try() {
     @rate = u32(max(rate * 4 / 5, @limits.slowest))
   }
 
   @trials = @trials.last_items(trials_kept - 1) + [trial]
+  Verdict { rate: trial.rate, was_too_fast }
 }
 
 // The same step as a value, since a claim can't call a method that edits.

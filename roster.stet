@@ -1,6 +1,6 @@
 // The teacher's list of the class: who is being served, who waits for catch-up and who is done.
 
-import ./pace { Lag, Share }
+import ./pace { Lag, Share, Trial, Verdict }
 import ./wire { Call, Laptop, max_class_size }
 
 pub type ClassSize = Int where 1 <= it <= max_class_size
@@ -44,6 +44,7 @@ pub type Roster {
   next_to_call: Size,
   next_waiting_to_call: Size = 0,
   best_waiting: Share? = none,  // The best share that those who wait have reported in this round.
+  calm_waiting: Trial? = none,  // The same, for the last round that wasn't too fast for the class.
 }
   claim 1 <= @members.size <= max_class_size and @next_to_call < @members.size
 
@@ -167,12 +168,14 @@ fn standing_after(member: Member, missing: u32, has_started: Bool) -> Standing {
 }
 
 // Ends the time for replies, and moves any persistent straggler to catch-up. A laptop has kept up
-// with the class if it lacks at most `max_lag` blocks more than the typical one.
-pub fn Roster.review(edit self, max_lag: Lag) {
+// with the class if it lacks at most `max_lag` blocks more than the typical one. `verdict` is
+// none if the pace had nothing to go by.
+pub fn Roster.review(edit self, max_lag: Lag, verdict: Verdict? = none) {
   claim every at, member in @members { is_fairly_judged((old @members)[at], member, old @members) }
   claim @best_waiting is none and every member in @members { member.answer is none }
 
-  // **Shared delay.** Losses count against a laptop only if another heard a third more.
+  // **Shared delay.** Losses count against a laptop only if another heard a third more, or if the
+  // round was too fast for an outnumbered class, and it heard a twentieth less than one who waits.
   claim every at, member in @members {
     spec before = (old @members)[at]
     if before.answer is some(answer)
@@ -181,23 +184,50 @@ pub fn Roster.review(edit self, max_lag: Lag) {
         and (member.setbacks > 0 or member.standing != before.standing) {
       answer.heard is some(heard)
         and ((old @best_waiting is some(best) and heard * 4 < best * 3)
+          or (verdict?.was_too_fast == true
+            and is_outnumbered_in(old @members)
+            and old @best_waiting is some(best)
+            and heard * 20 < best * 19)
           or any other in old @members {
             other.answer?.heard is some(more) and heard * 4 < more * 3
           })
     }
   }
 
-  fair_share = @fair_share()
+  fair_share = @fair_share(verdict)
   most_missing = @typical_missing().map(missing => Int(missing) + max_lag)
+  if verdict is some(calm) and not calm.was_too_fast and @best_waiting is some(heard) {
+    @calm_waiting = Trial { rate: calm.rate, heard }
+  }
+
   @best_waiting = none
   for edit member in @members { member = reviewed(member, fair_share, most_missing) }
 }
 
 // Returns the least of this round that a laptop may have heard without a setback. Losses that the
 // whole class shares are the access point's fault, and not any one laptop's.
-fn Roster.fair_share(self) -> Share {
+fn Roster.fair_share(self, verdict: Verdict?) -> Share {
   best = (if @is_outnumbered() { @best_waiting } else { none }) else 0
-  (max(@typical_share() else 0, best) * 3).ceil_div(4)
+  usual = (max(@typical_share() else 0, best) * 3).ceil_div(4)
+  if @is_class_holding_pace_down(verdict) { max(usual, best * 19 / 20) } else { usual }
+}
+
+// A slow laptop loses little, since the pace comes down to suit it. What shows it up is a round
+// that's too fast for the class, while those who wait hear it about as well as a slower one.
+fn Roster.is_class_holding_pace_down(self, verdict: Verdict?) -> Bool {
+  verdict is some(round)
+    and round.was_too_fast
+    and @calm_waiting is some(calm)
+    and calm.rate < round.rate
+    and @best_waiting is some(best)
+    and best * 20 >= calm.heard * 19
+}
+
+// Whether at least as many laptops wait for catch-up as are receiving with the class.
+spec fn is_outnumbered_in(class: [Member]) -> Bool {
+  0
+    < class.count(member => member.standing == :receiving)
+    <= class.count(member => member.standing == :waiting)
 }
 
 // Whether a laptop that's receiving lacks over 128 blocks more than one that answered this poll.
@@ -223,6 +253,10 @@ pub spec fn is_fairly_judged(before: Member, after: Member, class: [Member]) -> 
     some(answer) if answer.is_stuck => has_lost_ground
     some(answer) => is_cleared
       or (has_lost_ground and answer.heard is some(share) and share < 750)
+      or (has_lost_ground
+        and answer.heard is some(share)
+        and share < 950
+        and is_outnumbered_in(class))
       or (has_lost_ground and trails_another(before, class))
   }
 }

@@ -1,3 +1,5 @@
+import ./pace { Rate }
+
 // A class that has started on 100 blocks, with its first few laptops present.
 fn started(class_size: ClassSize, present: Int) -> Roster {
   var roster = Roster.new(class_size, 100)
@@ -59,7 +61,7 @@ test "a laptop that loses its blocks is moved to catch-up, even if it had finish
 }
 
 // Runs a round in which each laptop reports this share, with one block gained, or is silent.
-fn Roster.run_round(edit self, round: Int, shares: [Share?]) {
+fn Roster.run_round(edit self, round: Int, shares: [Share?], verdict: Verdict? = none) {
   _ = @begin_round(u64(round))
   for laptop, heard in shares {
     if heard is not none {
@@ -67,7 +69,7 @@ fn Roster.run_round(edit self, round: Int, shares: [Share?]) {
     }
   }
 
-  @review(max_lag: 128)
+  @review(128, verdict)
 }
 
 test "three setbacks in a row move a laptop to catch-up, and a good report clears them" {
@@ -218,6 +220,34 @@ test "two weak laptops give way to two latecomers, but not to one" {
   shares: List<Share?> = [400, 400, 1000, 1000]
   for round in 2..5 { roster.run_round(round, shares[..2 + latecomers]) }
   expect roster.count(:receiving) == 2 - moved
+}
+
+// Laptop 0 came in time, and is the one that finds a round too fast. Laptop 1 waits.
+test "a laptop is moved for holding the pace down only if those who wait could go faster" {
+  (rate, own, waiting, standing) = each(
+    (Rate(1250), Share(880), Share(980), Standing.waiting),
+    (1250, 700, 880, :receiving),  // It's too fast for the access point too.
+    (1250, 931, 980, :receiving),  // It hears nearly as well as the other.
+    (1000, 880, 980, :receiving),  // The other is known to manage no faster rate.
+  )
+
+  var roster = started(2, 1)
+  roster.run_round(2, [980, 980], Verdict { rate: 1000, was_too_fast: false })
+  for round in 3..6 {
+    expect roster.count(:receiving) == 1
+    roster.run_round(round, [own, waiting], Verdict { rate, was_too_fast: true })
+  }
+
+  expect roster.standings() == [standing, :waiting]
+}
+
+test "losses that don't grow with the pace, and are under a quarter, move nobody" {
+  var roster = started(2, 1)
+  for round in 2..9 {
+    roster.run_round(round, [800, 1000], Verdict { rate: u32(round * 1000), was_too_fast: false })
+  }
+
+  expect roster.standings() == [:receiving, :waiting]
 }
 
 type Polls = Int where 1 <= it <= 4

@@ -647,8 +647,8 @@ export fn Sender.next(edit self, now: Duration) -> SenderStep {
   if @await_answer(now) is some(step) { return step }
 
   if @next_block == 0 {
-    if @roster.typical_share() is some(heard) { @pace.adjust(heard) }
-    @roster.review(@pace.max_lag())
+    verdict = @roster.typical_share().map(heard => @pace.adjust(heard))
+    @roster.review(@pace.max_lag(), verdict)
   }
 
   block = @wanted.first_from(@next_block) else {
