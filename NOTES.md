@@ -25,7 +25,7 @@ None.
 19. Short dropouts that the whole class shares make a lesson take at most about half as long again as the same share lost steadily.
 
 ## Other rules
-- The laptops in a catch-up round set that round's pace.
+- The laptops in a catch-up round set that round's pace. If catch-up begins because the last of the class was moved, and the pace is below the first rate, it starts again from there.
 - The library never gives up on a laptop. The C program decides when to stop, and can list who hasn't finished.
 - While any laptop is being served, a poll is repeated each reply time until someone answers it. The rest then have at least three quarters of a reply time, less however late the teacher's program woke. A repeat isn't a new round.
 - A laptop ignores a repeat that comes within half a reply time of the last poll that it acted on.

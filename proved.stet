@@ -294,6 +294,7 @@ pub fn blocks_sent(edit sender: Sender, from: Duration, until: Duration, events:
   spec block_time = (1400 * 1_000_000).ceil_div(fastest)
   var sent = 0
   for event in events {
+    invariant sender.pace.limits == old sender.pace.limits
     invariant sent == 0 or sent * block_time <= sender.due.micros() - from.micros() + 4000
     invariant sent == 0 or (sent - 1) * block_time <= until.micros() - from.micros() + 4000
 

@@ -596,12 +596,17 @@ export fn Sender.next(edit self, now: Duration) -> SenderStep {
   // **No pace.** Once the lesson has started, nobody gets into the class's own round, or back in.
   claim nobody_rejoins(old self, self)
 
-  // **No pace.** The pace changes only by the losses of a laptop that's being served.
-  claim @pace == old @pace or any member in (old @roster).members {
-    member.standing is :receiving | :catching_up
-      and member.answer?.heard is some(heard)
-      and @pace == (old @pace).adjusted(heard)
-  }
+  // **No pace.** The pace changes only by the losses of a laptop that's being served, or begins
+  // afresh when the last of the class is moved.
+  claim @pace == old @pace
+    or (@pace == Pace.new(old @pace.limits)
+      and (old @roster).has(:receiving)
+      and not @roster.has(:receiving))
+    or any member in (old @roster).members {
+      member.standing is :receiving | :catching_up
+        and member.answer?.heard is some(heard)
+        and @pace == (old @pace).adjusted(heard)
+    }
 
   // **Limit.** Each block puts off the next by at least its time at the fastest rate.
   claim @pace.limits == old @pace.limits and @lesson == old @lesson
@@ -648,7 +653,13 @@ export fn Sender.next(edit self, now: Duration) -> SenderStep {
 
   if @next_block == 0 {
     verdict = @roster.typical_share().map(heard => @pace.adjust(heard))
+    had_class = @roster.has(:receiving)
     @roster.review(@pace.max_lag(), verdict)
+
+    // Laptops that have just been moved mustn't leave their own slow pace to those who waited.
+    if had_class and not @roster.has(:receiving) and @pace.rate < @pace.limits.first {
+      @pace = Pace.new(@pace.limits)
+    }
   }
 
   block = @wanted.first_from(@next_block) else {

@@ -115,6 +115,28 @@ test "a laptop's losses set the pace only while it's being served" {
   expect sender.run_round() == [] and sender.rate() == rate
 }
 
+test "laptops that are moved leave catch-up no slower than the first pace" {
+  var sender = started()
+  for laptop in 1..3 { expect sender.told(laptop, 0) }
+  expect sender.told(0, 1000, List.filled_by(200, at => u32(at)))
+  tally = Tally { round: sender.round, blocks: 50 }
+  expect sender.run_round().size == 200
+  expect sender.hear(report_packet(sender.round, Report {
+    laptop: 0,
+    missing: 950,
+    tally,
+    wanted: [],
+  }))
+
+  // Laptop 0 has slowed the pace, and then falls silent.
+  for _ in 0..3 {
+    expect sender.run_round() == [] and sender.rate() == 1_120_000
+  }
+
+  expect sender.run_round() == [] and sender.count(:catching_up) == 1
+  expect sender.rate() == 1_400_000
+}
+
 // Runs up to a time, on which no block may go out, and returns the polls that did.
 fn Sender.polls_until(edit self, time: Duration) -> List<List<u8>> {
   var polls = List<List<u8>>()
