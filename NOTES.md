@@ -32,6 +32,7 @@ None.
 - After 10 s without a report from anyone, polls are no longer repeated, and not answering is a setback as usual. So if every laptop that's being served is switched off, those who wait for catch-up may wait that much longer.
 - A laptop is moved to catch-up after three setbacks with no good report between them. A setback is not answering when called on, gaining none of the blocks that have gone out since its last request, hearing under three quarters of what the typical laptop heard, holding the pace down, or being far behind.
 - A laptop that loses under a quarter of the blocks, or drops out only briefly, may stay with the class.
+- In catch-up, a laptop that lacks at most 16 blocks isn't judged to have gained nothing from a round of 128 packets or more.
 - A laptop is far behind if it lacks more blocks than the typical laptop does, by over half of what it may ask for in a round and by over 128. That isn't held against one that's catching up.
 - The typical laptop is the middle one of the three that each poll calls on, or the better of two.
 - The class is outnumbered while at least as many laptops wait as are receiving. Three of those who wait are then called on in turn to report, and the class's losses are measured against the best of them too.

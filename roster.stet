@@ -25,6 +25,9 @@ pub const catch_up_polls = 32
 // A laptop is moved to catch-up after this many setbacks with no good report between them.
 const max_setbacks = 3
 
+// A full queue may drop this many of one laptop's blocks, from each of several crowded rounds.
+const last_few = 16
+
 // What a laptop that's being served said in this round. `heard` is none after a small round.
 pub data Answer { heard: Share?, is_stuck: Bool }
 
@@ -142,7 +145,11 @@ pub fn Roster.record(
   member = if @has_started and standing.is_served() {
     // A late laptop's answers to several polls may come in one round, with no blocks between them.
     was_stuck = member.answer?.is_stuck == true
-    could_gain = was_stuck or (member.has_asked and member.last_round <= last_sent)
+    was_sent_blocks = member.has_asked and member.last_round <= last_sent
+
+    // If it were moved for its last few blocks, it would wait behind whoever filled the round.
+    may_be_crowded_out = standing is :catching_up and missing <= last_few and heard is not none
+    could_gain = was_stuck or (was_sent_blocks and not may_be_crowded_out)
     answer = Answer { heard, is_stuck: could_gain and missing == member.missing }
     Member { ..member, standing, missing, last_round: round, has_asked: true, answer }
   } else {

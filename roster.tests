@@ -161,6 +161,28 @@ test "being behind the others is no setback in catch-up" {
   expect roster.count(:catching_up) == 3
 }
 
+test "in catch-up, a laptop isn't moved for its last few blocks while others fill the rounds" {
+  (is_late, missing, heard, standing) = each<(Bool, u32, Share?, Standing)>(
+    (true, 16, 600, :catching_up),
+    (true, 17, 600, :waiting),
+    (true, 16, none, :waiting),
+    (false, 16, 600, :waiting),
+  )
+
+  var roster = at_the_beginning(is_late)
+  for round in 2..6 {
+    _ = roster.begin_round(u64(round))
+    expect roster.record(0, u64(round), missing, heard, u64(round - 1))
+    for laptop in 1..3 {
+      expect roster.record(laptop, u64(round), u32(100 - round), heard)
+    }
+
+    roster.review(max_lag: 128)
+  }
+
+  expect roster.standings()[0] == standing
+}
+
 test "a weak laptop that's served alone gives way to a latecomer" {
   var roster = started(2, 1)
   for round in 2..9 { roster.run_round(round, [400]) }
