@@ -85,6 +85,21 @@ test "a laptop that's switched off ends in catch-up, and doesn't keep a latecome
   expect room.standing(39) is some(:waiting | :catching_up)
 }
 
+test "a slow or weak laptop meets its time beside one that saves nothing" {
+  set_time_limit(240s)
+  choice = off_and_on()
+  odd = [
+    Desk { ..usual, broken: (0s, 450s) },
+    each(Desk { ..usual, gap: 30ms }, Desk { loss: 0.5 }),
+  ]
+  class = List.filled(38, usual) + odd
+  var room = Room.new(10_000_000, class, slow, default_pacing(), u64(each(1..=10)), choice)
+  room.run_until_listed(39, limit: 450s)
+  expect room.standing(38) is some(:waiting | :catching_up)
+
+  room.run_until_listed(38, limit: 600s)
+}
+
 test "a slow laptop hardly delays the rest behind a queue of a thousand" {
   set_time_limit(240s)
   choice = off_and_on()
