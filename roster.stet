@@ -183,6 +183,7 @@ pub fn Roster.review(edit self, max_lag: Lag, verdict: Verdict? = none) {
 
   // **Shared delay.** Losses count against a laptop only if another heard a third more, or if the
   // round was too fast for an outnumbered class, and it heard a twentieth less than one who waits.
+  // **Broken.** It's never measured against a laptop that's being served and gained nothing.
   claim every at, member in @members {
     spec before = (old @members)[at]
     if before.answer is some(answer)
@@ -196,7 +197,9 @@ pub fn Roster.review(edit self, max_lag: Lag, verdict: Verdict? = none) {
             and old @best_waiting is some(best)
             and heard * 20 < best * 19)
           or any other in old @members {
-            other.answer?.heard is some(more) and heard * 4 < more * 3
+            other.answer?.is_stuck == false
+              and other.answer?.heard is some(more)
+              and heard * 4 < more * 3
           })
     }
   }
@@ -271,10 +274,12 @@ pub spec fn is_fairly_judged(before: Member, after: Member, class: [Member]) -> 
 // Returns the middle share of those who were called on, or the better of two. The others who spoke
 // wouldn't be a fair sample, since it's losses that make them speak.
 pub fn Roster.typical_share(self) -> Share? {
-  // **No pace.** It's never the share of a laptop that waits for catch-up.
+  // **No pace. Broken.** It's never the share of a laptop that waits for catch-up, or that was
+  // found to have gained nothing.
   claim if result is some(share) {
     any member in @members {
-      member.standing is :receiving | :catching_up and member.answer?.heard == share
+      member.standing is :receiving | :catching_up
+        and member.answer == Answer { heard: share, is_stuck: false }
     }
   }
 

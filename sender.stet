@@ -596,14 +596,15 @@ export fn Sender.next(edit self, now: Duration) -> SenderStep {
   // **No pace.** Once the lesson has started, nobody gets into the class's own round, or back in.
   claim nobody_rejoins(old self, self)
 
-  // **No pace.** The pace changes only by the losses of a laptop that's being served, or begins
-  // afresh when the last of the class is moved.
+  // **No pace. Broken.** The pace changes only by the losses of a laptop that's being served and
+  // wasn't found to have gained nothing, or begins afresh when the last of the class is moved.
   claim @pace == old @pace
     or (@pace == Pace.new(old @pace.limits)
       and (old @roster).has(:receiving)
       and not @roster.has(:receiving))
     or any member in (old @roster).members {
       member.standing is :receiving | :catching_up
+        and member.answer?.is_stuck == false
         and member.answer?.heard is some(heard)
         and @pace == (old @pace).adjusted(heard)
     }

@@ -229,3 +229,30 @@ test "behind any such delay, broken laptops don't crowd out a latecomer's blocks
   var room = access_point.lesson(choice, class, seed)
   room.run_until_listed(0, limit: opens_at + 15m)
 }
+
+type Milliseconds = Int where 5 <= it <= 40
+type Percent = Int where 25 <= it <= 70
+type Weakness = slow(Milliseconds) | lossy(Percent)
+type Handful = Int where 1 <= it <= 3
+
+// Each time that they're let in, they spoil four rounds, which can take five seconds each here.
+test "behind any such delay, broken laptops at most treble a weak one's time, and add a minute" (
+  access_point: AccessPoint,
+  weakness: Weakness,
+  broken: Handful,
+  seed: u64,
+) {
+  set_time_limit(120s)
+  choice = off_and_on()
+  weak = match weakness {
+    :slow(gap) => Desk { gap: gap * 1ms }
+    :lossy(loss) => Desk { loss: F64(loss) / 100.0 }
+  }
+
+  var without = access_point.lesson(choice, [weak, Desk {}], seed)
+  without.run_until_listed(0, limit: 30m)
+
+  class = [weak, Desk {}] + List.filled(broken, Desk { broken: (0s, 24h) })
+  var room = access_point.lesson(choice, class, seed)
+  room.run_until_listed(0, limit: without.now * 3 + 1m)
+}
