@@ -34,7 +34,7 @@ None.
 - A laptop that loses under a quarter of the blocks, or drops out only briefly, may stay with the class.
 - In catch-up, a laptop that lacks at most 16 blocks isn't judged to have gained nothing from a round of 128 packets or more.
 - A laptop is far behind if it lacks more blocks than the typical laptop does, by over half of what it may ask for in a round and by over 128. That isn't held against one that's catching up.
-- The typical laptop is the middle one of the three that each poll calls on, or the better of two.
+- The typical laptop is the middle one of the three that each poll calls on, or the better of two. For losses, any that gained nothing is left out, and if that's all of them, the pace stays as it is.
 - The class is outnumbered while at least as many laptops wait as are receiving. Three of those who wait are then called on in turn to report, and the class's losses are measured against the best of them too.
 - A laptop in an outnumbered class holds the pace down if a round is too fast for the class, the best of those who wait heard it within a twentieth as well as a slower one, and the laptop heard a twentieth less than that one did.
 - Losses are counted in packets, so a sound combined repair counts as one block heard, even at a laptop that can't use it or has the choice off. Rounds of fewer than 128 packets aren't used to judge losses.

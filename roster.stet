@@ -272,7 +272,8 @@ pub spec fn is_fairly_judged(before: Member, after: Member, class: [Member]) -> 
 }
 
 // Returns the middle share of those who were called on, or the better of two. The others who spoke
-// wouldn't be a fair sample, since it's losses that make them speak.
+// wouldn't be a fair sample, since it's losses that make them speak. One that gained nothing is
+// left out, since it may hear any pace well, and no other laptop should have to match that.
 pub fn Roster.typical_share(self) -> Share? {
   // **No pace. Broken.** It's never the share of a laptop that waits for catch-up, or that was
   // found to have gained nothing.
@@ -283,7 +284,11 @@ pub fn Roster.typical_share(self) -> Share? {
     }
   }
 
-  shares = @members.filter_map(member => if member.is_called { member.answer?.heard } else { none })
+  shares = @members.filter_map(member => match member.answer {
+    some(answer) if member.is_called and not answer.is_stuck => answer.heard
+    else => none
+  })
+
   shares.sorted().get(shares.size / 2)
 }
 
