@@ -12,6 +12,8 @@ for program in hosts/c/teacher hosts/c/laptop test/prompter; do
 done
 cc -O2 -I"$work" hosts/c/laptop.c test/slow_sync.c "$work/libclasscast.a" -pthread \
   -o "$work/slow_laptop" -Wl,--wrap=fsync
+cc -O2 -U_FORTIFY_SOURCE -I"$work" test/patience.c "$work/libclasscast.a" -pthread -o "$work/patience" \
+  -Wl,--wrap=clock_gettime,--wrap=poll,--wrap=recv,--wrap=sendto,--wrap=rand,--wrap=pwrite64,--wrap=fsync
 cd "$work"
 
 channel="127.255.255.255 ${PORT:-47490}"
@@ -26,6 +28,12 @@ fail() {
 }
 
 milliseconds() { date +%s%3N; }
+
+echo "Whatever is on the air, and however slow its disk is, on a made-up clock"
+for seed in $(seq 500); do
+  ./patience "$seed" $channel >log 2>printed || fail "with seed $seed"
+  rm copy
+done
 
 echo "Its teacher goes after the last block, and another lesson is announced"
 printf first >lesson
