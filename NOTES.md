@@ -23,6 +23,7 @@ None.
 17. Being able to carry on costs a laptop that's never stopped at most a tenth more time.
 18. Nothing that a program prints ever gets into a copy.
 19. Short dropouts that the whole class shares make a lesson take at most about half as long again as the same share lost steadily.
+20. A laptop with the whole file stops unlisted when, and only when, it has listened for 10 s and heard nothing of its own lesson.
 
 ## Other rules
 - The laptops in a catch-up round set that round's pace. If catch-up begins because the last of the class was moved, and the pace is below the first rate, it starts again from there.
@@ -56,14 +57,14 @@ None.
 - Any laptop keeps quiet when neighbors have asked for all that it would. One that speaks and can rebuild names their gaps too, so that two of its own aren't combined.
 - A laptop that lacks more than it may ask for is taken to lack every block after the last that it names, so none of those is combined with one that it asked for.
 - A laptop that's moved to catch-up after it has asked in a round still gets that round's blocks, in packets that it can use.
-- The laptop program writes to FILE.part. It syncs that, renames it and syncs its folder, and only then confirms. If any of those fails, it says why and exits with 1. When it's the folder's sync that fails, the whole file is left as FILE. With the whole file, it stops once the teacher lists it as finished, or after 10 s of silence.
+- The laptop program writes to FILE.part. It syncs that, renames it and syncs its folder, and only then confirms. If any of those fails, it says why and exits with 1. When it's the folder's sync that fails, the whole file is left as FILE. With the whole file, it stops once the teacher lists it as finished, or when it has listened for 10 s and heard no poll, block or combined repair of its lesson. Time spent saving or suspended isn't listening.
 - The laptop program refuses a FILE that another run is receiving, and gives up without confirming if FILE.part is removed or replaced. Once it has started, it reads blocks back only to rebuild others, so it wouldn't notice another program writing into FILE.part, and the damage could spread to a rebuilt block.
 - The laptop program notes each block, plain or rebuilt, in FILE.part.kept as soon as it has written it, so closing or killing it loses at most the block in hand. It syncs neither file until the draft is whole, so a power cut loses whatever the system hadn't yet written out.
 - When it starts, it reads back each block that's noted, and keeps those that are unchanged. It changes neither file until it hears a lesson announced. If that's another lesson, it drops them all and receives that one.
 - If it kept any blocks, it prints "carrying on with 2000 of 3572 blocks", with its own numbers, as soon as it hears the lesson announced, and once in a run. If it kept them all, it then puts the file in place, and asks for nothing.
 - It removes FILE.part.kept once the file is in place, so a later run receives the lesson afresh. It also does if the draft's sync fails, since blocks may then read back well and yet not be on the disk.
 - If it can't write FILE.part.kept, it says so on standard error, once in a run, and still receives the lesson.
-- In one run, the laptop program keeps to its first lesson. If it lacks blocks, has heard no poll, block or combined repair of that lesson for 10 s, and hears another announced, it says so on standard error, at most once in a run, and goes on waiting for its own.
+- In one run, the laptop program keeps to its first lesson. If it lacks blocks, has listened in vain for 10 s in the same way, and hears another announced, it says so on standard error, at most once in a run, and goes on waiting for its own.
 - Both programs work as usual with any of their standard streams closed, and lose what they would have printed there. So does the laptop program if a stream leads to FILE.part.
 - A teacher that's restarted remembers nobody.
 - The teacher program takes the lesson's id from the file's contents, so a restart carries on with the laptops that are still running.

@@ -9,7 +9,8 @@
 #include <sys/file.h>
 #include <sys/stat.h>
 
-// After this much silence, the teacher must have gone. With the whole file, the program then stops.
+// A teacher that isn't heard in this much listening must have gone. With the whole file, the program
+// then stops.
 enum { PATIENCE = 10 * SECOND };
 
 // For a rehearsal, this share of packets is thrown away, as if the Wi-Fi were weak.
@@ -159,28 +160,33 @@ int main(int argc, char **argv) {
   if (classcast_Receiver_missing(&receiver) == 0) complete(file, draft, path, &record);
 
   bool has_given_notice = false;
-  for (classcast_Duration last_heard = now(), last_taught = last_heard;;) {
+  for (classcast_Duration silence = 0;;) {
     classcast_ReceiverStep step = classcast_Receiver_next(&receiver, now());
     if (step.kind == classcast_ReceiverStep_finished) break;
     if (step.kind == classcast_ReceiverStep_not_in_class) errx(1, "the class has no laptop %d", number);
     if (step.kind == classcast_ReceiverStep_send) broadcast(&channel, step.send);
 
     classcast_Bytes packet;
-    if (!hear(&channel, step.kind == classcast_ReceiverStep_wait ? step.wait : SECOND, &packet)) {
-      if (classcast_Receiver_missing(&receiver) > 0 || now() - last_heard < PATIENCE) continue;
+    classcast_Duration limit = step.kind == classcast_ReceiverStep_wait ? step.wait : SECOND;
+    classcast_Duration began = now();
+    bool has_packet = hear(&channel, limit, &packet);
+
+    // Only listening counts, and not the time that it spends saving or suspended.
+    classcast_Duration waited = now() - began;
+    silence += waited < limit ? waited : limit;
+    if (has_packet && classcast_is_from_teacher(packet, &lesson)) silence = 0;
+    if (silence >= PATIENCE && classcast_Receiver_missing(&receiver) == 0) {
       warnx("the file is whole, but the teacher may not know it");
       break;
     }
 
-    last_heard = now();
-    if (classcast_is_from_teacher(packet, &lesson)) last_taught = last_heard;
-    if (!has_given_notice && classcast_Receiver_missing(&receiver) > 0 &&
-        last_heard - last_taught >= PATIENCE && classcast_read_announcement(packet).is_some) {
+    if (!has_packet) continue;
+    if (silence >= PATIENCE && !has_given_notice && classcast_read_announcement(packet).is_some) {
       fputs("another lesson is being sent; start again to receive it\n", stderr);
       has_given_notice = true;
     }
 
-    classcast_PieceOrNone piece = classcast_Receiver_hear(&receiver, packet, last_heard);
+    classcast_PieceOrNone piece = classcast_Receiver_hear(&receiver, packet, now());
     if (piece.is_some) {
       save(&receiver, piece.value, file, draft, path, &record);
       continue;
