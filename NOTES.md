@@ -1,7 +1,8 @@
 # Notes
 
 ## Open questions about the spec
-None.
+- Does a neighbor's report count as hearing something of a laptop's own lesson, in rule 20? It's taken not to, since only the teacher's packets show that the teacher is still there.
+- How far does rule 9 go? A slow laptop that came in time gives way only to at least as many latecomers, who hear better than it does, since otherwise a healthy one could be moved by mistake. One that's already catching up keeps them waiting for up to 32 rounds, which the owner has settled as built.
 
 ## Rules that must always hold
 1. A laptop counts as finished only after it confirms every block, and it confirms only blocks that it has saved. The laptop program confirms only once the file's contents and its name are both on the disk, even for an empty lesson.

@@ -7,7 +7,11 @@ With combining on, one repair can mend many laptops. A combined repair is the xo
 
 A slow access point needs no setting. A poll may wait in its queue, so the teacher repeats it until the first laptop answers, and only then starts timing the others' replies. The limit is 10 s for a poll to go out and an answer to come back. If the whole class is silent for longer, its laptops are taken to be switched off, and may be moved to catch-up. They still get the file.
 
-A laptop whose reports are steadily later than the others' needs no setting either. The class doesn't wait for it, but catch-up does, whenever nobody else is gaining blocks. With the default settings, it may be up to 8 s late, whatever laptops that gain nothing keep asking for. Those stay on the list, and are sent less and less until someone gains a block, so that their blocks can't crowd out another's.
+Interference needs no setting. Short dropouts that the whole class shares cost about as much time as losing the same share of packets steadily.
+
+If only a few laptops came in time, they're compared with the latecomers. A healthy one keeps its place and its speed. One that's slow or weak is moved to catch-up too, and finishes after them.
+
+A laptop whose reports are steadily later than the others' needs no setting either. The class doesn't wait for it, but catch-up does, whenever nobody else is gaining blocks. With the default settings, it may be up to 8 s late, whatever laptops that gain nothing keep asking for. Those stay on the list, and are sent less and less until someone gains a block, so that their blocks can't crowd out another's. A slow laptop doesn't have to keep up with them.
 
 ## Try it
 hosts/c/ has a teacher's program and a laptop's, for Linux, which both turn combining on. This builds them, and sends this file to two laptops on one machine, one of which loses 40% of its packets.
@@ -28,15 +32,23 @@ In a classroom, use the network's broadcast address, such as 192.168.1.255, and 
 
 If a laptop's program is closed or killed, or its battery runs out, start it again with the same arguments, and it carries on from the blocks that it has. When it hears the lesson, it prints a line such as "carrying on with 2000 of 3572 blocks", and asks only for the rest. That works any number of times, and after the teacher's program is restarted too. Until the file is whole, the blocks are in FILE.part, and FILE.part.kept has 4 bytes for each. Both are gone once it prints "saved", so a later run receives the lesson afresh.
 
+A laptop with the whole file stops once the teacher lists it as finished. If it listens for 10 s and hears nothing from its teacher, it says "the file is whole, but the teacher may not know it", and stops anyway. A script may start either program with its standard streams closed.
+
 ## Limits
 - **Anyone on the network could forge a block or a confirmation.** Packets aren't signed or encrypted, so use it only where you trust everyone who can connect.
 - **A laptop keeps to the first lesson that it hears,** so to send another file, start the laptops again too. They then drop any blocks of the earlier one. One that lacks blocks, has heard nothing from its teacher for 10 s, and hears another lesson announced, prints "another lesson is being sent; start again to receive it" once. It goes on waiting for its own.
 - **A restarted teacher remembers nobody.** Laptops that are still running carry on. Those that had finished and stopped are listed as never having joined, and the teacher's program then runs until Ctrl-C.
 - **A power cut loses the latest blocks,** which the system hadn't yet written to the disk. On Linux that's usually up to half a minute's worth. The laptop finds which they are by reading its draft back when it starts, and asks for them again.
+- **Nothing else may write into FILE.part.** The laptop checks its draft only when it starts, so bytes that another program writes there during a run spoil the copy, which is still saved and listed as finished.
+- **If FILE.part is a link, the file that it leads to is overwritten,** and FILE ends up as a link to that.
+- **Replacing the lesson under the same name goes unnoticed.** Many editors save that way. The teacher's program goes on sending the version that it opened, and lists the laptops as finished. To send the new one, start the teacher and the laptops again.
+- **Run only one teacher's program for a lesson.** A second isn't refused. The copies are still exact, but it may list laptops that have finished as lacking blocks, and run until Ctrl-C.
+- **Latecomers can still wait for a slow laptop.** They wait until it finishes if they're fewer than those who came in time, or lose so much that they hear no better than it does. If it's already catching up, they wait up to 32 rounds, which is usually about a minute.
+- **Many broken laptops slow a weak one's catch-up.** On the slow access point below, a laptop that takes a block every 30 ms needs about 5 minutes beside one that saves nothing, 11 beside ten, and 40 beside thirty.
 - **A slightly weak laptop may slow the class.** One that loses under a quarter of the blocks, or drops out only briefly, may not be moved to catch-up. On clean air, that has cost the rest up to a third more time.
 - **Rebuilding trusts the laptop's disk.** If a saved block reads back with the right length and the wrong bytes, a block that's rebuilt from it is wrong too, and nothing notices.
 - **A laptop program that was built before combined repairs counts them as losses.** It still gets the file, but may slow the pace or be moved to catch-up. Building it again, unchanged, cures that.
-- **The lesson takes the access point for itself.** Behind a deep queue, the pace can climb far above the access point's speed, up to the fastest that you allow. The access point drops the excess, which costs the simulated lesson no time, but other traffic has to share its full queue.
+- **The lesson takes the access point for itself.** Behind a deep queue, or with dropouts, the pace can climb far above the access point's speed, up to the fastest that you allow. The access point drops the excess, which costs the simulated lesson little time, but other traffic has to share its full queue.
 
 ## Call it
 out/classcast.h documents each call. Names there begin with `classcast_`. Broadcast every packet, pass on every one that arrives, and give times in microseconds on a clock that never goes back. The library sends whatever bytes you give it, so see that the file doesn't change during a lesson, as teacher.c does. Marking the last block as saved lets a laptop confirm, so first put the file and its name on the disk, as laptop.c does.
@@ -80,11 +92,13 @@ These are simulated times for 50 MB and forty laptops, on an access point that c
 |-|-|-|-|-|
 | None | 66 s | 66 s | 66 s | 66 s |
 | 2% at each laptop | 97 s | 97 s | 68 s | 68 s |
-| The same, but 60% at one | 98 s | 192 s | 71 s | 186 s |
-| 10% at each laptop | 154 s | 154 s | 83 s | 83 s |
-| 30% at each laptop | 260 s | 260 s | 123 s | 123 s |
+| The same, but 60% at one | 99 s | 199 s | 71 s | 190 s |
+| 10% at each laptop | 153 s | 153 s | 82 s | 82 s |
+| 30% at each laptop | 258 s | 258 s | 123 s | 123 s |
 
-With 10% lost, five laptops that can't rebuild make that 109 s. If none can, or the teacher has combining off, it takes about as long as without it.
+With 10% lost, five laptops that can't rebuild make that 108 s. If none can, or the teacher has combining off, it takes about as long as without it.
+
+With combining and 2% lost, dropouts of 0.4 s in every 4 s make it about 82 s, and 0.8 s in every 2 s about 135 s. If the only laptop that came in time takes a block every 10 ms, 39 that open at 15 s have the file after about 100 s, and that one after 410 s.
 
 These are for 10 MB, on one that carries 125,000 bytes a second and queues 256 packets.
 
@@ -92,9 +106,9 @@ These are for 10 MB, on one that carries 125,000 bytes a second and queues 256 p
 |-|-|-|-|-|
 | None | 90 s | 90 s | 90 s | 90 s |
 | 2% at each laptop | 141 s | 141 s | 95 s | 95 s |
-| The same, but 50% at one | 145 s | 204 s | 101 s | 186 s |
-| The same, but one takes only a block every 30 ms | 145 s | 242 s | 103 s | 226 s |
-| 10% at each laptop | 210 s | 210 s | 107 s | 107 s |
+| The same, but 50% at one | 145 s | 205 s | 102 s | 186 s |
+| The same, but one takes only a block every 30 ms | 146 s | 241 s | 103 s | 226 s |
+| 10% at each laptop | 211 s | 211 s | 108 s | 108 s |
 
 ## What's proved
 The proofs are about the library's Stet source. They stop at its calls, and say nothing of the C programs or the network. Those about time hold for clock readings within 10,000 years of zero. proved.stet has the ones that span many calls. The header from `stet release` lists each call's claims as proved. One from `stet build` calls them all unproved, since a build runs no proofs.
@@ -105,12 +119,12 @@ The rules about catch-up are proved a step at a time. That those steps get a lap
 - **One resend.** A round sends each block exactly once, plain or combined, that the laptops being served asked for in time, however many asked, and sends no other. A laptop's first report for a poll is in time until a block goes out, or its next report overtakes it.
 - **A rebuilt block is the teacher's.** If the blocks that your program reads back are the ones that the teacher's combined, a rebuilt block is the teacher's too, byte for byte, with its true length and place. A laptop with combining on rebuilds exactly when it lacks one of a sound repair's blocks, has marked the others as saved, and is given each of those at its true length. Rebuilding marks nothing as saved.
 - **Whoever asked can use it.** Two blocks that one laptop asked for in a round never share a packet. A block that it asked for is combined only with blocks that its report shows it to have, and only if that report says that it can rebuild. It says so only with combining on, and a failed rebuild stops it from saying so until one succeeds. A teacher with combining off combines nothing.
-- **A laptop that waits for catch-up doesn't set the pace.** It adds no block to a round, has no say in what's combined, and its losses don't steer the pace. Nobody catches up while a laptop is still receiving with the class. Those who are being served do set the pace, however slow they are. That a weak one gets moved is only tested.
+- **A laptop that waits for catch-up doesn't set the pace.** It adds no block to a round, has no say in what's combined, and its losses don't steer the pace. Nobody catches up while a laptop is still receiving with the class. Those who are being served do set the pace, however slow they are, but not in a round in which they're judged to have gained nothing. The only other change to it is a fresh start when the last of the class is moved. That a weak one gets moved is only tested.
 - **No round waits for good.** The teacher is never told to wait longer than a reply time, or a block's time at the slowest rate. If no more reports come, and your program wakes when it's told to, a block or a new round follows within 10 s plus 1.25 reply times of the next call that's due. Only a report that the teacher takes starts that time again, and it takes at most one from each laptop for each round.
 - **Nobody is forgotten.** A laptop stays in catch-up until it finishes. Once nobody is receiving with the class, it waits only while another catches up, and is let in within 32 rounds. Each poll then invites its requests, though setbacks may send it back to wait again. One that's switched off can't go on counting as receiving: each round calls on it or brings its turn nearer, and a third silence in a row moves it to catch-up.
 - **Catch-up waits for a late laptop, and the class doesn't.** Once nobody is receiving with the class, a laptop whose report comes too late is awaited in the next round that serves it. That round sends no block until the laptop is heard, someone reports a gain, or 10 s pass with no report. No round waits like that while a laptop is receiving with the class.
 - **A shared delay isn't held against anyone.** While a poll that calls on a laptop has no answer from anyone, the teacher judges nobody and keeps its pace, until 10 s pass with no report.
-- **One bad round doesn't move a laptop.** One that's being served is moved only on a third setback, or if it reports that it has lost blocks. One that answers can have a setback in just three ways: another laptop heard a third more, another lacks over 128 blocks fewer, or blocks have gone out and it's judged to have gained none. That this last judgment is right is only tested.
+- **One bad round doesn't move a laptop.** One that's being served is moved only on a third setback, or if it reports that it has lost blocks. One that answers can have a setback in just four ways: another laptop heard a third more, it heard a twentieth less than one who waits while at least as many wait as are receiving, another lacks over 128 blocks fewer, or blocks have gone out and it's judged to have gained none. Its losses are never measured against a laptop that's judged so in that round. That this judgment is right is only tested, and so is that the second way spares a healthy laptop.
 - **Quiet for a reason.** Each poll for its lesson gives a laptop in the class a turn within three quarters of a reply time, unless it has just acted on the same one or is listed as finished. When its turn comes to ask for blocks, it names the earliest gaps that the round and the packet have room for. It leaves one of those out, or keeps quiet, only if it heard neighbors ask for them in that round. That it does keep quiet for a neighbor is only tested.
 - **Kept blocks aren't asked for.** Once your program has marked a block as saved, no report from that `Receiver` asks for it. Finding which blocks an earlier run left is only tested.
 - **Packets read back.** A packed block reads back with the lesson, the number and the bytes that it was given. So does every poll and report that the library sends, and a combined repair with its blocks' numbers and their xor.
@@ -123,11 +137,12 @@ The ranges that the header gives for arguments, and that the counts of rounds an
 ## What's only tested
 - That everyone gets the file in the end, and how long that takes. That includes a laptop that's up to 8 s late, and one whose blocks share a full queue with those of laptops that gain nothing.
 - That blocks do get combined, in catch-up too, and that this keeps no laptop from finishing, even one that's quiet, late or can't rebuild. For that, catch-up goes plain while nobody gains.
-- Which laptop is typical, that one that's weak, far behind or gains nothing is moved and hardly delays the rest, and that a healthy one stays with the class on a slow access point.
+- Which laptop is typical, that one that's weak, far behind or gains nothing is moved and hardly delays the rest, whoever joined first, and that a healthy one stays with the class on a slow access point.
 - That the laptops' turns are spread out, and that they do keep quiet for a neighbor.
-- That the pace finds the speed of an access point with a short queue.
+- That the pace finds the speed of an access point with a short queue, and that dropouts don't hold it down.
 - That damage spoils the checksum, which has 32 bits and so misses about one in four billion badly damaged packets, and that packets are laid out as wire.stet says.
-- That the laptop program syncs the file that it wrote, renames it and syncs its folder before it confirms, that it gives notice of another lesson, that it carries on if its reads fail, and that the teacher's program stops if the lesson changes, and counts what it sent.
+- That the laptop program syncs the file that it wrote, renames it and syncs its folder before it confirms, that it gives notice of another lesson, that it carries on if its reads fail, and that the teacher's program stops if the file that it opened changes, and counts what it sent.
+- That nothing that either program prints gets into a copy, and that a laptop with the whole file stops unlisted only after 10 s of listening in vain.
 - That the laptop program carries on with every block that it had, and with none that's damaged or from another lesson. A receipt is a checksum of 32 bits too. What this costs a laptop that's never stopped was measured by hand: no time for one laptop, and up to 4% for forty that share a machine.
 
-tests/ has a simulated classroom, where packets are lost, damaged, repeated, queued and delayed, and laptops come late, answer late, sleep, restart with or without their blocks, and fail to save or read, with combining off and on. In every lesson it measures the rate from the packets, checks each round's blocks against its requests, and checks each report and each "finished" against the laptop's disk. test/hosts.sh runs the C programs as forty laptops over UDP on one machine, and the library with 1,400 laptops and with a 5 GB file. test/combining.sh runs them with a tenth of the packets lost, and with reads that go wrong. test/meddling.sh changes the files in the middle of a lesson. test/carrying_on.sh stops a laptop between chosen packets, and damages its files as a power cut might. test/restarts.sh kills laptops in whole lessons. test/syncing.sh watches the laptop program's syncs and makes them fail, but cuts no power. test/another_lesson.sh sends two lessons on one port. test/header.sh checks that a release's header has no unproved claim. None of it has been tried on a real access point.
+tests/ has a simulated classroom, where packets are lost, singly or in dropouts, damaged, repeated, queued and delayed, and laptops come late, answer late, sleep, restart with or without their blocks, and fail to save or read, with combining off and on. In every lesson it measures the rate from the packets, checks each round's blocks against its requests, and checks each report and each "finished" against the laptop's disk. test/hosts.sh runs the C programs as forty laptops over UDP on one machine, and the library with 1,400 laptops and with a 5 GB file. test/combining.sh runs them with a tenth of the packets lost, and with reads that go wrong. test/meddling.sh changes the files in the middle of a lesson. test/carrying_on.sh stops a laptop between chosen packets, and damages its files as a power cut might. test/restarts.sh kills laptops in whole lessons. test/syncing.sh watches the laptop program's syncs and makes them fail, but cuts no power. test/another_lesson.sh sends two lessons on one port. test/closed_streams.sh and test/printing.sh close the programs' standard streams. test/stopping.sh checks when a laptop gives up on its teacher, on the real clock and a made-up one. test/header.sh checks that a release's header has no unproved claim. None of it has been tried on a real access point.
