@@ -43,7 +43,7 @@ A laptop with the whole file stops once the teacher lists it as finished. If it 
 - **If FILE.part is a link, the file that it leads to is overwritten,** and FILE ends up as a link to that.
 - **Replacing the lesson under the same name goes unnoticed.** Many editors save that way. The teacher's program goes on sending the version that it opened, and lists the laptops as finished. To send the new one, start the teacher and the laptops again.
 - **Run only one teacher's program for a lesson.** A second isn't refused. The copies are still exact, but it may list laptops that have finished as lacking blocks, and run until Ctrl-C.
-- **Latecomers can still wait for a slow laptop.** They wait until it finishes if they're fewer than those who came in time, or lose so much that they hear no better than it does. If it's already catching up, they wait up to 32 rounds, which is usually about a minute.
+- **Latecomers can still wait for a slow laptop.** If only slow ones came in time, the latecomers wait until those finish if they're fewer, or lose so much that they hear no better. If one is already catching up, they wait up to 32 rounds, which is usually about a minute.
 - **Many broken laptops slow a weak one's catch-up.** On the slow access point below, a laptop that takes a block every 30 ms needs about 5 minutes beside one that saves nothing, 11 beside ten, and 40 beside thirty.
 - **A slightly weak laptop may slow the class.** One that loses under a quarter of the blocks, or drops out only briefly, may not be moved to catch-up. On clean air, that has cost the rest up to a third more time.
 - **Rebuilding trusts the laptop's disk.** If a saved block reads back with the right length and the wrong bytes, a block that's rebuilt from it is wrong too, and nothing notices.
