@@ -1,5 +1,7 @@
 // Sends one lesson file to a whole classroom at once. The C programs on the teacher's machine and
 // the laptops keep the sockets, the files and the clock, and the library makes the decisions.
+//
+// In every module, a bold name above a claim is that of the rule in NOTES.md that the claim serves.
 
 // A panic would end the C program, and any packet at all can arrive.
 must only panic explicitly
