@@ -1,36 +1,21 @@
 #!/bin/sh
 # Makes both programs print all the time. However their standard streams were set up, the copy is
 # exact, and whatever is printed to an ordinary stream still arrives.
-set -eu
+. test/common.sh
 
-work=$(mktemp -d)
-trap 'wait; rm -rf "$work"' EXIT
-
-stet build --lib c classcast.stet -o "$work"
-for program in teacher laptop; do
-  cc -O2 -U_FORTIFY_SOURCE -I"$work" hosts/c/$program.c test/chatter.c "$work/libclasscast.a" \
-    -pthread -o "$work/$program" -Wl,--wrap=recv
-done
-cd "$work"
-
-channel="127.255.255.255 ${PORT:-47480}"
-head -c 30000 /dev/urandom >lesson
-
-fail() {
-  echo "FAILED: $1"
-  kill $teacher 2>/dev/null
-  exit 1
-}
+time_limit=30
+build hosts/c/teacher.c test/chatter.c
+build hosts/c/laptop.c test/chatter.c
+make_lesson 30000
 
 # Takes the laptop's redirections, and then the teacher's.
 run_lesson() {
   echo "laptop $1, teacher $2"
-  rm -f copy ./*.log
-  timeout 30 sh -c "exec ./teacher $channel lesson 1 9 $2" &
-  teacher=$!
-  timeout 30 sh -c "exec ./laptop $channel copy 0 $1" || fail "the laptop gave up"
-  cmp lesson copy || fail "the copy is spoiled"
-  wait $teacher || fail "the laptop isn't listed as finished"
+  rm -f ./*.log
+  start_teacher 1 9 "$2"
+  start_laptop 0 "$1"
+  expect_copy 0
+  expect_exit teacher 0
   for log in ./*.log; do
     if [ -e "$log" ]; then grep -qx chatter "$log" || fail "nothing reached $log"; fi
   done
@@ -45,6 +30,6 @@ for input in "</dev/null" "<&-"; do
   done
 done
 
-for streams in ">copy.part 2>error.log" ">out.log 2>>copy.part" ">copy 2>&1"; do
+for streams in ">desk/copy0.part 2>error.log" ">out.log 2>>desk/copy0.part" ">desk/copy0 2>&1"; do
   run_lesson "$streams" ">/dev/null 2>&1"
 done
