@@ -1,26 +1,11 @@
 #!/bin/sh
 # Stops the laptop program and starts it again, in a lesson of four blocks whose packets are chosen
 # one by one.
-set -eu
+. test/common.sh
 
-work=$(mktemp -d)
-trap 'wait; rm -rf "$work"' EXIT
-
-stet build --lib c classcast.stet -o "$work"
-for program in hosts/c/laptop test/prompter; do
-  cc -O2 -I"$work" $program.c "$work/libclasscast.a" -pthread -o "$work/$(basename $program)"
-done
-cd "$work"
-
-channel="127.255.255.255 ${PORT:-47450}"
+time_limit=60
+build test/prompter.c
 file=desk/copy
-
-fail() {
-  cat printed
-  echo "FAILED: $1"
-  kill $laptop 2>/dev/null
-  exit 1
-}
 
 # Takes the case's title, and where the lesson's bytes come from.
 begin() {
@@ -30,35 +15,15 @@ begin() {
   head -c 4300 "${2:-/dev/urandom}" >lesson
 }
 
-# Signals go to the id in "pid", so that `wait` returns only once the laptop has let go of its lock.
-start() {
-  timeout 60 sh -c 'echo $$ >pid; exec "$@"' - ./laptop $channel "$file" 0 >printed 2>&1 &
-  laptop=$!
-}
-
-# Takes the signal.
-stop() {
-  kill -"$1" "$(cat pid)"
-  if wait $laptop 2>/dev/null; then fail "the laptop had already finished"; fi
-}
-
-# Takes what the laptop should report, and then the packets to send it.
-prompt() {
-  expected=$1
-  shift
-  report=$(timeout 30 ./prompter $channel lesson "$@") || fail "the laptop never reported"
-  test "$report" = "$expected" || fail "expected '$expected', but it $report"
-}
+start_run() { start laptop ./laptop $channel "$file" 0 "2>&1"; }
 
 # Takes each line that this run should have printed so far.
-expect_printed() {
-  test "$(cat printed)" = "$(printf '%s\n' "$@")" || fail "it should have printed just: $*"
-}
+expect_printed() { expect_lines laptop.out "$@"; }
 
 # Takes each line that the laptop should print before it says that the file is saved.
 expect_saved() {
   prompt confirms
-  wait $laptop || fail "the laptop gave up"
+  expect_exit laptop 0
   expect_printed "$@" "saved $file"
   cmp lesson "$file" || fail "the copy is spoiled"
   test "$(ls -A desk)" = "$(basename "$file")" || fail "a file is left beside the copy"
@@ -66,7 +31,7 @@ expect_saved() {
 
 # Leaves a laptop running that has only blocks 1 and 3.
 get_1_and_3() {
-  start
+  start_run
   prompt "lacks 4, asks for 0 1 2 3" 1 3
   prompt "lacks 2, asks for 0 2"
 }
@@ -75,9 +40,9 @@ for bytes in /dev/urandom /dev/zero; do
   begin "It's closed by Ctrl-C with two blocks from $bytes" $bytes
   get_1_and_3
   sleep 3
-  stop INT
+  interrupt laptop INT
   expect_printed
-  start
+  start_run
   prompt "lacks 2, asks for 0 2"
   expect_printed "carrying on with 2 of 4 blocks"
   prompt "lacks 2, asks for 0 2" 0 2
@@ -86,45 +51,43 @@ done
 
 begin "Its second run hears nothing, and its third rebuilds a block from one that it kept"
 get_1_and_3
-stop INT
-start
+interrupt laptop INT
+start_run
 sleep 3
-stop KILL
+interrupt laptop KILL
 expect_printed
-start
+start_run
 prompt "lacks 2, asks for 0 2" 0+3
 sleep 3
-stop KILL
+interrupt laptop KILL
 expect_printed "carrying on with 2 of 4 blocks"
-start
+start_run
 prompt "lacks 1, asks for 2" 2
 expect_saved "carrying on with 3 of 4 blocks"
 
 begin "It has nothing to carry on with, as it got no block, or had finished" /dev/zero
-start
+start_run
 prompt "lacks 4, asks for 0 1 2 3"
-stop KILL
+interrupt laptop KILL
 for _ in 1 2; do
-  start
+  start_run
   prompt "lacks 4, asks for 0 1 2 3" 0 1 2 3
   expect_saved
 done
 
 begin "Its first run is for an empty lesson" /dev/null
-start
+start_run
 expect_saved
 
 begin "It's started a second time while it's carrying on"
 get_1_and_3
-stop KILL
-start
+interrupt laptop KILL
+start_run
 prompt "lacks 2, asks for 0 2"
 cp -r desk before
-status=0
-timeout 30 ./laptop $channel $file 0 >second 2>&1 || status=$?
-if [ $status != 1 ] || [ "$(cat second)" != "laptop: $file is already being received" ]; then
-  fail "the second run wasn't refused"
-fi
+start second ./laptop $channel $file 0 "2>&1"
+expect_exit second 1
+expect_lines second.out "laptop: $file is already being received"
 diff -r before desk || fail "the second run changed a file"
 prompt "lacks 2, asks for 0 2" 0 2
 expect_saved "carrying on with 2 of 4 blocks"
@@ -135,7 +98,7 @@ change_between_runs() {
   cp -r stopped/* .
   (cd desk && eval "$1")
   shift
-  start
+  start_run
   prompt "lacks $#, asks for $*" "$@"
   if [ $# = 4 ]; then expect_saved; else expect_saved "carrying on with $((4 - $#)) of 4 blocks"; fi
 }
@@ -145,7 +108,7 @@ overwrite() { head -c "$3" "$4" | dd of="$1" bs=1 seek="$2" conv=notrunc status=
 
 begin "It's killed with two blocks, for the changes below"
 get_1_and_3
-stop KILL
+interrupt laptop KILL
 mkdir stopped
 cp -r lesson desk stopped
 
@@ -167,21 +130,21 @@ change_between_runs "overwrite ../lesson 0 16 /dev/urandom" 0 1 2 3
 begin "The next lesson is empty"
 cp stopped/desk/* desk
 : >lesson
-start
+start_run
 expect_saved
 
 begin "It's killed in the next lesson too, and carries on with that one"
 cp stopped/desk/* desk
-start
+start_run
 prompt "lacks 4, asks for 0 1 2 3" 2
 prompt "lacks 3, asks for 0 1 3"
-stop KILL
-start
+interrupt laptop KILL
+start_run
 prompt "lacks 3, asks for 0 1 3" 0 1 3
 expect_saved "carrying on with 1 of 4 blocks"
 
 begin "The draft's name is as long as a name can be, so there can be no record"
 file=desk/$(printf %0250d 0)
-start
+start_run
 prompt "lacks 4, asks for 0 1 2 3" 0 1 2 3
 expect_saved "laptop: can't write $file.part.kept, so a later run may not carry on: File name too long"

@@ -132,6 +132,14 @@ for_laptops() {
   for number in $numbers; do $command "$number" "$@"; done
 }
 
+# Takes what laptop 0 should report, and then the packets to send it. Build test/prompter.c first.
+prompt() {
+  expected=$1
+  shift
+  report=$(timeout 30 ./prompter $channel lesson "$@") || fail "the laptop never reported"
+  test "$report" = "$expected" || fail "expected '$expected', but it $report"
+}
+
 trap clean_up EXIT
 stet build --lib c classcast.stet -o "$work"
 build hosts/c/teacher.c

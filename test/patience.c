@@ -8,6 +8,9 @@
 
 #include <string.h>
 
+// The stand-ins have no use for most of their arguments.
+#pragma GCC diagnostic ignored "-Wunused-parameter"
+
 #define EXPECT(condition) \
   ((condition) ? (void)0 : (printf("FAILED at line %d: %s\n", __LINE__, #condition), exit(1)))
 

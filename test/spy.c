@@ -1,5 +1,5 @@
-// Linked into the laptop program with --wrap, this adds a line to the file "steps" for each call
-// that decides what a power cut would leave. A sync of the path in FAILING_SYNC fails.
+// Linked into the laptop program with --wrap, this adds a line to steps.out for each call that
+// decides what a power cut would leave. A sync of the path in FAILING_SYNC fails.
 #include <errno.h>
 #include <limits.h>
 #include <stdio.h>
@@ -14,7 +14,7 @@ int __real_rename(const char *, const char *);
 ssize_t __real_sendto(int, const void *, size_t, int, const struct sockaddr *, socklen_t);
 
 static void note(const char *step, const char *path) {
-  FILE *steps = fopen("steps", "a");
+  FILE *steps = fopen("steps.out", "a");
   if (!steps || fprintf(steps, "%s%s\n", step, path) < 0 || fclose(steps)) abort();
 }
 

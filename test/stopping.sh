@@ -1,72 +1,39 @@
 #!/bin/sh
 # A laptop that has the whole file, and isn't listed as finished, stops when it has listened for ten
 # seconds and heard nothing from its own teacher.
-set -eu
+. test/common.sh
 
-work=$(mktemp -d)
-trap 'wait; rm -rf "$work"' EXIT
-
-stet build --lib c classcast.stet -o "$work"
-for program in hosts/c/teacher hosts/c/laptop test/prompter; do
-  cc -O2 -I"$work" $program.c "$work/libclasscast.a" -pthread -o "$work/$(basename $program)"
-done
-cc -O2 -I"$work" hosts/c/laptop.c test/slow_sync.c "$work/libclasscast.a" -pthread \
-  -o "$work/slow_laptop" -Wl,--wrap=fsync
-cc -O2 -U_FORTIFY_SOURCE -I"$work" test/patience.c "$work/libclasscast.a" -pthread -o "$work/patience" \
-  -Wl,--wrap=clock_gettime,--wrap=poll,--wrap=recv,--wrap=sendto,--wrap=rand,--wrap=pwrite64,--wrap=fsync
-cd "$work"
-
-channel="127.255.255.255 ${PORT:-47490}"
-teacher=
-laptops=
-
-fail() {
-  cat log printed*
-  echo "FAILED: $1"
-  kill $teacher $laptops 2>/dev/null
-  exit 1
-}
-
-milliseconds() { date +%s%3N; }
+time_limit=60
+build test/patience.c
+build test/prompter.c
 
 echo "Whatever is on the air, and however slow its disk is, on a made-up clock"
 for seed in $(seq 500); do
-  ./patience "$seed" $channel >log 2>printed || fail "with seed $seed"
+  ./patience "$seed" $channel >patience.out 2>patience.err || fail "with seed $seed"
   rm copy
 done
 
 echo "Its teacher goes after the last block, and another lesson is announced"
 printf first >lesson
 printf other >other
-timeout 60 ./laptop $channel copy 0 >printed 2>&1 &
-laptops=$!
+start_laptop 0 "2>&1"
 before_block=$(milliseconds)
-timeout 30 ./prompter $channel lesson 0 >log || fail "the laptop never reported"
+prompt "lacks 1, asks for 0" 0
 after_block=$(milliseconds)
-timeout 25 ./teacher $channel other 2 60 >log &
-teacher=$!
-wait $laptops || fail "the laptop gave up"
+start other_teacher ./teacher $channel other 2 60
+expect_copy 0
 test $(($(milliseconds) - before_block)) -ge 10000 || fail "it stopped too soon"
 test $(($(milliseconds) - after_block)) -le 12000 || fail "it stopped too late"
-printf '%s\n' "laptop: the file is whole, but the teacher may not know it" "saved copy" |
-  cmp - printed || fail "it printed the wrong lines"
-cmp lesson copy || fail "the copy is spoiled"
-kill $teacher
-wait $teacher || true
+expect_lines laptop0.out "laptop: the file is whole, but the teacher may not know it" "saved desk/copy0"
+interrupt other_teacher
 
 echo "Six laptops lose 40% of their packets, and take eleven seconds to sync"
-head -c 300000 /dev/urandom >lesson
-laptops=
-for number in $(seq 0 5); do
-  timeout 60 ./slow_laptop $channel "copy$number" "$number" 40 >"printed$number" 2>&1 &
-  laptops="$laptops $!"
+build hosts/c/laptop.c test/slow_sync.c
+make_lesson 300000
+for_laptops 0 5 start_laptop 40 "2>&1"
+start_teacher 6 30
+for laptop in $(seq 0 5); do
+  expect_copy $laptop
+  expect_lines laptop$laptop.out "saved desk/copy$laptop"
 done
-timeout 60 ./teacher $channel lesson 6 30 >log &
-teacher=$!
-for laptop in $laptops; do wait "$laptop" || fail "a laptop gave up"; done
-for number in $(seq 0 5); do
-  test "$(cat "printed$number")" = "saved copy$number" || fail "laptop $number stopped unlisted"
-  cmp lesson "copy$number" || fail "a copy is spoiled"
-done
-wait $teacher || fail "the teacher gave up"
-test "$(tail -n 1 log)" = "6 of 6 laptops finished" || fail "not everyone is listed as finished"
+expect_all_listed 6
