@@ -28,21 +28,21 @@ typedef struct {
   uint32_t count;
 } Kept;
 
-static Record record_beside(const char *draft) {
+static Record record_beside(const char *draft_path) {
   Record record = {.file = -1};
-  snprintf(record.path, sizeof record.path, "%s.kept", draft);
+  snprintf(record.path, sizeof record.path, "%s.kept", draft_path);
   return record;
 }
 
-static bool is_intact(int draft, const classcast_Lesson *lesson, uint32_t block, uint32_t receipt) {
+static bool is_intact(int draft_file, const classcast_Lesson *lesson, uint32_t block, uint32_t receipt) {
   uint8_t buffer[classcast_block_size];
   classcast_Extent extent = classcast_Lesson_extent(lesson, block).value;
-  return pread(draft, buffer, extent.size, extent.offset) == (ssize_t)extent.size &&
+  return pread(draft_file, buffer, extent.size, extent.offset) == (ssize_t)extent.size &&
          classcast_Lesson_receipt(lesson, block, (classcast_Bytes){buffer, extent.size}) == receipt;
 }
 
 // Changes neither file. A block that can't be checked isn't kept, and so is asked for again.
-static Kept find_kept(const Record *record, int draft) {
+static Kept find_kept(const Record *record, int draft_file) {
   Kept kept = {0};
   FILE *input = fopen(record->path, "rb");
   if (!input) return kept;
@@ -55,7 +55,7 @@ static Kept find_kept(const Record *record, int draft) {
   uint32_t blocks = classcast_Lesson_block_count(&kept.lesson), receipt;
   kept.has = calloc(blocks, sizeof *kept.has);
   for (uint32_t block = 0; kept.has && block < blocks && fread(&receipt, sizeof receipt, 1, input); block++) {
-    kept.has[block] = receipt && is_intact(draft, &kept.lesson, block, receipt);
+    kept.has[block] = receipt && is_intact(draft_file, &kept.lesson, block, receipt);
     kept.count += kept.has[block];
   }
 
