@@ -6,16 +6,13 @@ import ../pace { default_pacing }
 import ../receiver { Rebuilt, Receiver }
 import ../sender { Sender }
 import ../wire { Block }
+import ./room { blocks_at }
 
 const four_blocks = Lesson { id: 7, size: 4300 }
 
 fn original() -> List<u8> {
   var rng = random.new(1)
   rng.bytes(4300)
-}
-
-fn blocks_at(extents: [Extent], file: [u8]) -> List<Block> {
-  extents.map(extent => Block { number: extent.block, bytes: file[extent.offset..][..extent.size] })
 }
 
 type Laptop { receiver: Receiver, disk: List<u8> }

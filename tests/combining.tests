@@ -1,22 +1,10 @@
 // Whole lessons with combined repairs, and the default settings.
 
 import ../pace { default_pacing }
-import ./room { Air, Choice, Desk, Room }
+import ./room { Air, Desk, Room }
+import ./school { classroom, slow, usual }
 
-const slow = Air { bytes_per_second: 125_000, queue_size: 256 }
 const tenth_lost = Desk { loss: 0.1 }
-
-// The `odd` laptops come last in the class of forty.
-fn classroom(
-  megabytes: Int,
-  usual: Desk,
-  odd: [Desk] = [],
-  air: Air = Air {},
-  choice: Choice = :on,
-) -> Room {
-  class = List.filled(40 - odd.size, usual) + odd
-  Room.new(megabytes * 1_000_000, class, air, default_pacing(), choice: choice)
-}
 
 fn Room.expect_listed(edit self, count: Int, limit: Duration) {
   for laptop in 0..count { @run_until_listed(laptop, limit) }
@@ -25,7 +13,7 @@ fn Room.expect_listed(edit self, count: Int, limit: Duration) {
 test "with the same losses at each laptop, fifty megabytes meet their times" {
   set_time_limit(240s)
   (loss, limit) = each((0.0, 68s), (0.02, 80s), (0.1, 105s), (0.3, 175s))
-  var room = classroom(50, Desk { loss })
+  var room = classroom(50, :on, Desk { loss })
   room.expect_listed(40, limit)
   expect room.moved.is_empty() or loss > 0.1
   expect (room.combined_sent > 0) == (loss > 0.0)
@@ -33,27 +21,26 @@ test "with the same losses at each laptop, fifty megabytes meet their times" {
 
 test "with the choice off everywhere, a tenth lost takes as long as ever" {
   set_time_limit(240s)
-  var room = classroom(50, tenth_lost, choice: :off)
+  var room = classroom(50, :off, tenth_lost)
   room.expect_listed(40, limit: 156s)
   expect room.now > 153s and room.combined_sent == 0
 }
 
 test "a tenth lost on a slow access point meets its time" {
   set_time_limit(120s)
-  var room = classroom(10, tenth_lost, air: slow)
+  var room = classroom(10, :on, tenth_lost, air: slow)
   room.expect_listed(40, limit: 140s)
 }
 
 test "one weak laptop doesn't spoil the others' repairs" {
   set_time_limit(240s)
-  var room = classroom(50, Desk { loss: 0.02 }, [Desk { loss: 0.6 }])
+  var room = classroom(50, :on, usual, [Desk { loss: 0.6 }])
   room.expect_listed(39, limit: 82s)
   room.expect_listed(40, limit: 211s)
 }
 
 test "no time on a slow access point is a tenth worse than without combining" {
   set_time_limit(120s)
-  usual = Desk { loss: 0.02 }
   (others, odd, most, all) = each(
     (Desk {}, Desk {}, 90s, 90s),
     (usual, usual, 141s, 141s),
@@ -61,7 +48,7 @@ test "no time on a slow access point is a tenth worse than without combining" {
     (usual, Desk { ..usual, gap: 30ms }, 145s, 242s),
   )
 
-  var room = classroom(10, others, [odd], slow)
+  var room = classroom(10, :on, others, [odd], slow)
   room.expect_listed(39, limit: most * 11 / 10)
   room.expect_listed(40, limit: all * 11 / 10)
 }
@@ -71,9 +58,9 @@ test "laptops that can't rebuild get the file, even if that's all of them" {
   off = Desk { ..tenth_lost, opts_out: true }
   unreadable = Desk { ..tenth_lost, reads_fail: true }
   var room = match each(0..3) {
-    0 => classroom(50, tenth_lost, [off, off, off, unreadable, unreadable])
-    1 => classroom(50, off)
-    else => classroom(50, unreadable)
+    0 => classroom(50, :on, tenth_lost, [off, off, off, unreadable, unreadable])
+    1 => classroom(50, :on, off)
+    else => classroom(50, :on, unreadable)
   }
 
   room.expect_listed(40, limit: 170s)
@@ -81,13 +68,13 @@ test "laptops that can't rebuild get the file, even if that's all of them" {
 
 test "laptops that have it on work with a teacher who has it off" {
   set_time_limit(240s)
-  var room = classroom(50, tenth_lost, choice: :laptops_only)
+  var room = classroom(50, :laptops_only, tenth_lost)
   room.expect_listed(40, limit: 170s)
 }
 
 test "a catch-up round for latecomers combines their repairs" {
   set_time_limit(120s)
-  var room = classroom(5, Desk { ..tenth_lost, opens_at: 3s })
+  var room = classroom(5, :on, Desk { ..tenth_lost, opens_at: 3s })
   room.expect_listed(40, limit: 1m)
   expect room.moved.size == 40 and room.combined_sent > 300
 }

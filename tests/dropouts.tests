@@ -3,6 +3,7 @@
 
 import ../pace { default_pacing }
 import ./room { Air, Desk, Interference, Room, off_and_on }
+import ./school { classroom, usual }
 
 test "fifty megabytes meet their times through short dropouts" {
   set_time_limit(240s)
@@ -13,9 +14,7 @@ test "fifty megabytes meet their times through short dropouts" {
     (Interference { period: 2s, dropout: 800ms }, 220s),
   )
 
-  class = List.filled(40, Desk { loss: 0.02 })
-  seed = u64(each(1..=10))
-  var room = Room.new(50_000_000, class, Air { interference }, default_pacing(), seed, :on)
+  var room = classroom(50, :on, air: Air { interference }, seed: u64(each(1..=10)))
   for laptop in 0..40 { room.run_until_listed(laptop, limit) }
 }
 
@@ -43,7 +42,7 @@ test "whatever their rhythm, dropouts take at most half as long again as steady 
     varies: F64(variation) / 10.0,
   }
 
-  class = List.filled(count, Desk { loss: 0.02 })
+  class = List.filled(count, usual)
   var room = Room.new(30_000_000, class, Air { interference }, default_pacing(), seed, choice)
   for laptop in 0..count { room.run_until_listed(laptop, limit: steady.now * 3 / 2) }
 }

@@ -2,22 +2,17 @@
 // keeps asking for blocks and gains none.
 
 import ../pace { Pacing, default_pacing }
-import ./room { Air, Choice, Desk, Room, off_and_on }
+import ./room { Air, Desk, Room, off_and_on }
+import ./school { classroom, usual }
 
 const broken = Desk { broken: (0s, 24h) }
 const deaf = Desk { hears_blocks: false }
 const late = Desk { opens_at: 60s, lag: 300ms }
 
-// The two `odd` laptops are numbers 38 and 39.
-fn classroom(choice: Choice, odd: [Desk; 2], loss: F64 = 0.0) -> Room {
-  class = List.filled(38, Desk { loss }) + odd.map(desk => Desk { ..desk, loss })
-  Room.new(5_000_000, class, Air {}, default_pacing(), choice: choice)
-}
-
 test "a latecomer that answers late gets the file, though another asks and never gains a block" {
   set_time_limit(120s)
   choice = off_and_on()
-  var room = classroom(choice, [each(broken, deaf), late])
+  var room = classroom(5, choice, Desk {}, [each(broken, deaf), late])
   room.run_until_finished(38, limit: 16s)
   room.run_until_finished(39, limit: 360s)
   expect room.standing(39) == :finished and room.has_whole_file(39)
@@ -28,7 +23,8 @@ test "so does one that's there from the start, and answers seconds late" {
   set_time_limit(120s)
   choice = off_and_on()
   (lag, limit) = each((3s, 300s), (8s, 600s))
-  var room = classroom(choice, [broken, Desk { lag }], loss: 0.02)
+  var room =
+    classroom(5, choice, usual, [Desk { ..broken, loss: usual.loss }, Desk { ..usual, lag }])
   room.run_until_finished(38, limit: 21s)
   room.run_until_finished(39, limit)
   expect room.standing(39) == :finished and room.has_whole_file(39)
@@ -37,7 +33,7 @@ test "so does one that's there from the start, and answers seconds late" {
 test "the laptop that gained nothing finishes once its disk is mended" {
   set_time_limit(120s)
   choice = off_and_on()
-  var room = classroom(choice, [Desk { broken: (0s, 400s) }, late])
+  var room = classroom(5, choice, Desk {}, [Desk { broken: (0s, 400s) }, late])
   room.run_until_finished(39, limit: 360s)
   room.run_until_finished(40, limit: 600s)
   expect room.has_whole_file(38) and room.has_whole_file(39)
@@ -46,11 +42,8 @@ test "the laptop that gained nothing finishes once its disk is mended" {
 test "pupils who are merely absent don't slow a latecomer's catch-up" {
   set_time_limit(120s)
   choice = off_and_on()
-  class = List.filled(29, Desk { loss: 0.02 })
-    + [Desk { loss: 0.02, opens_at: 120s }]
-    + List.filled(10, Desk { opens_at: 24h })
-
-  var room = Room.new(50_000_000, class, Air {}, default_pacing(), choice: choice)
+  absent = List.filled(10, Desk { opens_at: 24h })
+  var room = classroom(50, choice, usual, [Desk { ..usual, opens_at: 120s }] + absent)
   room.run_until_finished(30, limit: 120s + 62500ms * 11 / 10)
   expect room.has_whole_file(29)
 }

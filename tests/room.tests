@@ -202,7 +202,8 @@ fn Room.run_teacher(edit self) {
   @monitor.teacher_waited(@now)
 }
 
-fn blocks_at(extents: [Extent], file: [u8]) -> List<Block> {
+// Reads these blocks from a file, as a C program would.
+pub fn blocks_at(extents: [Extent], file: [u8]) -> List<Block> {
   extents.map(extent => Block { number: extent.block, bytes: file[extent.offset..][..extent.size] })
 }
 

@@ -2,27 +2,9 @@
 
 import ../pace { default_pacing }
 import ./room { Air, Choice, Desk, Room, off_and_on }
+import ./school { classroom, slow, usual }
 
-const slow = Air { bytes_per_second: 125_000, queue_size: 256 }
 const deep = Air { bytes_per_second: 700_000, queue_size: 1000 }
-const usual = Desk { loss: 0.02 }
-
-// The `odd` laptops come last in the class.
-fn classroom(
-  choice: Choice,
-  air: Air,
-  megabytes: Int,
-  odd: [Desk] = [],
-  others: Desk = usual,
-) -> Room {
-  Room.new(
-    megabytes * 1_000_000,
-    List.filled(40 - odd.size, others) + odd,
-    air,
-    default_pacing(),
-    choice: choice,
-  )
-}
 
 // Runs until the first `count` laptops have the file, and returns the time.
 fn Room.time_for(edit self, count: Int) -> Duration {
@@ -37,22 +19,23 @@ fn Room.time_for(edit self, count: Int) -> Duration {
 test "with no losses, nobody is moved to catch-up" {
   set_time_limit(120s)
   choice = off_and_on()
-  var room = classroom(choice, slow, 10, others: Desk {})
+  var room = classroom(10, choice, Desk {}, air: slow)
   expect room.time_for(40) <= 105s and room.moved.size == 0
 }
 
 test "with the same losses at each laptop, one at most is moved" {
   set_time_limit(120s)
   choice = off_and_on()
-  var room = classroom(choice, Air { ..slow, queue_size: each(256, 64) }, 10)
+  var room = classroom(10, choice, air: Air { ..slow, queue_size: each(256, 64) })
   expect room.time_for(40) <= 160s and room.moved.size <= 1
 }
 
 test "a slow or weak laptop is moved, and hardly delays the rest" {
   set_time_limit(120s)
   choice = off_and_on()
-  var without = classroom(choice, slow, 10)
-  var room = classroom(choice, slow, 10, [each(Desk { ..usual, gap: 30ms }, Desk { loss: 0.5 })])
+  var without = classroom(10, choice, air: slow)
+  var room =
+    classroom(10, choice, usual, [each(Desk { ..usual, gap: 30ms }, Desk { loss: 0.5 })], slow)
   expect room.time_for(39) <= without.time_for(40) * 115 / 100
   expect room.moved.has(39) and room.moved.size <= 2
   _ = room.time_for(40)
@@ -61,8 +44,8 @@ test "a slow or weak laptop is moved, and hardly delays the rest" {
 test "a latecomer waits for the class, and hardly delays it" {
   set_time_limit(120s)
   choice = off_and_on()
-  var without = classroom(choice, slow, 10)
-  var room = classroom(choice, slow, 10, [Desk { ..usual, opens_at: 60s }])
+  var without = classroom(10, choice, air: slow)
+  var room = classroom(10, choice, usual, [Desk { ..usual, opens_at: 60s }], slow)
   room.run_until(70s)
   while room.teacher.count(:finished) < 39 {
     expect room.standing(39) == :waiting and room.now < 5m
@@ -76,10 +59,8 @@ test "a latecomer waits for the class, and hardly delays it" {
 test "a laptop that's switched off ends in catch-up, and doesn't keep a latecomer out" {
   set_time_limit(120s)
   choice = off_and_on()
-  var room = classroom(choice, slow, 10, [
-    Desk { ..usual, opens_at: 60s },
-    Desk { ..usual, closed: (20s, 24h) },
-  ])
+  last = [Desk { ..usual, opens_at: 60s }, Desk { ..usual, closed: (20s, 24h) }]
+  var room = classroom(10, choice, usual, last, slow)
   _ = room.time_for(39)
   room.run_until(room.now + 1m)
   expect room.standing(39) is some(:waiting | :catching_up)
@@ -92,8 +73,7 @@ test "a slow or weak laptop meets its time beside one that saves nothing" {
     Desk { ..usual, broken: (0s, 450s) },
     each(Desk { ..usual, gap: 30ms }, Desk { loss: 0.5 }),
   ]
-  class = List.filled(38, usual) + odd
-  var room = Room.new(10_000_000, class, slow, default_pacing(), u64(each(1..=10)), choice)
+  var room = classroom(10, choice, usual, odd, slow, seed: u64(each(1..=10)))
   room.run_until_listed(39, limit: 450s)
   expect room.standing(38) is some(:waiting | :catching_up)
 
@@ -103,10 +83,10 @@ test "a slow or weak laptop meets its time beside one that saves nothing" {
 test "a slow laptop hardly delays the rest behind a queue of a thousand" {
   set_time_limit(240s)
   choice = off_and_on()
-  var without = classroom(choice, deep, 50)
+  var without = classroom(50, choice, air: deep)
   expect without.time_for(40) <= 150s and without.moved.size <= 1
 
-  var room = classroom(choice, deep, 50, [Desk { ..usual, gap: 30ms }])
+  var room = classroom(50, choice, usual, [Desk { ..usual, gap: 30ms }], deep)
   expect room.time_for(39) <= without.now * 115 / 100 and room.moved.has(39)
   _ = room.time_for(40)
 }
@@ -115,8 +95,8 @@ test "a weak laptop hardly delays the rest on a very slow access point" {
   set_time_limit(120s)
   choice = off_and_on()
   air = Air { bytes_per_second: 32_000, queue_size: 86 }
-  var without = classroom(choice, air, 3)
-  var room = classroom(choice, air, 3, [Desk { loss: 0.5 }])
+  var without = classroom(3, choice, air: air)
+  var room = classroom(3, choice, usual, [Desk { loss: 0.5 }], air)
   expect room.time_for(39) <= without.time_for(40) * 115 / 100 and room.moved.keys() == [39]
 }
 

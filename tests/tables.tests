@@ -1,10 +1,7 @@
 // The lessons in README.md's two tables.
 
-import ../pace { default_pacing }
-import ./room { Air, Desk, Room, off_and_on }
-
-const slow = Air { bytes_per_second: 125_000, queue_size: 256 }
-const usual = Desk { loss: 0.02 }
+import ./room { Air, Desk, off_and_on }
+import ./school { classroom, slow, usual }
 
 // Each pair is the seconds for 39 laptops and for all 40, first without combining and then with it.
 test "no lesson in the tables takes a tenth longer than its target time" {
@@ -24,8 +21,7 @@ test "no lesson in the tables takes a tenth longer than its target time" {
 
   choice = off_and_on()
   (most, all) = if choice is :on { combined } else { plain }
-  class = List.filled(39, others) + [last]
-  var room = Room.new(megabytes * 1_000_000, class, air, default_pacing(), choice: choice)
+  var room = classroom(megabytes, choice, others, [last], air)
   room.run_until_finished(39, limit: most * 1100ms)
   room.run_until_finished(40, limit: all * 1100ms)
 }
