@@ -7,18 +7,13 @@ const megabyte = 1_000_000
 
 fn desks(count: Size, loss: F64) -> List<Desk> { List.filled(count, Desk { loss }) }
 
-fn expect_all_finish(edit room: Room, count: Int) {
-  room.run_until_finished(count)
-  for laptop in 0..count { expect room.has_whole_file(laptop) }
-}
-
 test "with no losses, forty laptops cost one copy of the file and few reports" {
   choice = off_and_on()
 
   // The air is faster than the fastest pace, so the access point drops nothing either.
   var room =
     Room.new(1000 * 1400, desks(40, 0.0), Air { bytes_per_second: 4_000_000 }, choice: choice)
-  expect_all_finish(edit room, 40)
+  room.expect_finished(40)
   expect room.blocks_sent == 1000
 
   // Each joins and confirms, and only those called on speak in the two rounds between.
@@ -28,14 +23,14 @@ test "with no losses, forty laptops cost one copy of the file and few reports" {
 test "forty laptops that each lose 5% cost little more than two copies" {
   choice = off_and_on()
   var room = Room.new(2 * megabyte, desks(40, 0.05), choice: choice)
-  expect_all_finish(edit room, 40)
+  room.expect_finished(40)
   expect room.blocks_sent * 1400 < 2 * megabyte * 22 / 10
 }
 
 test "an empty file and a tiny one arrive" {
   choice = off_and_on()
   var room = Room.new(each(0, 1, 1400, 1401), desks(3, 0.3), choice: choice)
-  expect_all_finish(edit room, 3)
+  room.expect_finished(3)
 }
 
 test "a latecomer gets the file after the others, who finish no later" {
@@ -46,7 +41,7 @@ test "a latecomer gets the file after the others, who finish no later" {
   var room = Room.new(2 * megabyte, desks(5, 0.0) + [Desk { opens_at: 2s }], choice: choice)
   room.run_until_finished(5)
   expect room.standing(5) == :waiting and room.blocks_sent == alone.blocks_sent
-  expect_all_finish(edit room, 6)
+  room.expect_finished(6)
 }
 
 test "a laptop that restarts with nothing gets the file again" {
@@ -54,7 +49,7 @@ test "a laptop that restarts with nothing gets the file again" {
   var room =
     Room.new(2 * megabyte, desks(2, 0.02) + [Desk { wiped_at: each(2500ms, 20s) }], choice: choice)
   room.run_until(21s)
-  expect_all_finish(edit room, 3)
+  room.expect_finished(3)
 }
 
 test "nothing that a laptop had is sent again when it carries on, and one restart doesn't move it" {
@@ -62,7 +57,7 @@ test "nothing that a laptop had is sent again when it carries on, and one restar
   restarts: List<Duration> = each([1500ms], [1200ms, 1900ms, 2600ms, 3300ms])
   class = desks(each(0, 2), 0.0) + [Desk { restarts }]
   var room = Room.new(2000 * 1400, class, Air { bytes_per_second: 4_000_000 }, choice: choice)
-  expect_all_finish(edit room, class.size)
+  room.expect_finished(class.size)
   expect room.now > restarts[restarts.size - 1] and room.blocks_sent == 2000
 
   // A restart loses its count of the round's packets, so beside classmates, each is a setback.
@@ -74,13 +69,13 @@ test "laptops that lose packets, and are off for a while before they carry on, a
   back_at = each(2100ms, 3s, 30s)
   stopped = Desk { loss: 0.1, closed: (2s, back_at), restarts: [back_at] }
   var room = Room.new(2 * megabyte, desks(5, 0.1) + List.filled(3, stopped), choice: choice)
-  expect_all_finish(edit room, 8)
+  room.expect_finished(8)
 }
 
 test "replies that take longer than the reply time still get the lesson through" {
   choice = off_and_on()
   var room = Room.new(megabyte, desks(5, 0.05), Air { delay: each(60ms, 400ms) }, choice: choice)
-  expect_all_finish(edit room, 5)
+  room.expect_finished(5)
 }
 
 test "a laptop that confirms, is wiped and falls asleep is served when it gets a word through" {
@@ -93,7 +88,7 @@ test "a laptop that confirms, is wiped and falls asleep is served when it gets a
   room.run_until(29s)
   expect room.standing(1) == :finished and not room.has_whole_file(1)
   room.run_until_news_of_wipes()
-  expect_all_finish(edit room, 2)
+  room.expect_finished(2)
 }
 
 test "a laptop that's wiped and falls asleep among latecomers gets the file" {
@@ -114,7 +109,7 @@ test "a laptop that's wiped and falls asleep among latecomers gets the file" {
   )
   room.run_until(12s)
   room.run_until_news_of_wipes()
-  expect_all_finish(edit room, 4)
+  room.expect_finished(4)
 }
 
 type Percent = Int where 0 <= it <= 70
@@ -143,7 +138,7 @@ test "whatever the laptops and the air do, everyone ends up with the file" (
   )
   room.run_until(12s)
   room.run_until_news_of_wipes()
-  expect_all_finish(edit room, class.size)
+  room.expect_finished(class.size)
 }
 
 test "one weak laptop hardly delays the rest, and gets the file afterward" {
@@ -156,7 +151,7 @@ test "one weak laptop hardly delays the rest, and gets the file afterward" {
     Room.new(20 * megabyte, desks(9, 0.01) + [Desk { loss: each(0.4, 0.8) }], choice: choice)
   room.run_until_finished(9)
   expect room.now < alone.now * 115 / 100 and not room.has_whole_file(9)
-  expect_all_finish(edit room, 10)
+  room.expect_finished(10)
 }
 
 test "a laptop that sleeps through much of the lesson hardly delays the rest when it wakes" {
@@ -169,7 +164,7 @@ test "a laptop that sleeps through much of the lesson hardly delays the rest whe
   var room = Room.new(30 * megabyte, class, Air {}, default_pacing(), choice: choice)
   room.run_until_finished(39)
   expect room.now < alone.now * 115 / 100 and not room.has_whole_file(39)
-  expect_all_finish(edit room, 40)
+  room.expect_finished(40)
 }
 
 type Classmates = Int where 1 <= it <= 24
@@ -207,7 +202,7 @@ test "however far one laptop falls behind, it costs the rest at most three round
   expect room.moved.all(laptop => laptop == count)
   room.run_until(wakes_at)
   room.run_until_news_of_wipes()
-  expect_all_finish(edit room, count + 1)
+  room.expect_finished(count + 1)
 }
 
 test "a laptop that's shut for an hour is still served when it opens" {
@@ -268,7 +263,7 @@ test "fifty megabytes on a fast access point take at most a tenth over their tar
     Room.new(50 * megabyte, desks(39, loss) + desks(1, last_loss), Air {}, default_pacing())
   room.run_until_finished(39, limit: most * 11 / 10)
   room.run_until_finished(40, limit: all * 11 / 10)
-  expect_all_finish(edit room, 40)
+  room.expect_finished(40)
 }
 
 test "on air that could carry more, the lesson goes at the limit" {
@@ -303,7 +298,7 @@ test "a teacher's program that keeps waking late stays within the limit" (
     room.run_without_teacher(pause * 1ms)
   }
 
-  expect_all_finish(edit room, 2)
+  room.expect_finished(2)
 }
 
 test "the pace finds the access point's speed, from above or below" {
@@ -332,6 +327,6 @@ test "a laptop that's too slow for the class gets its own pace afterward" {
   var room = Room.new(10 * megabyte, desks(5, 0.01) + [Desk { gap: 10ms }], choice: choice)
   room.run_until_finished(5)
   expect room.now < alone.now * 120 / 100 and room.teacher.rate() > 700_000
-  expect_all_finish(edit room, 6)
+  room.expect_finished(6)
   expect room.teacher.rate() < 200_000
 }

@@ -6,15 +6,11 @@ import ./school { classroom, slow, usual }
 
 const tenth_lost = Desk { loss: 0.1 }
 
-fn Room.expect_listed(edit self, count: Int, limit: Duration) {
-  for laptop in 0..count { @run_until_listed(laptop, limit) }
-}
-
 test "with the same losses at each laptop, fifty megabytes meet their times" {
   set_time_limit(240s)
   (loss, limit) = each((0.0, 68s), (0.02, 80s), (0.1, 105s), (0.3, 175s))
   var room = classroom(50, :on, Desk { loss })
-  room.expect_listed(40, limit)
+  room.expect_finished(40, limit)
   expect room.moved.is_empty() or loss > 0.1
   expect (room.combined_sent > 0) == (loss > 0.0)
 }
@@ -22,21 +18,21 @@ test "with the same losses at each laptop, fifty megabytes meet their times" {
 test "with the choice off everywhere, a tenth lost takes as long as ever" {
   set_time_limit(240s)
   var room = classroom(50, :off, tenth_lost)
-  room.expect_listed(40, limit: 156s)
+  room.expect_finished(40, limit: 156s)
   expect room.now > 153s and room.combined_sent == 0
 }
 
 test "a tenth lost on a slow access point meets its time" {
   set_time_limit(120s)
   var room = classroom(10, :on, tenth_lost, air: slow)
-  room.expect_listed(40, limit: 140s)
+  room.expect_finished(40, limit: 140s)
 }
 
 test "one weak laptop doesn't spoil the others' repairs" {
   set_time_limit(240s)
   var room = classroom(50, :on, usual, [Desk { loss: 0.6 }])
-  room.expect_listed(39, limit: 82s)
-  room.expect_listed(40, limit: 211s)
+  room.expect_finished(39, limit: 82s)
+  room.expect_finished(40, limit: 211s)
 }
 
 test "no time on a slow access point is a tenth worse than without combining" {
@@ -49,8 +45,8 @@ test "no time on a slow access point is a tenth worse than without combining" {
   )
 
   var room = classroom(10, :on, others, [odd], slow)
-  room.expect_listed(39, limit: most * 11 / 10)
-  room.expect_listed(40, limit: all * 11 / 10)
+  if odd != others { room.expect_finished(39, limit: most * 11 / 10) }
+  room.expect_finished(40, limit: all * 11 / 10)
 }
 
 test "laptops that can't rebuild get the file, even if that's all of them" {
@@ -63,19 +59,19 @@ test "laptops that can't rebuild get the file, even if that's all of them" {
     else => classroom(50, :on, unreadable)
   }
 
-  room.expect_listed(40, limit: 170s)
+  room.expect_finished(40, limit: 170s)
 }
 
 test "laptops that have it on work with a teacher who has it off" {
   set_time_limit(240s)
   var room = classroom(50, :laptops_only, tenth_lost)
-  room.expect_listed(40, limit: 170s)
+  room.expect_finished(40, limit: 170s)
 }
 
 test "a catch-up round for latecomers combines their repairs" {
   set_time_limit(120s)
   var room = classroom(5, :on, Desk { ..tenth_lost, opens_at: 3s })
-  room.expect_listed(40, limit: 1m)
+  room.expect_finished(40, limit: 1m)
   expect room.moved.size == 40 and room.combined_sent > 300
 }
 

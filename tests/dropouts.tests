@@ -15,7 +15,7 @@ test "fifty megabytes meet their times through short dropouts" {
   )
 
   var room = classroom(50, :on, air: Air { interference }, seed: u64(each(1..=10)))
-  for laptop in 0..40 { room.run_until_listed(laptop, limit) }
+  room.expect_finished(40, limit)
 }
 
 type Tenths = Int where 5 <= it <= 80
@@ -44,5 +44,5 @@ test "whatever their rhythm, dropouts take at most half as long again as steady 
 
   class = List.filled(count, usual)
   var room = Room.new(30_000_000, class, Air { interference }, default_pacing(), seed, choice)
-  for laptop in 0..count { room.run_until_listed(laptop, limit: steady.now * 3 / 2) }
+  room.expect_finished(count, limit: steady.now * 3 / 2)
 }

@@ -125,6 +125,15 @@ pub fn Room.run_until_finished(edit self, count: Int, limit: Duration = 5m) {
   }
 }
 
+// The same, but they have to be the first `count` in the class, and each has to have the file.
+pub fn Room.expect_finished(edit self, count: Int, limit: Duration = 5m) {
+  @run_until_finished(count, limit)
+  expect @now <= limit
+  for laptop in 0..count {
+    expect @standing(laptop) == :finished and @has_whole_file(laptop)
+  }
+}
+
 // Runs until the teacher lists this laptop as finished, by when it has to have the file.
 pub fn Room.run_until_listed(edit self, laptop: Int, limit: Duration) {
   while @standing(laptop) != :finished {

@@ -6,45 +6,44 @@ import ./school { classroom, slow, usual }
 
 const deep = Air { bytes_per_second: 700_000, queue_size: 1000 }
 
-// Runs until the first `count` laptops have the file, and returns the time.
-fn Room.time_for(edit self, count: Int) -> Duration {
-  @run_until_finished(count, limit: 30m)
-  for laptop in 0..count {
-    expect @standing(laptop) == :finished and @has_whole_file(laptop)
-  }
-
-  @now
-}
+// The limit for a lesson that only has to end.
+const eventually = 30m
 
 test "with no losses, nobody is moved to catch-up" {
   set_time_limit(120s)
   choice = off_and_on()
   var room = classroom(10, choice, Desk {}, air: slow)
-  expect room.time_for(40) <= 105s and room.moved.size == 0
+  room.expect_finished(40, limit: 105s)
+  expect room.moved.size == 0
 }
 
 test "with the same losses at each laptop, one at most is moved" {
   set_time_limit(120s)
   choice = off_and_on()
   var room = classroom(10, choice, air: Air { ..slow, queue_size: each(256, 64) })
-  expect room.time_for(40) <= 160s and room.moved.size <= 1
+  room.expect_finished(40, limit: 160s)
+  expect room.moved.size <= 1
 }
 
 test "a slow or weak laptop is moved, and hardly delays the rest" {
   set_time_limit(120s)
   choice = off_and_on()
   var without = classroom(10, choice, air: slow)
+  without.expect_finished(40, eventually)
+
   var room =
     classroom(10, choice, usual, [each(Desk { ..usual, gap: 30ms }, Desk { loss: 0.5 })], slow)
-  expect room.time_for(39) <= without.time_for(40) * 115 / 100
+  room.expect_finished(39, limit: without.now * 115 / 100)
   expect room.moved.has(39) and room.moved.size <= 2
-  _ = room.time_for(40)
+  room.expect_finished(40, eventually)
 }
 
 test "a latecomer waits for the class, and hardly delays it" {
   set_time_limit(120s)
   choice = off_and_on()
   var without = classroom(10, choice, air: slow)
+  without.expect_finished(40, eventually)
+
   var room = classroom(10, choice, usual, [Desk { ..usual, opens_at: 60s }], slow)
   room.run_until(70s)
   while room.teacher.count(:finished) < 39 {
@@ -52,8 +51,8 @@ test "a latecomer waits for the class, and hardly delays it" {
     room.run_until(room.now + 10ms)
   }
 
-  expect room.time_for(39) <= without.time_for(40) * 115 / 100
-  _ = room.time_for(40)
+  room.expect_finished(39, limit: without.now * 115 / 100)
+  room.expect_finished(40, eventually)
 }
 
 test "a laptop that's switched off ends in catch-up, and doesn't keep a latecomer out" {
@@ -61,7 +60,7 @@ test "a laptop that's switched off ends in catch-up, and doesn't keep a latecome
   choice = off_and_on()
   last = [Desk { ..usual, opens_at: 60s }, Desk { ..usual, closed: (20s, 24h) }]
   var room = classroom(10, choice, usual, last, slow)
-  _ = room.time_for(39)
+  room.expect_finished(39, eventually)
   room.run_until(room.now + 1m)
   expect room.standing(39) is some(:waiting | :catching_up)
 }
@@ -84,11 +83,13 @@ test "a slow laptop hardly delays the rest behind a queue of a thousand" {
   set_time_limit(240s)
   choice = off_and_on()
   var without = classroom(50, choice, air: deep)
-  expect without.time_for(40) <= 150s and without.moved.size <= 1
+  without.expect_finished(40, limit: 150s)
+  expect without.moved.size <= 1
 
   var room = classroom(50, choice, usual, [Desk { ..usual, gap: 30ms }], deep)
-  expect room.time_for(39) <= without.now * 115 / 100 and room.moved.has(39)
-  _ = room.time_for(40)
+  room.expect_finished(39, limit: without.now * 115 / 100)
+  expect room.moved.has(39)
+  room.expect_finished(40, eventually)
 }
 
 test "a weak laptop hardly delays the rest on a very slow access point" {
@@ -96,8 +97,11 @@ test "a weak laptop hardly delays the rest on a very slow access point" {
   choice = off_and_on()
   air = Air { bytes_per_second: 32_000, queue_size: 86 }
   var without = classroom(3, choice, air: air)
+  without.expect_finished(40, eventually)
+
   var room = classroom(3, choice, usual, [Desk { loss: 0.5 }], air)
-  expect room.time_for(39) <= without.time_for(40) * 115 / 100 and room.moved.keys() == [39]
+  room.expect_finished(39, limit: without.now * 115 / 100)
+  expect room.moved.keys() == [39]
 }
 
 test "the only laptop that came in time isn't blamed for what the queue drops" {
@@ -105,9 +109,9 @@ test "the only laptop that came in time isn't blamed for what the queue drops" {
   class = [usual, Desk { ..usual, opens_at: 2s }]
   var room =
     Room.new(7_500_000, class, Air { ..slow, queue_size: 336 }, default_pacing(), choice: choice)
-  _ = room.time_for(1)
+  room.expect_finished(1, eventually)
   expect room.moved.keys() == [1]
-  _ = room.time_for(2)
+  room.expect_finished(2, eventually)
 }
 
 type Kilobytes = Int where 30 <= it <= 400
@@ -145,7 +149,7 @@ test "a delay that the whole class shares makes nobody a straggler" (
   set_time_limit(120s)
   choice = off_and_on()
   var room = access_point.lesson(choice, List.filled(count, Desk {}), seed)
-  _ = room.time_for(count)
+  room.expect_finished(count, eventually)
   expect room.moved.is_empty()
 }
 
@@ -159,7 +163,7 @@ test "behind any such delay, a weak laptop gets nobody else moved" (
   choice = off_and_on()
   odd = Desk { loss: 0.3 + F64(weak) / 100.0 }
   var room = access_point.lesson(choice, List.filled(count, Desk {}) + [odd], seed)
-  _ = room.time_for(count + 1)
+  room.expect_finished(count + 1, eventually)
   expect room.moved.all(laptop => laptop == count)
 }
 
@@ -187,10 +191,10 @@ test "behind any such delay, only the laptop in trouble is moved, and it waits f
     }
   }
 
-  _ = room.time_for(count)
+  room.expect_finished(count, eventually)
   room.run_until(room.now + 30s)
   expect room.moved.keys() == [count]
-  if trouble is :late { _ = room.time_for(count + 1) }
+  if trouble is :late { room.expect_finished(count + 1, eventually) }
 }
 
 type Crowd = Int where 1 <= it <= 30
