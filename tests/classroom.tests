@@ -250,22 +250,6 @@ test "a latecomer gets the blocks that a full queue drops from a broken laptop's
   room.run_until_listed(1, limit: 2m)
 }
 
-test "fifty megabytes on a fast access point take at most a tenth over their target times" {
-  set_time_limit(240s)
-  (loss, last_loss, most, all) = each(
-    (0.0, 0.0, 64s, 64s),
-    (0.02, 0.02, 97s, 97s),
-    (0.02, 0.6, 99s, 191s),
-    (0.3, 0.3, 260s, 260s),
-  )
-
-  var room =
-    Room.new(50 * megabyte, desks(39, loss) + desks(1, last_loss), Air {}, default_pacing())
-  room.run_until_finished(39, limit: most * 11 / 10)
-  room.run_until_finished(40, limit: all * 11 / 10)
-  room.expect_finished(40)
-}
-
 test "on air that could carry more, the lesson goes at the limit" {
   choice = off_and_on()
   fastest = each(u32(20_000), 333_333, 3_000_000)

@@ -1,53 +1,11 @@
-// Whole lessons with combined repairs, and the default settings.
+// Whole lessons with combined repairs, and the default settings. tables.tests has those in which
+// every laptop can rebuild, and comes in time.
 
 import ../pace { default_pacing }
 import ./room { Air, Desk, Room }
-import ./school { classroom, slow, usual }
+import ./school { classroom }
 
 const tenth_lost = Desk { loss: 0.1 }
-
-test "with the same losses at each laptop, fifty megabytes meet their times" {
-  set_time_limit(240s)
-  (loss, limit) = each((0.0, 68s), (0.02, 80s), (0.1, 105s), (0.3, 175s))
-  var room = classroom(50, :on, Desk { loss })
-  room.expect_finished(40, limit)
-  expect room.moved.is_empty() or loss > 0.1
-  expect (room.combined_sent > 0) == (loss > 0.0)
-}
-
-test "with the choice off everywhere, a tenth lost takes as long as ever" {
-  set_time_limit(240s)
-  var room = classroom(50, :off, tenth_lost)
-  room.expect_finished(40, limit: 156s)
-  expect room.now > 153s and room.combined_sent == 0
-}
-
-test "a tenth lost on a slow access point meets its time" {
-  set_time_limit(120s)
-  var room = classroom(10, :on, tenth_lost, air: slow)
-  room.expect_finished(40, limit: 140s)
-}
-
-test "one weak laptop doesn't spoil the others' repairs" {
-  set_time_limit(240s)
-  var room = classroom(50, :on, usual, [Desk { loss: 0.6 }])
-  room.expect_finished(39, limit: 82s)
-  room.expect_finished(40, limit: 211s)
-}
-
-test "no time on a slow access point is a tenth worse than without combining" {
-  set_time_limit(120s)
-  (others, odd, most, all) = each(
-    (Desk {}, Desk {}, 90s, 90s),
-    (usual, usual, 141s, 141s),
-    (usual, Desk { loss: 0.5 }, 145s, 204s),
-    (usual, Desk { ..usual, gap: 30ms }, 145s, 242s),
-  )
-
-  var room = classroom(10, :on, others, [odd], slow)
-  if odd != others { room.expect_finished(39, limit: most * 11 / 10) }
-  room.expect_finished(40, limit: all * 11 / 10)
-}
 
 test "laptops that can't rebuild get the file, even if that's all of them" {
   set_time_limit(240s)

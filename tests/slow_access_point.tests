@@ -1,4 +1,5 @@
 // Lessons with the default settings, on access points that queue seconds' worth of packets.
+// tables.tests has the ones in README.md's table.
 
 import ../pace { default_pacing }
 import ./room { Air, Choice, Desk, Room, off_and_on }
@@ -9,33 +10,12 @@ const deep = Air { bytes_per_second: 700_000, queue_size: 1000 }
 // The limit for a lesson that only has to end.
 const eventually = 30m
 
-test "with no losses, nobody is moved to catch-up" {
+test "with a shorter queue and the same losses at each laptop, one at most is moved" {
   set_time_limit(120s)
   choice = off_and_on()
-  var room = classroom(10, choice, Desk {}, air: slow)
-  room.expect_finished(40, limit: 105s)
-  expect room.moved.size == 0
-}
-
-test "with the same losses at each laptop, one at most is moved" {
-  set_time_limit(120s)
-  choice = off_and_on()
-  var room = classroom(10, choice, air: Air { ..slow, queue_size: each(256, 64) })
+  var room = classroom(10, choice, air: Air { ..slow, queue_size: 64 })
   room.expect_finished(40, limit: 160s)
   expect room.moved.size <= 1
-}
-
-test "a slow or weak laptop is moved, and hardly delays the rest" {
-  set_time_limit(120s)
-  choice = off_and_on()
-  var without = classroom(10, choice, air: slow)
-  without.expect_finished(40, eventually)
-
-  var room =
-    classroom(10, choice, usual, [each(Desk { ..usual, gap: 30ms }, Desk { loss: 0.5 })], slow)
-  room.expect_finished(39, limit: without.now * 115 / 100)
-  expect room.moved.has(39) and room.moved.size <= 2
-  room.expect_finished(40, eventually)
 }
 
 test "a latecomer waits for the class, and hardly delays it" {
