@@ -50,6 +50,7 @@ pub type Roster {
   calm_waiting: Trial? = none,  // The same, for the last round that wasn't too fast for the class.
 }
   claim 1 <= @members.size <= max_class_size and @next_to_call < @members.size
+  claim @next_waiting_to_call < @members.size
 
   // **Never forgotten.** Nobody is taken off the list.
   claim every method { @members.size == old @members.size }
@@ -373,7 +374,6 @@ pub fn Roster.begin_round(edit self, round: u64) -> List<Call> {
 
   @admit(round)
   @choose_spot_checks()
-  if @is_outnumbered() { @call_on_waiting() }
   @calls()
 }
 
@@ -434,49 +434,64 @@ fn Roster.choose_spot_checks(edit self) {
     }
   }
 
-  first = @next_to_call
-  var called = 0
-  for step in 0..@members.size {
-    invariant called == 0
-      or step == @members.size
-      or 0 < steps(first, @next_to_call, @members.size) <= step
-    invariant every other, member in @members {
-      spec place = steps(first, other, @members.size)
-      if place < step and @has_started and member.standing is :receiving | :catching_up {
-        member.is_called
-          or (called >= spot_checks and 0 < steps(first, @next_to_call, @members.size) <= place)
-      }
-    }
+  for edit member in @members { member.is_called = false }
+  if @has_started {
+    @next_to_call = call_in_turn(edit @members, :served, @next_to_call)
+  }
 
-    at = (first + step) % @members.size
-    has_turn = @has_started and called < spot_checks and @members[at].standing.is_served()
-    @members[at].is_called = has_turn
-    if has_turn {
-      called += 1
-      @next_to_call = (at + 1) % @members.size
-    }
+  if @is_outnumbered() {
+    @next_waiting_to_call = call_in_turn(edit @members, :waiting, @next_waiting_to_call)
   }
 }
 
-// Those who wait have spot checks of their own, and also take turns.
-fn Roster.call_on_waiting(edit self) {
-  claim @next_to_call == old @next_to_call
-  claim every at, member in @members {
-    spec before = (old @members)[at]
-    member == before
-      or (before.standing is :waiting and member == Member { ..before, is_called: true })
+// Those who are being served take turns at spot checks, and so do those who wait.
+type Line = served | waiting
+
+fn Line.has(self, member: Member) -> Bool {
+  claim result
+    == ((self is :served and member.standing is :receiving | :catching_up)
+      or (self is :waiting and member.standing is :waiting))
+
+  match self {
+    :served => member.standing.is_served()
+    :waiting => member.standing is :waiting
+  }
+}
+
+// Calls on the next few in a line, going round the class from laptop `first`. Returns where that
+// line's next spot checks begin.
+fn call_in_turn(edit members: [Member], line: Line, first: Size) -> Size {
+  proved require first < members.size
+
+  claim result < members.size
+  claim every at, member in members {
+    spec before = (old members)[at]
+    member == before or (line.has(before) and member == Member { ..before, is_called: true })
   }
 
-  first = @next_waiting_to_call
-  var called = 0
-  for step in 0..@members.size {
-    at = (first + step) % @members.size
-    if called < spot_checks and @members[at].standing is :waiting {
-      @members[at].is_called = true
-      called += 1
-      @next_waiting_to_call = at + 1
+  // Each one in the line is called on, or moves up.
+  claim every at, member in members {
+    if line.has(member) {
+      member.is_called or steps(result, at, members.size) < steps(first, at, members.size)
     }
   }
+
+  var called = 0, next = first
+  for step in 0..members.size {
+    invariant called < spot_checks and next < members.size
+    invariant every other, member in members {
+      if steps(first, other, members.size) < step and line.has(member) { member.is_called }
+    }
+
+    at = (first + step) % members.size
+    if not line.has(members[at]) { continue }
+    members[at].is_called = true
+    next = (at + 1) % members.size
+    called += 1
+    if called == spot_checks { break }
+  }
+
+  next
 }
 
 fn call_for(member: Member, has_started: Bool) -> Call {
