@@ -1,6 +1,7 @@
 // The teacher's list of the class: who is being served, who waits for catch-up and who is done.
 
-import ./pace { Lag, Share, Trial, Verdict }
+import ./outnumbered { WaitingSample }
+import ./pace { Lag, Share, Verdict }
 import ./wire { Call, Laptop, max_class_size }
 
 pub type ClassSize = Int where 1 <= it <= max_class_size
@@ -25,6 +26,9 @@ pub const catch_up_polls = 32
 // A laptop is moved to catch-up after this many setbacks with no good report between them.
 const max_setbacks = 3
 
+// A laptop has a setback if it hears less than this much of what it's measured against.
+const fair_percent = 75
+
 // A full queue may drop this many of one laptop's blocks, from each of several crowded rounds.
 const last_few = 16
 
@@ -45,12 +49,10 @@ pub type Roster {
   pub readonly members: List<Member>,
   pub readonly has_started: Bool,
   next_to_call: Size,
-  next_waiting_to_call: Size = 0,
-  best_waiting: Share? = none,  // The best share that those who wait have reported in this round.
-  calm_waiting: Trial? = none,  // The same, for the last round that wasn't too fast for the class.
+  waiting: WaitingSample = WaitingSample.new(),  // It's used while the class is outnumbered.
 }
   claim 1 <= @members.size <= max_class_size and @next_to_call < @members.size
-  claim @next_waiting_to_call < @members.size
+  claim @waiting.next_to_call < @members.size
 
   // **Never forgotten.** Nobody is taken off the list.
   claim every method { @members.size == old @members.size }
@@ -90,7 +92,7 @@ pub type Roster {
     }
   }
 
-  claim every method except [record, review] { @best_waiting == old @best_waiting }
+  claim every method except [record, review] { @waiting.best_share == old @waiting.best_share }
 
   // **Never forgotten.** One that's in catch-up stays there until it finishes.
   claim every method {
@@ -136,8 +138,8 @@ pub fn Roster.record(
   claim every at, member in @members { (result and at == laptop) or member == (old @members)[at] }
 
   // **Shared delay.** The best share of those who wait is one that such a laptop has reported.
-  claim @best_waiting == old @best_waiting
-    or (result and @members[laptop].standing is :waiting and @best_waiting == heard)
+  claim @waiting.best_share == old @waiting.best_share
+    or (result and @members[laptop].standing is :waiting and @waiting.best_share == heard)
 
   edit member = @members.get(laptop) else return false
   if round <= member.last_round { return false }
@@ -157,10 +159,7 @@ pub fn Roster.record(
     Member { standing, missing, last_round: round }
   }
 
-  if standing is :waiting and heard is some(share) {
-    @best_waiting = max(share, @best_waiting else share)
-  }
-
+  if standing is :waiting and heard is some(share) { @waiting.note(share) }
   true
 }
 
@@ -180,7 +179,7 @@ fn standing_after(member: Member, missing: u32, has_started: Bool) -> Standing {
 // none if the pace had nothing to go by.
 pub fn Roster.review(edit self, max_lag: Lag, verdict: Verdict? = none) {
   claim every at, member in @members { is_fairly_judged((old @members)[at], member, old @members) }
-  claim @best_waiting is none and every member in @members { member.answer is none }
+  claim @waiting.best_share is none and every member in @members { member.answer is none }
 
   // **Shared delay.** Losses count against a laptop only if another heard a third more, or if the
   // round was too fast for an outnumbered class, and it heard a twentieth less than one who waits.
@@ -192,10 +191,10 @@ pub fn Roster.review(edit self, max_lag: Lag, verdict: Verdict? = none) {
         and not trails_another(before, old @members)
         and (member.setbacks > 0 or member.standing != before.standing) {
       answer.heard is some(heard)
-        and ((old @best_waiting is some(best) and heard * 4 < best * 3)
+        and ((old @waiting.best_share is some(best) and heard * 4 < best * 3)
           or (verdict?.was_too_fast == true
             and is_outnumbered_in(old @members)
-            and old @best_waiting is some(best)
+            and old @waiting.best_share is some(best)
             and heard * 20 < best * 19)
           or any other in old @members {
             other.answer?.is_stuck == false
@@ -207,31 +206,24 @@ pub fn Roster.review(edit self, max_lag: Lag, verdict: Verdict? = none) {
 
   fair_share = @fair_share(verdict)
   most_missing = @typical_missing().map(missing => Int(missing) + max_lag)
-  if verdict is some(calm) and not calm.was_too_fast and @best_waiting is some(heard) {
-    @calm_waiting = Trial { rate: calm.rate, heard }
-  }
-
-  @best_waiting = none
+  @waiting.end_round(verdict)
   for edit member in @members { member = reviewed(member, fair_share, most_missing) }
 }
 
 // Returns the least of this round that a laptop may have heard without a setback. Losses that the
 // whole class shares are the access point's fault, and not any one laptop's.
 fn Roster.fair_share(self, verdict: Verdict?) -> Share {
-  best = (if @is_outnumbered() { @best_waiting } else { none }) else 0
-  usual = (max(@typical_share() else 0, best) * 3).ceil_div(4)
-  if @is_class_holding_pace_down(verdict) { max(usual, best * 19 / 20) } else { usual }
+  typical = @typical_share() else 0
+  if not @is_outnumbered() { return fair_part_of(typical) }
+
+  best = max(typical, @waiting.best_share else 0)
+  max(fair_part_of(best), @waiting.share_to_keep_up(verdict) else 0)
 }
 
-// A slow laptop loses little, since the pace comes down to suit it. What shows it up is a round
-// that's too fast for the class, while those who wait hear it about as well as a slower one.
-fn Roster.is_class_holding_pace_down(self, verdict: Verdict?) -> Bool {
-  verdict is some(round)
-    and round.was_too_fast
-    and @calm_waiting is some(calm)
-    and calm.rate < round.rate
-    and @best_waiting is some(best)
-    and best * 20 >= calm.heard * 19
+fn fair_part_of(share: Share) -> Share { (share * fair_percent).ceil_div(100) }
+
+fn Roster.is_outnumbered(self) -> Bool {
+  outnumbered.is_outnumbered(receiving: @count(:receiving), waiting: @count(:waiting))
 }
 
 // Whether at least as many laptops wait for catch-up as are receiving with the class.
@@ -307,10 +299,6 @@ fn Roster.typical_missing(self) -> u32? {
 
   counts.sorted().get((counts.size - 1) / 2)
 }
-
-// A few laptops that are served alone are always typical, however weak. Only those who wait can
-// show whether their losses are their own or the access point's.
-fn Roster.is_outnumbered(self) -> Bool { 0 < @count(:receiving) <= @count(:waiting) }
 
 fn reviewed(member: Member, fair_share: Share, most_missing: Int?) -> Member {
   if not member.standing.is_served() { return member }
@@ -440,7 +428,7 @@ fn Roster.choose_spot_checks(edit self) {
   }
 
   if @is_outnumbered() {
-    @next_waiting_to_call = call_in_turn(edit @members, :waiting, @next_waiting_to_call)
+    @waiting.next_to_call = call_in_turn(edit @members, :waiting, @waiting.next_to_call)
   }
 }
 
