@@ -1,5 +1,6 @@
 // The teacher's list of the class: who is being served, who waits for catch-up and who is done.
 
+import ./batch { Batch }
 import ./outnumbered { WaitingSample }
 import ./pace { Lag, Share, Verdict }
 import ./wire { Call, Laptop, max_class_size }
@@ -124,14 +125,14 @@ pub fn Roster.count(self, standing: Standing) -> Size {
 }
 
 // Takes a laptop's report. Returns false for one that's a copy, or was overtaken by a later one.
-// `last_sent` is the last round in which any block went out.
+// `heard` is its share of `batch`, which is the last round in which any block went out.
 pub fn Roster.record(
   edit self,
   laptop: Laptop,
   round: u64,
   missing: u32,
   heard: Share? = none,
-  last_sent: u64 = 0,
+  batch: Batch = Batch {},
 ) -> Bool {
   claim result == (laptop < @members.size and round > (old @members)[laptop].last_round)
   claim if result { (@members[laptop].standing is :finished) == (missing == 0) }
@@ -146,14 +147,7 @@ pub fn Roster.record(
 
   standing = standing_after(member, missing, @has_started)
   member = if @has_started and standing.is_served() {
-    // A late laptop's answers to several polls may come in one round, with no blocks between them.
-    was_stuck = member.answer?.is_stuck == true
-    was_sent_blocks = member.has_asked and member.last_round <= last_sent
-
-    // If it were moved for its last few blocks, it would wait behind whoever filled the round.
-    may_be_crowded_out = standing is :catching_up and missing <= last_few and heard is not none
-    could_gain = was_stuck or (was_sent_blocks and not may_be_crowded_out)
-    answer = Answer { heard, is_stuck: could_gain and missing == member.missing }
+    answer = Answer { heard, is_stuck: has_gained_nothing(member, missing, batch) }
     Member { ..member, standing, missing, last_round: round, has_asked: true, answer }
   } else {
     Member { standing, missing, last_round: round }
@@ -161,6 +155,22 @@ pub fn Roster.record(
 
   if standing is :waiting and heard is some(share) { @waiting.note(share) }
   true
+}
+
+// Returns true if a laptop that's being served still lacks as many blocks, and should have gained.
+fn has_gained_nothing(member: Member, missing: u32, batch: Batch) -> Bool {
+  if missing != member.missing { return false }
+
+  // A late laptop's answers to several polls may come in one round, with no blocks between them.
+  if member.answer?.is_stuck == true { return true }
+
+  was_sent_blocks = member.has_asked and member.last_round <= batch.round
+  was_sent_blocks and not may_be_crowded_out(member, batch)
+}
+
+// If a laptop were moved for its last few blocks, it would wait behind whoever filled the round.
+fn may_be_crowded_out(member: Member, batch: Batch) -> Bool {
+  member.standing is :catching_up and member.missing <= last_few and batch.is_large()
 }
 
 fn standing_after(member: Member, missing: u32, has_started: Bool) -> Standing {

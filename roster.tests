@@ -8,6 +8,9 @@ fn started(class_size: ClassSize, present: Int) -> Roster {
   roster
 }
 
+// A round that sent enough blocks to judge losses by.
+fn large(round: Int) -> Batch { Batch { round: u64(round), blocks: 128 } }
+
 fn Roster.standings(self) -> List<Standing> { @members.map(member => member.standing) }
 
 test "laptops that join before the start wait for it" {
@@ -65,7 +68,7 @@ fn Roster.run_round(edit self, round: Int, shares: [Share?], verdict: Verdict? =
   _ = @begin_round(u64(round))
   for laptop, heard in shares {
     if heard is not none {
-      expect @record(laptop, u64(round), u32(100 - round), heard, u64(round - 1))
+      expect @record(laptop, u64(round), u32(100 - round), heard, large(round - 1))
     }
   }
 
@@ -118,7 +121,7 @@ test "a laptop that answers but never gains a block is moved to catch-up" {
   var roster = started(1, 1)
   for round in 2..6 {
     expect roster.begin_round(u64(round)) == [:answer] and roster.count(:receiving) == 1
-    expect roster.record(0, u64(round), 100, 1000, last_sent: u64(round - 1))
+    expect roster.record(0, u64(round), 100, 1000, large(round - 1))
     roster.review(max_lag: 128)
   }
 
@@ -162,17 +165,18 @@ test "being behind the others is no setback in catch-up" {
 }
 
 test "in catch-up, a laptop isn't moved for its last few blocks while others fill the rounds" {
-  (is_late, missing, heard, standing) = each<(Bool, u32, Share?, Standing)>(
-    (true, 16, 600, :catching_up),
-    (true, 17, 600, :waiting),
-    (true, 16, none, :waiting),
-    (false, 16, 600, :waiting),
+  (is_late, missing, blocks, heard, standing) = each<(Bool, u32, Size, Share?, Standing)>(
+    (true, 16, 128, 600, :catching_up),
+    (true, 17, 128, 600, :waiting),
+    (true, 16, 127, none, :waiting),
+    (false, 16, 128, 600, :waiting),
   )
 
   var roster = at_the_beginning(is_late)
   for round in 2..6 {
     _ = roster.begin_round(u64(round))
-    expect roster.record(0, u64(round), missing, heard, u64(round - 1))
+    batch = Batch { round: u64(round - 1), blocks }
+    expect roster.record(0, u64(round), missing, heard, batch)
     for laptop in 1..3 {
       expect roster.record(laptop, u64(round), u32(100 - round), heard)
     }
@@ -276,12 +280,12 @@ type Polls = Int where 1 <= it <= 4
 
 // Each item is how many polls begin before blocks next go out.
 test "a laptop that gains nothing is moved, however its reports are bunched" (bunches: [Polls; 4]) {
-  var roster = started(1, 1), round = u64(1), last_sent = u64(0)
+  var roster = started(1, 1), round = 1, last_sent = 0
   for polls in bunches {
     expect roster.count(:receiving) == 1
     for _ in 0..polls {
       round += 1
-      expect roster.record(0, round, 100, 1000, last_sent)
+      expect roster.record(0, u64(round), 100, 1000, large(last_sent))
     }
 
     roster.review(max_lag: 128)

@@ -8,13 +8,14 @@
 // catch-up it may run from a late laptop's, as lateness.stet says.
 
 import bitset { BitSet }
+import ./batch { Batch }
 import ./lateness { Lateness }
 import ./lesson { Extent, Lesson, block_size }
-import ./pace { Pace, Pacing, Rate, Share, min_batch, whole_share }
+import ./pace { Pace, Pacing, Rate }
 import ./repair { are_whole, can_combine, extents_of, mix, xor_at }
 import ./requests { Requests }
 import ./roster { ClassSize, Roster, Standing, catch_up_polls, is_fairly_judged }
-import ./wire { Block, Call, Message, Poll, Repair, Report, Tally }
+import ./wire { Block, Call, Message, Poll, Repair, Report }
 
 pub type SenderStep =
   | send_block(Extent)  // Read these bytes, pass them to `pack_block`, and broadcast the result.
@@ -47,24 +48,6 @@ const patience = 10s
 
 // The last of these takes the largest request down to one block.
 const max_halvings = 14
-
-// The last round that had any blocks, and how many it has sent. A combined repair counts as one.
-data Batch { round: u64 = 0, blocks: Size = 0 }
-
-fn Batch.share_heard(self, tally: Tally) -> Share? {
-  // One that heard the whole round is never taken to have lost any, and one that heard none is.
-  claim (result is none) == (@blocks < 128)
-  claim if result is some(share) {
-    (share == 1000) == (tally.round == @round and tally.blocks >= @blocks)
-      and (share == 0 or (tally.round == @round and tally.blocks > 0))
-  }
-
-  if @blocks < min_batch { return none }
-  if tally.round != @round { return 0 }
-
-  // A laptop also counts any copies that the network makes.
-  min(Int(tally.blocks), @blocks) * whole_share / @blocks
-}
 
 pub type Sender {
   pub readonly lesson: Lesson,
@@ -381,7 +364,7 @@ export fn Sender.hear(edit self, packet: [u8]) -> ignorable Bool {
   }
 
   heard = @batch.share_heard(report.tally)
-  if not @roster.record(report.laptop, message.round, report.missing, heard, @batch.round) {
+  if not @roster.record(report.laptop, message.round, report.missing, heard, @batch) {
     return false
   }
 
