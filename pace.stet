@@ -81,6 +81,11 @@ pub fn Pace.adjusted(self, heard: Share) -> Pace {
   pace
 }
 
+// Begins afresh, unless the pace is already at the first rate or above it.
+pub fn Pace.restart_if_slow(edit self) {
+  if @rate < @limits.first { self = Pace.new(@limits) }
+}
+
 // A weak radio loses packets at any speed, and so does interference, though only in some rounds.
 // Slowing down for those would only waste the period. So losses count only if they set the last two
 // rates apart: each recent round at the faster or above was heard a tenth worse than each at the

@@ -226,7 +226,7 @@ pub fn wait_out_silence(edit sender: Sender, start: Duration) -> Duration {
 // laptop was heard or anyone gained a block.
 pub fn is_passed_over(edit sender: Sender, laptop: Int, from: Duration, events: [Event]) -> Bool {
   proved require sender.lateness.awaited.has(laptop) and 0 <= laptop < sender.roster.members.size
-  proved require sender.next_block == 0 and sender.silent_since is none and is_clock_time(from)
+  proved require sender.is_taking_requests() and sender.silent_since is none and is_clock_time(from)
   proved require every event in events {
     if event is :next(now) { from <= now < from + 10s }
   }
@@ -235,7 +235,7 @@ pub fn is_passed_over(edit sender: Sender, laptop: Int, from: Duration, events: 
 
   round = sender.round
   for event in events {
-    invariant sender.round == round and sender.next_block == 0
+    invariant sender.round == round and sender.is_taking_requests()
     invariant sender.lateness.awaited.has(laptop) and laptop < sender.roster.members.size
     invariant if sender.silent_since is some(since) { since >= from }
 

@@ -81,7 +81,7 @@ pub type Sender {
   claim @batch.round <= @round
 
   // **Shared delay.** It waits for an answer before the round's first block, and never after.
-  claim if @next_block == 0 {
+  claim if @is_taking_requests() {
     @repeat_at is not none or not @needs_answer()
   } else {
     @repeat_at is none
@@ -324,7 +324,7 @@ export fn Sender.hear(edit self, packet: [u8]) -> ignorable Bool {
   }
 
   // **One resend.** No request is taken once the round may have passed its block.
-  claim if result { @next_block == 0 }
+  claim if result { @is_taking_requests() }
 
   // **One resend. No pace.** The round gains what a laptop asks for if it's served, and no more.
   claim every block: u32 {
@@ -452,9 +452,12 @@ export fn Sender.next(edit self, now: Duration) -> SenderStep {
   // **One resend.** A round ends only when it has sent them all, and leaves no request over for the
   // next.
   claim if @round != old @round {
-    result is :send_poll(_) and @round == old @round + 1 and @next_block == 0 and every block: Int {
-      not @wanted.has(block) and if (old @wanted).has(block) { block < old @next_block }
-    }
+    result is :send_poll(_)
+      and @round == old @round + 1
+      and @is_taking_requests()
+      and every block: Int {
+        not @wanted.has(block) and if (old @wanted).has(block) { block < old @next_block }
+      }
   }
 
   // **One resend.** Only a block ends the time in which requests are taken.
@@ -464,7 +467,7 @@ export fn Sender.next(edit self, now: Duration) -> SenderStep {
   claim @batch.blocks
     == if not result.has_blocks() {
       old @batch.blocks
-    } else if old @next_block == 0 {
+    } else if (old self).is_taking_requests() {
       1
     } else {
       old @batch.blocks + 1
@@ -482,7 +485,7 @@ export fn Sender.next(edit self, now: Duration) -> SenderStep {
 
   // **Shared delay. Late.** That's all it does while nobody has answered, or a late laptop is
   // awaited, short of a long silence.
-  claim if old @next_block == 0
+  claim if (old self).is_taking_requests()
       and (old self).needs_answer()
       and not (old @silent_since is some(since) and now - since >= 10s) {
     @round == old @round and not result.has_blocks()
@@ -517,7 +520,7 @@ export fn Sender.next(edit self, now: Duration) -> SenderStep {
   claim @fruitless_rounds == old @fruitless_rounds
     or (@fruitless_rounds == old @fruitless_rounds + 1
       and @round != old @round
-      and old @next_block > 0)
+      and not (old self).is_taking_requests())
 
   // A silence is timed from when it's first noticed. If it was only a late laptop's, it ends with
   // the time for replies.
@@ -554,7 +557,7 @@ export fn Sender.next(edit self, now: Duration) -> SenderStep {
   // replies ends, and only on this round's answers or its own silence.
   claim every laptop, member in @roster.members {
     spec before = (old @roster).members[laptop]
-    if old @next_block == 0 and (result.has_blocks() or @round != old @round) {
+    if (old self).is_taking_requests() and (result.has_blocks() or @round != old @round) {
       is_fairly_judged(before, member, (old @roster).members)
     } else {
       member.setbacks == before.setbacks
@@ -635,37 +638,61 @@ export fn Sender.next(edit self, now: Duration) -> SenderStep {
   if now < @due { return :wait(@due - now) }
   if @await_answer(now) is some(step) { return step }
 
-  if @next_block == 0 {
-    verdict = @roster.typical_share().map(heard => @pace.adjust(heard))
-    had_class = @roster.has(:receiving)
-    @roster.review(@pace.max_lag(), verdict)
+  if @is_taking_requests() { @judge_class() }
 
-    // Laptops that have just been moved mustn't leave their own slow pace to those who waited.
-    if had_class and not @roster.has(:receiving) and @pace.rate < @pace.limits.first {
-      @pace = Pace.new(@pace.limits)
-    }
-  }
-
-  block = @wanted.first_from(@next_block) else {
-    if @next_block > 0 and @roster.is_time_for_catch_up() { @fruitless_rounds += 1 }
-    @round += 1
-    @wanted.clear()
-    @requests = Requests.new()
-    @next_block = 0
-    @due = now + @pace.reply_time() / 4
-    @repeat_at = now + @pace.reply_time()
-    calls = @roster.begin_round(@round)
-    @lateness.begin_round(@roster.members)
-    return :send_poll(@poll(calls))
-  }
-
+  block = @wanted.first_from(@next_block) else return :send_poll(@begin_round(now))
   extent = @lesson.extent(u32(block)) else panic("only the lesson's blocks are wanted")
+  @count_as_sent(extent.block, now)
+  @step_for(extent)
+}
+
+// A round takes requests from its poll until its first block goes out.
+pub fn Sender.is_taking_requests(self) -> Bool {
+  claim @round == 0 or result == (@batch.round < @round)
+
+  @next_block == 0
+}
+
+// Ends the time for replies, by setting the pace and moving any straggler to catch-up.
+fn Sender.judge_class(edit self) {
+  verdict = @roster.typical_share().map(heard => @pace.adjust(heard))
+  had_class = @roster.has(:receiving)
+  @roster.review(@pace.max_lag(), verdict)
+
+  // Laptops that have just been moved mustn't leave their own slow pace to those who waited.
+  if had_class and not @roster.has(:receiving) { @pace.restart_if_slow() }
+}
+
+// Returns the new round's poll.
+fn Sender.begin_round(edit self, now: Duration) -> List<u8> {
+  proved require now >= @due
+
+  has_sent_blocks = not @is_taking_requests()
+  if has_sent_blocks and @roster.is_time_for_catch_up() { @fruitless_rounds += 1 }
+
+  @round += 1
+  @wanted.clear()
+  @requests = Requests.new()
+  @next_block = 0
+  @due = now + @pace.reply_time() / 4
+  @repeat_at = now + @pace.reply_time()
+  calls = @roster.begin_round(@round)
+  @lateness.begin_round(@roster.members)
+  @poll(calls)
+}
+
+// Moves the round past a block that's about to go out, and sets the time for the next.
+fn Sender.count_as_sent(edit self, block: u32, now: Duration) {
   if @batch.round != @round { @batch = Batch { round: @round } }
   @batch.blocks += 1
   @repeat_at = none
-  @next_block = block + 1
+  @next_block = Int(block) + 1
   @due = max(@due, now - max_burst) + @pace.interval()
+}
 
+// Returns the step that sends a block, with any later ones that can share its packet. Those are
+// then no longer wanted.
+fn Sender.step_for(edit self, extent: Extent) -> SenderStep {
   // A quiet laptop may lack two blocks that broken ones keep asking for, and never gain either
   // while they're combined. So catch-up goes plain for as long as nobody gains.
   if not @is_combining or @fruitless_rounds > 0 { return :send_block(extent) }
