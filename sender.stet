@@ -125,10 +125,16 @@ spec fn nobody_rejoins(before: Sender, after: Sender) -> Bool {
     }
 }
 
-// Whose report this is, if it came too late to tell the teacher something new in catch-up.
-spec fn Sender.late_laptop(self, packet: [u8]) -> Int? {
+// The report in a packet, if it has one, and the message around it.
+spec fn report_in(packet: [u8]) -> (Message, Report)? {
   message = try wire.decode(packet)
   :report(report) = message.body else return none
+  (message, report)
+}
+
+// Whose report this is, if it came too late to tell the teacher something new in catch-up.
+spec fn Sender.late_laptop(self, packet: [u8]) -> Int? {
+  (message, report) = try report_in(packet)
   member = try @roster.members.get(report.laptop)
   is_late = message.lesson_id == @lesson.id
     and report.missing <= @lesson.block_count()
@@ -189,6 +195,9 @@ export fn Sender.start(edit self) {
 
 // Takes any packet that arrives. Returns true if it was a laptop's report, and was taken.
 export fn Sender.hear(edit self, packet: [u8]) -> ignorable Bool {
+  spec arrived = report_in(packet)
+  spec taken = if result { arrived } else { none }
+
   claim never panics
 
   // **One resend. Limit.** No packet changes the round, the pace or when the next block is due.
@@ -216,14 +225,14 @@ export fn Sender.hear(edit self, packet: [u8]) -> ignorable Bool {
   }
 
   // **Late.** Any gain brings the rounds back to their full size.
-  claim if result and wire.decode(packet) is some(message) and message.body is :report(report) {
+  claim if taken is some((_, report)) {
     spec has_gained = report.missing < (old @roster).members[report.laptop].missing
     @fruitless_rounds == if has_gained { 0 } else { old @fruitless_rounds }
   }
 
   // **Late.** The round stops waiting for a laptop on its own report, or on anyone's gain, and on
   // nothing else. One that answers is still taken to be late, until it finishes.
-  claim if result and wire.decode(packet) is some(message) and message.body is :report(report) {
+  claim if taken is some((_, report)) {
     spec has_gained = report.missing < (old @roster).members[report.laptop].missing
     every laptop: Int {
       spec was_late = (old @lateness).late.has(laptop)
@@ -247,16 +256,15 @@ export fn Sender.hear(edit self, packet: [u8]) -> ignorable Bool {
   // **Confirmed.** A laptop finishes only by its own report, on this lesson, of no missing block.
   claim every laptop: Int {
     if @is_finished(laptop) and not (old self).is_finished(laptop) {
-      wire.decode(packet) is some(message)
+      arrived is some((message, report))
         and message.lesson_id == @lesson.id
-        and message.body is :report(report)
         and report.laptop == laptop
         and report.missing == 0
     }
   }
 
   // A sound report is always taken if it's the laptop's first for this poll, and in time.
-  claim if wire.decode(packet) is some(message) and message.body is :report(report) {
+  claim if arrived is some((message, report)) {
     result
       == (message.lesson_id == @lesson.id
         and @batch.round < message.round <= @round
@@ -269,8 +277,7 @@ export fn Sender.hear(edit self, packet: [u8]) -> ignorable Bool {
   // **Confirmed.** A report that's taken is recorded as it was sent, and speaks for no other
   // laptop.
   claim if result {
-    wire.decode(packet) is some(message)
-      and message.body is :report(report)
+    arrived is some((message, report))
       and @roster.members[report.laptop].last_round == message.round
       and @roster.members[report.laptop].missing == report.missing
       and @is_finished(report.laptop) == (report.missing == 0)
@@ -280,10 +287,7 @@ export fn Sender.hear(edit self, packet: [u8]) -> ignorable Bool {
   }
 
   // **No pace.** The losses that are noted for a laptop come from its own count.
-  claim if result
-      and wire.decode(packet) is some(message)
-      and message.body is :report(report)
-      and @roster.members[report.laptop].answer is some(answer) {
+  claim if taken is some((_, report)) and @roster.members[report.laptop].answer is some(answer) {
     answer.heard == @batch.share_heard(report.tally)
   }
 
@@ -330,19 +334,15 @@ export fn Sender.hear(edit self, packet: [u8]) -> ignorable Bool {
   claim every block: u32 {
     @wanted.has(block)
       == ((old @wanted).has(block)
-        or (result
-          and wire.decode(packet) is some(message)
-          and message.body is :report(report)
+        or (taken is some((_, report))
           and @roster.has_started
           and @progress(report.laptop)?.standing is some(:receiving | :catching_up)
           and report.wanted.has(block)))
   }
 
   // **Usable. No pace.** Just the same requests have a say in what's combined.
-  claim if result
+  claim if taken is some((_, report))
       and @is_combining
-      and wire.decode(packet) is some(message)
-      and message.body is :report(report)
       and @roster.has_started
       and @progress(report.laptop)?.standing is some(:receiving | :catching_up) {
     @requests.adds(old @requests, report)
