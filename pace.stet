@@ -20,7 +20,9 @@ export fn default_pacing() -> Pacing {
 // A round sends for about this many reply times, so that little of the period is spent listening.
 const replies_per_round = 8
 
-// A round of fewer blocks says too little about losses, so none is planned that small.
+// A round of fewer blocks says too little about losses, so they aren't judged by it. However slow
+// the pace is, it lets a laptop ask for this many. But a round is smaller if less is missing, and
+// the sender shrinks catch-up rounds as far as one block while nobody gains.
 pub const min_batch = 128
 
 // How many blocks a laptop may trail the class by. Fewer than a small round's are only bad luck.
@@ -36,9 +38,9 @@ const clean_share = 950
 // Losses are compared over this many earlier rounds, so that a dropout isn't blamed on the rate.
 const trials_kept = 8
 
-// A rate that the pace has come back up to gets this many rounds before it's given up again. That's
-// also enough setbacks to move a laptop that alone finds it too fast.
-const tries_on_return = 3
+// A rate that the pace has come back up to gets this many rounds before it's given up again. It
+// mustn't be less than `max_setbacks` in roster.stet, which says why.
+pub const tries_on_return = 3
 
 // A round's rate, and how much of it was heard.
 pub data Trial { rate: Rate, heard: Share }
@@ -104,12 +106,30 @@ fn Pace.was_too_fast(self, trial: Trial) -> Bool {
   faster.all(fast => slower.all(slow => fast.heard * 10 <= slow.heard * 9))
 }
 
+// Returns true if the pace should stay at a rate that has just proved too fast.
+//
 // Dropouts can keep time with the pace's steps, and hit just the faster rounds. But no steady
-// rhythm hits one round alone, and then three in a row. The oldest may not have been hit alone.
+// rhythm hits one round alone, and then three in a row. So a rate is given up at once the first
+// time, and gets more tries when the pace has come back up to it.
 fn Pace.gets_another_try(self) -> Bool {
-  before = @trials.find_last_where(earlier => earlier.rate != @rate) else return false
-  given_up = @trials[..before].find_last_where(earlier => earlier.rate >= @rate) else return false
-  given_up > 0 and @trials[before].rate < @rate and @trials.size - before < tries_on_return
+  before_this_rate = without_last(@trials, trial => trial.rate == @rate)
+  tries = @trials.size - before_this_rate.size + 1
+
+  // If the pace dipped below this rate, these end with the round in which it gave the rate up.
+  before_dip = without_last(before_this_rate, trial => trial.rate < @rate)
+  has_dipped = before_dip.size < before_this_rate.size
+
+  // Only a round before that one could show that it was hit alone. With none kept, this counts as
+  // the first time.
+  has_come_back = has_dipped and before_dip.size >= 2
+
+  has_come_back and tries < tries_on_return
+}
+
+// Leaves off the run of trials at the end that match.
+fn without_last(trials: [Trial], matches: fn(Trial) -> Bool) -> [Trial] {
+  last_kept = trials.find_last_where(trial => not matches(trial)) else return []
+  trials[..last_kept + 1]
 }
 
 // Returns the time from one block to the next.
@@ -127,7 +147,7 @@ pub fn Pace.reply_time(self) -> Duration {
   Duration.from_ms(@limits.reply_ms)
 }
 
-// Returns how many blocks a laptop may ask for in a round.
+// Returns how many blocks a laptop may ask for in a round, unless the sender has shrunk it.
 pub fn Pace.ask_limit(self) -> u16 {
   bytes = Int(@rate) * @limits.reply_ms * replies_per_round / 1000
   u16((bytes / block_size).clamp(min_batch, max_span))

@@ -67,3 +67,13 @@ test "a rate that's too fast is given up at once, but after three rounds the nex
 
   expect rates == [1250, 1000, 1250, 1250, 1250, 1000, 1250, 1250, 1250, 1000]
 }
+
+test "a rate that was given up in the oldest round that's kept is given up at once again" {
+  var pace = at(1250), rates = List<Rate>()
+  for _ in 0..7 {
+    pace.adjust(whole_share * 1000 / pace.rate)
+    rates.push(pace.rate)
+  }
+
+  expect rates == [1000, 1250, 1000, 1250, 1250, 1250, 1000]
+}

@@ -2,7 +2,7 @@
 
 import ./batch { Batch }
 import ./outnumbered { WaitingSample }
-import ./pace { Lag, Share, Verdict }
+import ./pace { Lag, Share, Verdict, tries_on_return }
 import ./wire { Call, Laptop, max_class_size }
 
 pub type ClassSize = Int where 1 <= it <= max_class_size
@@ -26,6 +26,10 @@ pub const catch_up_polls = 32
 
 // A laptop is moved to catch-up after this many setbacks with no good report between them.
 const max_setbacks = 3
+
+// A laptop that holds the pace down has a setback only in a round that's too fast, and a slower one
+// clears them. So it's moved only if the pace stays at that rate for as many rounds in a row.
+claim max_setbacks <= tries_on_return
 
 // A laptop has a setback if it hears less than this much of what it's measured against.
 const fair_percent = 75
