@@ -195,6 +195,13 @@ pub fn Roster.review(edit self, max_lag: Lag, verdict: Verdict? = none) {
   claim every at, member in @members { is_fairly_judged((old @members)[at], member, old @members) }
   claim @waiting.best_share is none and every member in @members { member.answer is none }
 
+  // It calls on nobody new, so a poll that needed no answer still needs none.
+  claim every at, member in @members {
+    spec before = (old @members)[at]
+    member.last_round == before.last_round
+      and (not member.is_called or (before.is_called and member.standing == before.standing))
+  }
+
   // **Shared delay.** Losses count against a laptop only if another heard a third more, or if the
   // round was too fast for an outnumbered class, and it heard a twentieth less than one who waits.
   // **Broken.** It's never measured against a laptop that's being served and gained nothing.
