@@ -691,8 +691,9 @@ fn Sender.count_as_sent(edit self, block: u32, now: Duration) {
 }
 
 // Returns the step that sends a block, with any later ones that can share its packet. Those are
-// then no longer wanted.
-fn Sender.step_for(edit self, extent: Extent) -> SenderStep {
+// then no longer wanted. Without `inline`, the compiler pulls the whole search for them into
+// `next`, whose larger frame then slows even the calls that only wait.
+inline fn Sender.step_for(edit self, extent: Extent) -> SenderStep {
   // A quiet laptop may lack two blocks that broken ones keep asking for, and never gain either
   // while they're combined. So catch-up goes plain for as long as nobody gains.
   if not @is_combining or @fruitless_rounds > 0 { return :send_block(extent) }
