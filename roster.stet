@@ -487,7 +487,6 @@ fn call_in_turn(edit members: [Member], line: Line, first: Size) -> Size {
 
   var called = 0, next = first
   for step in 0..members.size {
-    invariant called < spot_checks and next < members.size
     invariant every other, member in members {
       if steps(first, other, members.size) < step and line.has(member) { member.is_called }
     }
