@@ -68,7 +68,7 @@ None of these troubles needs a setting.
 
 ## Limits
 - **Anyone on the network could forge a block or a confirmation.** Packets aren't signed or encrypted, so use it only where you trust everyone who can connect.
-- **A laptop keeps to the first lesson that it hears,** so to send another file, start the laptops again too. They then drop any blocks of the earlier one. One that lacks blocks, has heard nothing from its teacher for 10 s, and hears another lesson announced, prints "another lesson is being sent; start again to receive it" once. It goes on waiting for its own.
+- **A laptop keeps to the first lesson that it hears,** so to send another file, start the laptops again too. They then drop any blocks of the earlier one. One that lacks blocks, has heard nothing from its teacher for 10 s, and hears another lesson announced, prints "another lesson is being sent; start again to receive it" once, on standard error. It goes on waiting for its own.
 - **A restarted teacher remembers nobody.** Laptops that are still running carry on. Those that had finished and stopped are listed as never having joined, and the teacher's program then runs until Ctrl-C.
 - **A power cut loses the latest blocks,** which the system hadn't yet written to the disk. On Linux that's usually up to half a minute's worth. The laptop finds which they are by reading its draft back when it starts, and asks for them again.
 - **Nothing else may write into FILE.part.** The laptop checks its draft only when it starts, so bytes that another program writes there during a run spoil the copy, which is still saved and listed as finished.
